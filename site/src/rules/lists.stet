@@ -2,6 +2,9 @@
 pub fn distinct<T: Equal + Copy>(items: [T]) -> List<T> {
   claim every item in items { result.has(item) }
   claim every item in result { items.has(item) and result.count_of(item) == 1 }
+  claim every j in 0..result.size {
+    every i in 0..j { result[i] != result[j] }
+  }
 
   var found = List<T>()
   for item in items {
