@@ -24,17 +24,11 @@ pub spec fn trips_making(
   place: Place,
   day: Day,
 ) -> Int {
-  timetable.routes.sum(route => route_trips_making(departure, route, route.stops.size, place, day))
+  timetable.routes.sum(route => route_trips_making(departure, route, place, day))
 }
 
-spec fn route_trips_making(
-  departure: Departure,
-  route: Route,
-  stop_count: Int,
-  place: Place,
-  day: Day,
-) -> Int {
-  range_list(0, stop_count).sum(at => {
+spec fn route_trips_making(departure: Departure, route: Route, place: Place, day: Day) -> Int {
+  range_list(0, route.stops.size).sum(at => {
     if route.direction == place.direction
         and route.stops.get(at) == place.stop
         and route.stops.slice(at + 1, route.stops.size) == departure.onward[..] {
@@ -62,7 +56,7 @@ pub fn departures_from(timetable: Timetable, place: Place, day: Day) -> List<Dep
 
 fn route_departures(route: Route, place: Place, day: Day) -> List<Departure> {
   claim every departure: Departure {
-    result.count_of(departure) == route_trips_making(departure, route, route.stops.size, place, day)
+    result.count_of(departure) == route_trips_making(departure, route, place, day)
   }
 
   var found = List<Departure>()

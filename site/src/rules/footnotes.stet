@@ -15,6 +15,12 @@ pub spec fn Footnote.means(self, onward: [Text], usual: [Text]) -> Bool {
     and usual[..@kept] + @instead + usual[usual.size - @rejoined..] == onward
 }
 
+pub spec fn letters_differ(footnotes: [Footnote]) -> Bool {
+  every j in 0..footnotes.size {
+    every i in 0..j { footnotes[i].letter != footnotes[j].letter }
+  }
+}
+
 // Beside a minute, an I or an O would be read as a digit.
 const alphabet = "ABCDEFGHJKLMNPQRSTUVWXYZ"
 
@@ -22,9 +28,7 @@ const alphabet = "ABCDEFGHJKLMNPQRSTUVWXYZ"
 pub fn footnotes_for(ways: [List<Text>], usual: [Text]) -> List<Footnote> {
   claim result.size == ways.size
   claim every i, footnote in result { footnote.means(ways[i], usual) }
-  claim every j in 0..result.size {
-    every i in 0..j { result[i].letter != result[j].letter }
-  }
+  claim letters_differ(result)
 
   var footnotes = List<Footnote>()
   for way in ways {

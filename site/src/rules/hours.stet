@@ -13,12 +13,11 @@ pub fn Row.is_after_midnight(self) -> Bool { @first_hour >= 24 }
 
 // The rows are in order, no hour is in two of them, and none reaches across midnight.
 pub spec fn are_in_order(rows: [Row]) -> Bool {
-  (every row in rows {
-    row.first_hour <= row.last_hour and not (row.first_hour < 24 <= row.last_hour)
-  })
-    and every j in 0..rows.size {
-      every i in 0..j { rows[i].last_hour < rows[j].first_hour }
-    }
+  every at, row in rows {
+    row.first_hour <= row.last_hour
+      and (row.first_hour < 24) == (row.last_hour < 24)
+      and every earlier in 0..at { rows[earlier].last_hour < row.first_hour }
+  }
 }
 
 // `hours` has the entries of each hour of the service day. An hour with none gets no row.

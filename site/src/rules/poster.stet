@@ -1,0 +1,82 @@
+// What a poster says, and how a passenger reads it.
+import ./departures { Departure, Place }
+import ./footnotes { Footnote, letters_differ }
+import ./hours { Entry, Row, are_in_order }
+import ./timetable { Day }
+
+pub data Column { days: List<Day>, rows: List<Row> }
+
+// The least and the most minutes that the ride to a stop takes, over the week.
+pub data Ride { least: Int, most: Int }
+
+// `earlier` and `usual` are the stops before and after this one, for a trip with no letter. There's
+// a ride for each of the usual stops. `depots` says which of the stops it names are depots.
+pub data Poster {
+  place: Place,
+  earlier: List<Text>,
+  usual: List<Text>,
+  rides: List<Ride>,
+  depots: List<Text>,
+  columns: List<Column>,
+  footnotes: List<Footnote>,
+}
+
+// How many times a passenger finds this departure, by taking the day's column and the hour's row,
+// and then looking up each letter.
+pub spec fn Poster.times_shown(self, departure: Departure, day: Day) -> Int {
+  column = @columns.first_where(column => column.days.has(day)) else return 0
+  times_in_rows(departure, column.rows, @footnotes, @usual)
+}
+
+pub spec fn times_in_rows(
+  departure: Departure,
+  rows: [Row],
+  footnotes: [Footnote],
+  usual: [Text],
+) -> Int {
+  row = rows.first_where(row => row.covers(departure.time / 60)) else return 0
+  row.entries.count(entry => {
+    entry.minute == departure.time % 60
+      and goes_by(entry.letter, departure.onward, footnotes, usual)
+  })
+}
+
+pub spec fn goes_by(letter: Text?, onward: [Text], footnotes: [Footnote], usual: [Text]) -> Bool {
+  match letter {
+    none => onward == usual
+    some(mark) => any footnote in footnotes {
+      footnote.letter == mark and footnote.means(onward, usual)
+    }
+  }
+}
+
+// There's only one way to read it: each day has one column, no hour has two rows, and no letter has
+// two footnotes.
+pub spec fn Poster.is_unambiguous(self) -> Bool {
+  has_each_day_once(@columns)
+    and @columns.all(column => are_in_order(column.rows))
+    and letters_differ(@footnotes)
+}
+
+spec fn has_each_day_once(columns: [Column]) -> Bool {
+  every day: Day {
+    any at, column in columns {
+      column.days.has(day) and every i, other in columns { i == at or not other.days.has(day) }
+    }
+  }
+}
+
+// Whichever minute a passenger picks, its letter is explained, and there's a stop to ride to.
+pub spec fn Poster.always_leads_somewhere(self) -> Bool {
+  every column in @columns {
+    every row in column.rows { lead_somewhere(row.entries, @footnotes, @usual) }
+  }
+}
+
+pub spec fn lead_somewhere(entries: [Entry], footnotes: [Footnote], usual: [Text]) -> Bool {
+  every entry in entries {
+    any departure: Departure { goes_by(entry.letter, departure.onward, footnotes, usual) }
+  }
+}
+
+pub fn Poster.destination(self) -> Text { @usual.last() else "" }

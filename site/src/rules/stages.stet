@@ -1,0 +1,151 @@
+// Runs the four stages, to make every poster of a line.
+import ./clock { hours_a_service_day }
+import ./day_groups { DayGroup, combine }
+import ./departures {
+  Departure, Place, departures_from, is_served_by, leaves, places, trips_making,
+}
+import ./footnotes { Footnote, footnotes_for, letters_differ }
+import ./hours { Entry, Row, are_in_order, collapse }
+import ./poster { Column, Poster, Ride, goes_by, lead_somewhere, times_in_rows }
+import ./timetable { Day, Timetable }
+
+// Reading the poster gives each departure just as many times as trips make it, which is never for
+// one that no trip makes.
+pub spec fn is_true_to(poster: Poster, timetable: Timetable) -> Bool {
+  every day: Day {
+    every departure: Departure {
+      poster.times_shown(departure, day) == trips_making(departure, timetable, poster.place, day)
+    }
+  }
+}
+
+pub fn all_posters(timetable: Timetable) -> List<Poster> {
+  claim every poster in result { is_true_to(poster, timetable) and poster.is_unambiguous() }
+  claim every poster in result { poster.always_leads_somewhere() }
+
+  // There's one poster for each place that a trip leaves, and none where trips only end.
+  claim every place: Place {
+    result.count(poster => poster.place == place)
+      == if any route in timetable.routes { is_served_by(place, route) } { 1 } else { 0 }
+  }
+
+  places(timetable).map(place => make_poster(timetable, place))
+}
+
+fn make_poster(timetable: Timetable, place: Place) -> Poster {
+  claim result.place == place
+  claim is_true_to(result, timetable)
+  claim result.is_unambiguous()
+  claim result.always_leads_somewhere()
+
+  (earlier, usual) = usual_way(timetable, place)
+  groups = combine(Day.all.map(day => departures_from(timetable, place, day)))
+  ways = unusual_ways(groups, usual)
+  footnotes = footnotes_for(ways, usual)
+  columns = groups.map(group => {
+    Column { days: group.days, rows: rows_for(group.departures, ways, footnotes, usual) }
+  })
+
+  depots = timetable.depots.filter(depot => usual.has(depot) or ways.any(way => way.has(depot)))
+  rides = rides_along(usual, timetable, place)
+  Poster { place, earlier, usual, rides, depots: depots.sorted(), columns, footnotes }
+}
+
+// The stops before and after the place, on the first route that has trips from it.
+fn usual_way(timetable: Timetable, place: Place) -> (List<Text>, List<Text>) {
+  for route in timetable.routes {
+    for at in 0..route.stops.size {
+      if leaves(route, at, place) and not route.trips.is_empty() {
+        return (route.stops[..at].list(), route.stops[at + 1..].list())
+      }
+    }
+  }
+
+  panic("no trip leaves the place")
+}
+
+// They're sorted so that a poster's letters depend on nothing but its own departures.
+fn unusual_ways(groups: [DayGroup], usual: [Text]) -> List<List<Text>> {
+  claim every group in groups {
+    every departure in group.departures {
+      departure.onward == usual or result.has(departure.onward)
+    }
+  }
+
+  var ways = List<List<Text>>()
+  for group in groups {
+    for departure in group.departures {
+      if departure.onward != usual and not ways.has(departure.onward) {
+        ways.push(departure.onward)
+      }
+    }
+  }
+
+  ways.sorted()
+}
+
+fn rows_for(
+  departures: [Departure],
+  ways: [List<Text>],
+  footnotes: [Footnote],
+  usual: [Text],
+) -> List<Row> {
+  proved require explains(footnotes, ways, usual)
+  proved require every departure in departures {
+    departure.onward == usual or ways.has(departure.onward)
+  }
+
+  claim are_in_order(result)
+  claim every row in result { lead_somewhere(row.entries, footnotes, usual) }
+  claim every departure: Departure {
+    times_in_rows(departure, result, footnotes, usual) == departures.count_of(departure)
+  }
+
+  var hours = List.filled(hours_a_service_day, List<Entry>())
+  for done, next in departures {
+    invariant hours.size == hours_a_service_day
+    invariant every entries in hours { lead_somewhere(entries, footnotes, usual) }
+    invariant every departure: Departure {
+      hours[departure.time / 60].count(entry => {
+        entry.minute == departure.time % 60
+          and goes_by(entry.letter, departure.onward, footnotes, usual)
+      }) == departures[..done].count_of(departure)
+    }
+
+    letter = letter_for(next.onward, ways, footnotes, usual)
+    hours[next.time / 60].push(Entry { minute: next.time % 60, letter })
+  }
+
+  collapse(hours)
+}
+
+spec fn explains(footnotes: [Footnote], ways: [List<Text>], usual: [Text]) -> Bool {
+  footnotes.size == ways.size
+    and letters_differ(footnotes)
+    and every i, footnote in footnotes { footnote.means(ways[i], usual) }
+}
+
+fn letter_for(way: List<Text>, ways: [List<Text>], footnotes: [Footnote], usual: [Text]) -> Text? {
+  proved require explains(footnotes, ways, usual)
+  proved require way == usual or ways.has(way)
+  claim every onward: List<Text> { goes_by(result, onward, footnotes, usual) == (onward == way) }
+
+  footnotes[try ways.find(way)].letter
+}
+
+// How long the trips that go the usual way take to reach each of its stops.
+fn rides_along(usual: [Text], timetable: Timetable, place: Place) -> List<Ride> {
+  var rides = List.filled(usual.size, Ride { least: Int.max_value(), most: 0 })
+  for route in timetable.routes {
+    at = route.stops.size - usual.size - 1
+    if not leaves(route, at, place) or not route.stops.ends_with(usual) { continue }
+    for trip in route.trips {
+      for i, edit ride in rides {
+        minutes = trip.times[at + 1 + i] - trip.times[at]
+        ride = Ride { least: min(ride.least, minutes), most: max(ride.most, minutes) }
+      }
+    }
+  }
+
+  rides
+}
