@@ -1,0 +1,71 @@
+// Cuts pasted text into lines, cells and words, which remember where they were so that a mistake
+// can be pointed at.
+import unicode
+
+// `line` counts from 1, and `start` is an offset in that line's bytes.
+pub data Piece { text: Text, line: Size, start: Size }
+
+// A mistake of omission has no piece to point at.
+pub data Mistake { piece: Piece?, message: Text }
+
+const no_break_space = "\u{a0}"
+
+// Commas aren't here, since many Czech stops have one in their name.
+const cell_separators: List<Text> = ["\t", ";", "->", ">", "→", "  "]
+const word_separators: List<Text> = ["\t", ";", ",", " ", no_break_space]
+
+// The lines that say something. A # begins a remark.
+pub fn lines_of(text: Str) -> List<Piece> {
+  var lines = List<Piece>()
+  for index, line in text.lines() {
+    piece = Piece { text: line.cut('#').0, line: index + 1, start: 0 }.trimmed()
+    if not piece.words().is_empty() { lines.push(piece) }
+  }
+
+  lines
+}
+
+pub fn Piece.end(self) -> Size { @start + @text.size }
+
+pub fn Piece.cells(self) -> List<Piece> {
+  @split(cell_separators).filter(cell => not cell.text.is_empty())
+}
+
+pub fn Piece.words(self) -> List<Piece> {
+  @split(word_separators).filter(word => not word.text.is_empty())
+}
+
+// The trimmed parts between the separators, including the empty ones.
+pub fn Piece.split(self, separators: [Text]) -> List<Piece> {
+  var parts = List<Piece>(), from = 0, at = 0
+  while at < @text.size {
+    if separators.first_where(it => @text.bytes[at..].starts_with(it.bytes)) is some(separator) {
+      parts.push(@part(from, at).trimmed())
+      at += separator.size
+      from = at
+    } else {
+      at += 1
+    }
+  }
+
+  parts.push(@part(from, at).trimmed())
+  parts
+}
+
+// What comes after one of its own parts.
+pub fn Piece.after(self, part: Piece) -> Piece { @part(part.end() - @start, @text.size).trimmed() }
+
+// Word processors put a no-break space in a name such as "U Pošty", where nobody can see it.
+pub fn Piece.name(self) -> Text { @text.replace(no_break_space, " ") }
+
+pub fn Piece.mistake(self, message: Str) -> Mistake { Mistake { piece: self, message } }
+
+fn Piece.part(self, from: Int, to: Int) -> Piece {
+  text = @text.slice(from, to) else panic("a piece is only cut between characters")
+  Piece { text, line: @line, start: @start + from }
+}
+
+fn Piece.trimmed(self) -> Piece {
+  text = unicode.trim(@text)
+  Piece { text, line: @line, start: @start + (@text.find_bytes(text) else 0) }
+}

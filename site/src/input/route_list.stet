@@ -1,0 +1,127 @@
+// Reads the route variants, which look like this:
+//
+//     Depot: Vozovna
+//     Direction: Lesná
+//     A: Nádraží > Divadlo > Nemocnice > Lesná
+//     AV: Nádraží ... Nemocnice > Vozovna
+import text_search
+import ../rules/clock
+import ./day_words
+import ./pieces { Mistake, Piece }
+
+pub data Variant { code: Text, direction: Text, stops: List<Text> }
+
+pub data RouteList {
+  variants: List<Variant> = [],
+  depots: List<Text> = [],
+  mistakes: List<Mistake> = [],
+}
+
+pub fn RouteList.calls_at(self, stop: Str) -> Bool { @variants.any(it => it.stops.has(stop)) }
+
+pub fn read(text: Str) -> RouteList {
+  var list = RouteList {}, direction: Text? = none, depots = List<Piece>()
+  for line in pieces.lines_of(text) {
+    label = line.split([":", "\t", ";"])[0]
+    rest = after_label(line, label)
+    match text_search.fold(label.text) {
+      "depot" | "vozovna" => depots.append(rest.cells())
+      "direction" | "smer" => direction = rest.name()
+      else => list.add(label, rest, direction) catch mistake { list.mistakes.push(mistake) }
+    }
+  }
+
+  for depot in depots {
+    if list.calls_at(depot.name()) {
+      list.depots.push(depot.name())
+    } else if list.mistakes.is_empty() {
+      list.mistakes.push(list.unknown_stop(depot))
+    }
+  }
+
+  list
+}
+
+fn after_label(line: Piece, label: Piece) -> Piece {
+  rest = line.after(label)
+  separators = rest.text.size - rest.text.trim_start_chars(ascii_set(":;\t ")).size
+  rest.after(Piece { ..rest, text: rest.text.first_bytes(separators) })
+}
+
+pub fn RouteList.unknown_stop(self, stop: Piece) -> Mistake {
+  stops = @variants.flat_map(variant => variant.stops)
+  hint = match stops.first_where(it => text_search.fold(it) == text_search.fold(stop.name())) {
+    some(similar) => " Did you mean “{similar}”?"
+    none => ""
+  }
+
+  stop.mistake("No route calls at “{stop.name()}”.{hint}")
+}
+
+fn RouteList.add(edit self, code: Piece, stop_list: Piece, heading: Text?) {
+  if code.words().size != 1 or code.words()[0] != code or stop_list.text.is_empty() {
+    fail code.mistake(
+      "Begin with a one-word code and a colon, as in “A: Nádraží > Divadlo” or “Direction: Lesná”."
+    )
+  }
+
+  if day_words.is_day_word(code.text) or clock.parse(code.text) is not none {
+    fail code.mistake(
+      "“{code.text}” would be read as a day or a time. Give the route another code."
+    )
+  }
+
+  if @variants.any(variant => variant.code == code.text) {
+    fail code.mistake("There's already a route {code.text}.")
+  }
+
+  direction = heading else ""
+  if direction.is_empty() {
+    fail code.mistake("Put a line such as “Direction: Lesná” above route {code.text}.")
+  }
+
+  stops = @read_stops(stop_list, direction)
+  if stops.size < 2 {
+    fail stop_list.mistake("A route needs at least two stops, with > between them.")
+  }
+
+  @variants.push(Variant { code: code.text, direction, stops })
+}
+
+fn RouteList.read_stops(self, stop_list: Piece, direction: Str) -> List<Text> {
+  var stops = List<Text>(), has_gap = false
+  for cell in stop_list.cells() {
+    for i, stop in cell.split(["...", "…"]) {
+      if i > 0 { has_gap = true }
+      if stop.text.is_empty() { continue }
+      if has_gap {
+        from = stops.last() else fail cell.mistake("Name a stop before the dots.")
+        between = @stops_between(from, stop.name(), direction) else fail stop.mistake(
+          "No route above links “{from}” with “{stop.name()}”, so the dots can't be filled in."
+        )
+        stops.append(between)
+      }
+
+      if stops.last() == stop.name() { fail stop.mistake("“{stop.name()}” comes twice in a row.") }
+      stops.push(stop.name())
+      has_gap = false
+    }
+  }
+
+  if has_gap { fail stop_list.mistake("Name a stop after the dots.") }
+  stops
+}
+
+// Dots follow the first earlier route of the same direction that links the two stops, or else the
+// first of another direction, backward.
+fn RouteList.stops_between(self, from: Str, to: Str, direction: Str) -> List<Text>? {
+  same_way = @variants.filter(it => it.direction == direction).map(it => it.stops)
+  other_way = @variants.filter(it => it.direction != direction).map(it => it.stops.reversed())
+  for stops in same_way + other_way {
+    start = stops.find_where(stop => stop == from) else continue
+    count = stops[start + 1..].find_where(stop => stop == to) else continue
+    return stops[start + 1..start + 1 + count].list()
+  }
+
+  none
+}

@@ -1,0 +1,48 @@
+fn summary(text: Str) -> List<Text> {
+  list = read(text)
+  list.variants.map(it => "{it.direction}/{it.code}: {it.stops.join("|")}")
+    + list.mistakes.map(it => "line {it.piece?.line else 0}: {it.message}")
+}
+
+const main_route = "Direction: North\nA: P > Q > R > S\n"
+
+test "dots are filled in from the main route, or backward from the other direction's" {
+  expect summary(main_route + "B: Q ... S > T\nDirection: South\nC: S … P\nD: R > ... > P") == [
+    "North/A: P|Q|R|S",
+    "North/B: Q|R|S|T",
+    "South/C: S|R|Q|P",
+    "South/D: R|Q|P",
+  ]
+}
+
+test "a route can be pasted from a spreadsheet" {
+  expect summary("Směr\tLesná\n1\tLíšeň, hřbitov\tU\u{a0}Pošty\t\t")
+    == ["Lesná/1: Líšeň, hřbitov|U Pošty"]
+}
+
+test "a depot may be named before its routes, but one has to call there" {
+  expect read("Depot: S\n" + main_route).depots == ["S"]
+  expect summary("Depot: š\n" + main_route)[1] == "line 1: No route calls at “š”. Did you mean “S”?"
+}
+
+test "a route with a mistake is explained, and left out" {
+  (line, message) = each(
+    ("A: P > Q", "There's already a route A."),
+    ("B: P", "A route needs at least two stops, with > between them."),
+    ("B: P > P", "“P” comes twice in a row."),
+    ("B: ... Q", "Name a stop before the dots."),
+    ("B: P > Q ...", "Name a stop after the dots."),
+    ("B: R ... P", "No route above links “R” with “P”, so the dots can't be filled in."),
+    ("So: P > Q", "“So” would be read as a day or a time. Give the route another code."),
+    (
+      "P > Q",
+      "Begin with a one-word code and a colon, as in “A: Nádraží > Divadlo” or “Direction: Lesná”.",
+    ),
+  )
+
+  expect summary(main_route + line) == ["North/A: P|Q|R|S", "line 3: {message}"]
+}
+
+test "a route needs a direction" {
+  expect summary("A: P > Q") == ["line 1: Put a line such as “Direction: Lesná” above route A."]
+}
