@@ -1,0 +1,112 @@
+// Reads the running times. A heading has the day types and the time at which each band begins, and
+// a row has two stops and the minutes between them in each band:
+//
+//     Workdays            4:00  6:30  8:30
+//     Nádraží > Divadlo   2     3     2
+import ../rules/clock { DayStart, Time }
+import ../rules/timetable { Band, Day, Leg }
+import ./day_words { plural, take_days }
+import ./pieces { Mistake, Piece }
+import ./route_list { RouteList }
+
+pub type RunningTimes {
+  legs: Map<(Text, Text, Day), Leg> = Map(),
+  pub readonly mistakes: List<Mistake> = [],
+}
+
+data Heading { days: List<Day>, starts: List<Time> }
+
+// A ride that isn't listed takes as long as the same one in the other direction.
+pub fn RunningTimes.leg(self, from: Text, to: Text, day: Day) -> Leg? {
+  if @legs.get((from, to, day)) is some(leg) { return leg }
+  @legs.get((to, from, day))
+}
+
+pub fn read(text: Str, routes: RouteList, day_start: DayStart) -> RunningTimes {
+  var table = RunningTimes {}
+  var heading: Heading? = Heading { days: Day.all.list(), starts: [0] }
+  for line in pieces.lines_of(text) {
+    if is_heading(line, routes) {
+      heading = read_heading(line, day_start) catch mistake {
+        table.mistakes.push(mistake)
+        none
+      }
+    } else if heading is some(known) {
+      table.add_row(line, known, routes) catch mistake { table.mistakes.push(mistake) }
+    }
+  }
+
+  table
+}
+
+fn is_heading(line: Piece, routes: RouteList) -> Bool {
+  if line.cells().first() is some(first) and routes.calls_at(first.name()) { return false }
+  (_, rest) = take_days(line.words())
+  rest.is_empty() or rest.any(word => clock.parse(word.text) is not none)
+}
+
+fn read_heading(line: Piece, day_start: DayStart) -> Heading {
+  (days, rest) = take_days(line.words())
+  var starts = List<Time>()
+  for word in rest {
+    written =
+      clock.parse(word.text) else fail word.mistake("“{word.text}” isn't a day type or a time.")
+
+    // The first band begins with the service day, even if it's headed 0:00.
+    start = if starts.is_empty() and written < day_start * 60 {
+      0
+    } else {
+      clock.in_service_day(written, day_start)
+    }
+
+    if starts.last() is some(previous) and start <= previous {
+      fail word.mistake("The bands have to be in order, in a day that begins at {day_start}:00.")
+    }
+
+    starts.push(start)
+  }
+
+  if starts.is_empty() { starts.push(0) }
+  Heading { days: if days.is_empty() { Day.all.list() } else { days }, starts }
+}
+
+fn RunningTimes.add_row(edit self, line: Piece, heading: Heading, routes: RouteList) {
+  [from, to, _, ..] = line.cells() else fail line.mistake(
+    "Write two stops and then the minutes, with two spaces, a tab or a semicolon before those."
+  )
+
+  for stop in [from, to] {
+    if not routes.calls_at(stop.name()) { fail routes.unknown_stop(stop) }
+  }
+
+  leg = read_leg(line.after(to), heading.starts)
+  for day in heading.days {
+    key = (from.name(), to.name(), day)
+    if @legs.has(key) {
+      fail line.mistake("This ride already has running times for {plural(day)}.")
+    }
+
+    @legs[key] = leg
+  }
+}
+
+fn read_leg(figures: Piece, starts: [Time]) -> Leg {
+  // A comma doesn't separate these, or the Czech 1,5 would pass for two bands.
+  words = figures.split(["\t", ";", " "]).filter(word => not word.text.is_empty())
+  if words.size != 1 and words.size != starts.size {
+    fail figures.mistake(
+      "The heading has {starts.size.with_noun("band", "bands")}, and this row has {words.size.with_noun("figure", "figures")}. Give one for each band, or one for the whole day."
+    )
+  }
+
+  var bands = List<Band>()
+  for i, word in words {
+    minutes = read_minutes(word.text)
+      else fail word.mistake("“{word.text}” isn't a running time in whole minutes.")
+    bands.push(Band { from: starts[i], minutes })
+  }
+
+  Leg { bands }
+}
+
+fn read_minutes(text: Str) -> Time? { Time.of(try text.parse_digits(10)) }

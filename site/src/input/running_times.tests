@@ -1,0 +1,48 @@
+fn table_of(text: Str) -> RunningTimes {
+  read(text, route_list.read("Direction: North\nA: P > Q > Sobota"), 3)
+}
+
+fn minutes(table: RunningTimes, from: Str, to: Str, day: Day, time: Str) -> Int? {
+  (try table.leg(from, to, day)).minutes_at(try clock.parse(time))
+}
+
+test "each day type has its own bands, which may run past midnight" {
+  table = table_of("Workdays\t\t0:00\t6:30\t0:30\nP\tQ\t2\t4\t1\nWeekend\nP > Q  3")
+  expect table.mistakes.is_empty()
+  expect ["6:29", "6:30", "24:29", "24:30"].map(
+    time => minutes(table, "P", "Q", :school_holiday, time) else 0
+  ) == [2, 4, 4, 1]
+  expect minutes(table, "P", "Q", :sunday, "6:30") == 3
+}
+
+test "the way back takes as long, unless it has its own row" {
+  table = table_of("P > Q  2\nQ > Sobota  3\nSobota > Q  5")
+  expect minutes(table, "Q", "P", :sunday, "6:00") == 2
+  expect minutes(table, "Q", "Sobota", :sunday, "6:00") == 3
+  expect minutes(table, "Sobota", "Q", :sunday, "6:00") == 5
+  expect minutes(table, "P", "Sobota", :sunday, "6:00") is none
+}
+
+test "a mistake is explained once, and its word is pointed at" {
+  (text, word, message) = each(
+    ("Workdys 4:00 6:00\nP > Q  1 2", "Workdys", "“Workdys” isn't a day type or a time."),
+    ("4:00 9:00 6:00", "6:00", "The bands have to be in order, in a day that begins at 3:00."),
+    ("P > q  2", "q", "No route calls at “q”. Did you mean “Q”?"),
+    ("4:00 6:00\nP > Q  1,5", "1,5", "“1,5” isn't a running time in whole minutes."),
+    ("P > Q  -1", "-1", "“-1” isn't a running time in whole minutes."),
+    ("P > Q  2\nSunday\nP > Q  3", "P > Q  3", "This ride already has running times for Sundays."),
+    (
+      "P > Q 2",
+      "P > Q 2",
+      "Write two stops and then the minutes, with two spaces, a tab or a semicolon before those.",
+    ),
+    (
+      "4:00 6:00 9:00\nP > Q  1 2",
+      "1 2",
+      "The heading has 3 bands, and this row has 2 figures. Give one for each band, or one for the whole day.",
+    ),
+  )
+
+  expect table_of(text).mistakes.map(it => "{it.piece?.text else ""}|{it.message}")
+    == ["{word}|{message}"]
+}
