@@ -1,0 +1,134 @@
+// Reads the start times. A line of day types is a heading for the lines below it, and a line of
+// trips may have day types of its own instead:
+//
+//     Workdays
+//     A   4:35  4:55  5:10-7:50 every 10
+//     B   7:25  school days
+import text_search
+import ../rules/clock { DayStart, Time }
+import ../rules/timetable { Day }
+import ./day_words { plural, take_days }
+import ./pieces { Mistake, Piece }
+
+pub data Start { code: Text, day: Day, time: Time }
+
+// Each start is kept with the word that gave it.
+pub data TripList { starts: Map<Start, Piece> = Map(), mistakes: List<Mistake> = [] }
+
+pub fn read(text: Str, codes: [Text], day_start: DayStart) -> TripList {
+  var list = TripList {}, heading: List<Day>? = none
+  for line in pieces.lines_of(text) {
+    (days, rest) = take_days(line.words())
+    if rest.is_empty() {
+      heading = days
+    } else if rest.all(word => code_in(word, codes) is none and not is_numeric(word)) {
+      list.mistakes.push(rest[0].mistake("“{rest[0].text}” isn't a day type or a route."))
+
+      // The trips below a misspelled heading mustn't be taken for those of the heading before it.
+      heading = some([])
+    } else {
+      days_run = if days.is_empty() { heading } else { days }
+      list.add_line(rest, days_run, codes, day_start) catch mistake { list.mistakes.push(mistake) }
+    }
+  }
+
+  list
+}
+
+fn code_in(word: Piece, codes: [Text]) -> read Text? {
+  codes.first_where(code => code == word.text.trim_suffix(":"))
+}
+
+fn is_numeric(word: Piece) -> Bool { word.text.bytes.first() is some(first) and first.is_digit() }
+
+fn TripList.add_line(
+  edit self,
+  words: [Piece],
+  days: List<Day>?,
+  codes: [Text],
+  day_start: DayStart,
+) {
+  (code, rest) = take_code(words, codes)
+  days_run =
+    days else fail words[0].mistake("Put a day type, such as “Workdays”, on or above this line.")
+  for (time, word) in read_times(rest, day_start) {
+    for day in days_run {
+      start = Start { code, day, time }
+      if @starts.get(start) is some(earlier) {
+        fail word.mistake(
+          "Line {earlier.line} already has the {clock.show(time)} trip of route {code} on {plural(day)}."
+        )
+      }
+
+      @starts[start] = word
+    }
+  }
+}
+
+// The route's code comes before the times or after them.
+fn take_code(words: [Piece], codes: [Text]) -> (Text, List<Piece>) {
+  (first, last) = (words[0], words[words.size - 1])
+  if code_in(first, codes) is some(code) {
+    if words.size == 1 {
+      fail first.mistake("Give the start times of route {code} on its line.")
+    }
+
+    return (code, words[1..].list())
+  }
+
+  if is_time(first) and code_in(last, codes) is some(code) and not is_every(words[words.size - 2]) {
+    return (code, words[..words.size - 1].list())
+  }
+
+  if is_time(first) {
+    fail first.mistake("Say which route this is. The routes are {codes.join(", ")}.")
+  }
+
+  fail first.mistake("There's no route {first.text}. The routes are {codes.join(", ")}.")
+}
+
+fn ends_of(word: Piece) -> List<Piece> { word.split(["-", "–"]) }
+
+fn is_time(word: Piece) -> Bool { clock.parse(ends_of(word)[0].text) is not none }
+
+fn is_every(word: Piece) -> Bool { text_search.fold(word.text) is "every" | "po" }
+
+fn read_times(words: [Piece], day_start: DayStart) -> List<(Time, Piece)> {
+  var times = List<(Time, Piece)>(), at = 0
+  while at < words.size {
+    word = words[at]
+    if ends_of(word) is [first, last] and is_time(word) {
+      for time in read_series(first, last, words[at + 1..], day_start) { times.push((time, word)) }
+      at += 3
+    } else {
+      times.push((read_time(word, day_start), word))
+      at += 1
+    }
+  }
+
+  times
+}
+
+fn read_time(word: Piece, day_start: DayStart) -> Time {
+  written = clock.parse(word.text)
+    else fail word.mistake("“{word.text}” isn't a time, such as 6:05 or “6:00-8:00 every 10”.")
+  clock.in_service_day(written, day_start)
+}
+
+// A series such as "6:00-8:00 every 10" includes its end, if the interval lands on it.
+fn read_series(first: Piece, last: Piece, following: [Piece], day_start: DayStart) -> List<Time> {
+  (from, to) = (read_time(first, day_start), read_time(last, day_start))
+  if to < from {
+    fail last.mistake("This series ends before it starts, in a day that begins at {day_start}:00.")
+  }
+
+  interval = read_interval(following)
+    else fail last.mistake("Say how often in minutes, as in “{first.text}-{last.text} every 10”.")
+  List.filled_by((to - from) / interval + 1, i => from + i * interval)
+}
+
+fn read_interval(words: [Piece]) -> Int? {
+  [word, figure, ..] = words else return none
+  minutes = try figure.text.parse_digits(10)
+  if is_every(word) and minutes > 0 { minutes } else { none }
+}

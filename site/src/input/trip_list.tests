@@ -1,0 +1,52 @@
+// The starts on one day, in the order in which they were written, and then the mistakes.
+fn starts_on(day: Day, text: Str) -> List<Text> {
+  list = read(text, ["A", "B", "10"], 3)
+  list.starts.keys()
+      .filter(it => it.day == day)
+      .map(it => "{it.code} {clock.show_in_full(it.time)}")
+    + list.mistakes.map(it => "{it.piece?.text else ""}|{it.message}")
+}
+
+test "a line's own days don't carry on to the next" {
+  text = "Workdays\nB 7:25 school days\nA: 8:00, 8.30\nSunday\nA 9:00"
+  expect starts_on(:school_day, text) == ["B 7:25", "A 8:00", "A 8:30"]
+  expect starts_on(:school_holiday, text) == ["A 8:00", "A 8:30"]
+  expect starts_on(:saturday, text).is_empty()
+  expect starts_on(:sunday, text) == ["A 9:00"]
+}
+
+test "rows from a spreadsheet have one trip each" {
+  expect starts_on(:saturday, "So\t05:10:00\tA\nSo\t10\t05:20:00") == ["A 5:10", "10 5:20"]
+}
+
+test "a series runs through midnight, and stops at its end" {
+  expect starts_on(:sunday, "Daily A 23:30–0:30 every 30 6:00-6:45 po 20") == [
+    "A 23:30",
+    "A 0:00 (after midnight)",
+    "A 0:30 (after midnight)",
+    "A 6:00",
+    "A 6:20",
+    "A 6:40",
+  ]
+}
+
+test "a mistake is explained, and its word is pointed at" {
+  (text, mistake) = each(
+    ("A 6:00", "A|Put a day type, such as “Workdays”, on or above this line."),
+    ("Saturday\nSundy\nA 6:00\nA 6:00", "Sundy|“Sundy” isn't a day type or a route."),
+    ("Daily C 6:00", "C|There's no route C. The routes are A, B, 10."),
+    ("Daily 6:00", "6:00|Say which route this is. The routes are A, B, 10."),
+    ("Daily 6:00-7:00 every 10", "6:00-7:00|Say which route this is. The routes are A, B, 10."),
+    ("Daily A", "A|Give the start times of route A on its line."),
+    ("Daily A 6:00 6:75", "6:75|“6:75” isn't a time, such as 6:05 or “6:00-8:00 every 10”."),
+    ("Daily A 6:00-7:00", "7:00|Say how often in minutes, as in “6:00-7:00 every 10”."),
+    ("Daily A 6:00-7:00 every 0", "7:00|Say how often in minutes, as in “6:00-7:00 every 10”."),
+    (
+      "Daily A 2:00-4:00 every 5",
+      "4:00|This series ends before it starts, in a day that begins at 3:00.",
+    ),
+    ("Sunday\nA 0:10\nA 24:10", "24:10|Line 2 already has the 0:10 trip of route A on Sundays."),
+  )
+
+  expect starts_on(:saturday, text) == [mistake]
+}
