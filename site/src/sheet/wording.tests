@@ -1,0 +1,71 @@
+import ../rules/fixtures { north, stops }
+
+fn sentence(language: Language, way: List<Text>, usual: List<Text>) -> Text {
+  notes = footnotes.footnotes_for([way], usual)
+  language.footnote(notes[0], Poster {
+    place: north("A"),
+    earlier: [],
+    usual,
+    rides: [],
+    depots: ["Depot"],
+    columns: [],
+    footnotes: notes,
+  })
+}
+
+test "each kind of footnote, in both languages" {
+  (way, english, czech) = each(
+    ("B C", "Goes only as far as C.", "Jede jen do zastávky C."),
+    (
+      "B Depot",
+      "Depot journey. After B, goes straight to Depot, and ends there.",
+      "Jede do vozovny. Ze zastávky B jede přímo do zastávky Depot, kde končí.",
+    ),
+    (
+      "X Y Z",
+      "From here, goes via X – Y to Z, and ends there.",
+      "Odtud jede přes zastávky X – Y do zastávky Z, kde končí.",
+    ),
+    (
+      "B X D E",
+      "After B, goes via X to D, then as usual. Doesn't call at C.",
+      "Ze zastávky B jede přes zastávku X do zastávky D a dál po své trase. Vynechá zastávku C.",
+    ),
+    (
+      "B E",
+      "After B, goes straight to E. Doesn't call at C – D.",
+      "Ze zastávky B jede přímo do zastávky E. Vynechá zastávky C – D.",
+    ),
+  )
+
+  expect sentence(:english, stops(way), stops("B C D E")) == english
+  expect sentence(:czech, stops(way), stops("B C D E")) == czech
+}
+
+test "a stop that's passed twice is told apart" {
+  expect sentence(:english, stops("B C B"), stops("B C B D")) == "Goes only as far as B (visit 2)."
+}
+
+test "no two ways get the same words, even on a route with loops" {
+  language = each(Language.czech, Language.english)
+  usual = stops(each("P", "P Q R", "P Q P R", "P Q R Q P"))
+  var ways: List<List<Text>> = [[]], said = Set<Text>()
+  for _ in 0..5 {
+    ways = ways.flat_map(way => stops("P Q R X").map(stop => way + [stop]))
+    for way in ways {
+      if way != usual { expect said.add(sentence(language, way, usual)) }
+    }
+  }
+}
+
+test "days that share a column are named together" {
+  english = Language.english
+  expect english.days(Day.all) == "Every day"
+  expect english.days([:school_day, :school_holiday]) == "Workdays"
+  expect english.days([:school_day, :saturday]) == "School days + Saturdays"
+  expect english.days([:school_holiday, :sunday])
+    == "Workdays in school holidays + Sundays and public holidays"
+  expect Language.czech.days([:saturday, :sunday]) == "Soboty, neděle a svátky"
+}
+
+expect hours(Row { first_hour: 24, last_hour: 25, entries: [] }) == "0–1"
