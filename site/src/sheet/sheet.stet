@@ -1,0 +1,110 @@
+// Draws one poster. The screen and the printer get the same drawing, at different sizes.
+import icons { Icon }
+import time
+import ../rules/hours { Row }
+import ../rules/poster { Column, Poster }
+import ./fit { fit }
+import ./heading { Heading }
+import ./wording { Language }
+
+pub view Sheet(poster: Poster, heading: Heading, valid_from: time.Date?) {
+  live language = heading.language
+  live notes =
+    poster.footnotes.map(note => (note.letter, @language.footnote(note, poster))).sorted()
+  live layout = fit(poster, @notes.map(note => note.1))
+
+  <article
+    class="sheet"
+    lang={@language.tag}
+    aria-label="{poster.place.stop}, {poster.place.direction}"
+  >
+    <div class="paper">
+      <header>
+        <p class="line-number"><Icon name={icons.bus_front}/>{heading.number}</p>
+        <h2 class="stop-name">{poster.place.stop}</h2>
+        <p class="destination">
+          <small>{@language.say(:towards)}</small>
+          <strong>{poster.destination()}</strong>
+        </p>
+      </header>
+      <div class="stops" style.--size={@layout.stop_size}>
+        <p class="caption">{@language.say(:ride_minutes)}</p>
+        <Stops poster={poster} language={@language}/>
+      </div>
+      <div class="days">
+        for i, column in poster.columns key i {
+          <DayColumn
+            column={column}
+            language={@language}
+            width={@layout.widths[i]}
+            type_size={@layout.type_size}
+          />
+        }
+      </div>
+      <dl class="notes">
+        for (letter, meaning) in @notes key letter {
+          <div><dt>{letter}</dt><dd>{meaning}</dd></div>
+        }
+      </dl>
+      <footer>
+        if valid_from is some(day) {
+          <strong class="valid-from">"{@language.say(:valid_from)} {@language.date(day)}"</strong>
+        }
+        <span class="key">{@language.key(poster)}</span>
+        <span class="operator">{heading.operator}</span>
+      </footer>
+    </div>
+  </article>
+}
+
+view Stops(poster: Poster, language: Language) {
+  <ol>
+    for i, stop in poster.earlier key i { <li class="passed"><span>{stop}</span></li> }
+    <li class="here"><span>{poster.place.stop}</span></li>
+    for i, stop in poster.usual key i {
+      <li class="ahead">
+        <b>{wording.ride(poster.rides[i])}</b>
+        <span>
+          {stop}
+          if poster.depots.has(stop) { <small>" ({language.say(:depot)})"</small> }
+        </span>
+      </li>
+    }
+  </ol>
+}
+
+view DayColumn(column: Column, language: Language, width: F64, type_size: F64) {
+  live first_at_night = column.rows.find_where(row => row.is_after_midnight())
+
+  <section
+    class="day"
+    class.restful={not column.days.has(:school_day) and not column.days.has(:school_holiday)}
+    style.flex-grow="{width}"
+  >
+    <h3>{language.days(column.days)}</h3>
+    <div class="hours" style.--size={type_size}>
+      if column.rows.is_empty() { <p class="no-service">{language.say(:no_service)}</p> }
+      for i, row in column.rows key i {
+        if @first_at_night == i {
+          <p class="midnight"><Icon name={icons.moon}/>{language.say(:after_midnight)}</p>
+        }
+        <HourRow row={row}/>
+      }
+    </div>
+  </section>
+}
+
+view HourRow(row: Row) {
+  <p class="hour">
+    <b>{wording.hours(row)}</b>
+    <span class="minutes">
+      for i, entry in row.entries key i {
+        " "
+        <span class="entry">
+          {entry.minute.zero_pad(2)}
+          if entry.letter is some(letter) { <sup>{letter}</sup> }
+        </span>
+      }
+    </span>
+  </p>
+}
