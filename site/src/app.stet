@@ -1,20 +1,14 @@
-import ./example/example
-import ./rules/stages
-import ./sheet/heading { Heading }
-import ./sheet/sheet { Sheet }
+import icons { Icon }
+import site
+import ./screens/timetable_screen { TimetableScreen }
 
-live posters = stages.all_posters(example.current().read().timetable)
+const config = site.Config { base: "./" }
 
 view Page() {
-  <main>
-    <Sheet
-      poster={@posters[1]}
-      heading={Heading {
-        number: "7",
-        operator: "Dopravní podnik města Lipová",
-        language: :english,
-      }}
-      valid_from={none}
-    />
-  </main>
+  <div class="app">
+    <header class="bar">
+      <h1><Icon name={icons.bus_front}/>"Trips to Stop Posters"</h1>
+    </header>
+    <main><TimetableScreen/></main>
+  </div>
 }

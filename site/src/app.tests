@@ -1,10 +1,10 @@
 import test_tabs { css, open_tab }
 
-test "the example's second stop is drawn" with test_tabs {
+with test_tabs
+
+test "the first visit shows a poster of the example" {
   tab = open_tab("/")
-  expect tab.texts(css(".stop-name")) == ["Pivovar"]
-  expect tab.texts(css(".day h3"))
-    == ["School days", "Workdays in school holidays", "Saturdays, Sundays and public holidays"]
-  expect tab.texts(css(".day:nth-child(3) .hour"))
-    == ["5–7 07 37", "8–19 02 22 42", "20–22 07 37", "23 07 54V", "0 27V"]
+  expect tab.texts(css(".preview .stop-name")) == ["Hlavní nádraží"]
+  expect tab.texts(css(".preview .day:nth-child(3) .hour"))
+    == ["5–7 05 35", "8–19 00 20 40", "20–22 05 35", "23 05 52V", "0 25V"]
 }

@@ -1,7 +1,7 @@
 import ../rules/stages
 
 test "the example reads without a mistake, and has 12 posters in each direction" {
-  reading = current().read()
+  reading = line().source.read()
   expect reading.mistakes.is_empty()
   posters = stages.all_posters(reading.timetable)
   expect posters.size == 24

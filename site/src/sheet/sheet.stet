@@ -64,6 +64,7 @@ view Stops(poster: Poster, language: Language) {
     for i, stop in poster.usual key i {
       <li class="ahead">
         <b>{wording.ride(poster.rides[i])}</b>
+        " "
         <span>
           {stop}
           if poster.depots.has(stop) { <small>" ({language.say(:depot)})"</small> }

@@ -1,0 +1,50 @@
+import ../input/source { Part }
+
+pub view Help(part: Part) {
+  <details class="help">
+    <summary>"How to write {part.title.lower_ascii()}"</summary>
+    match part {
+      :trips => <TripsHelp/>
+      :routes => <RoutesHelp/>
+      :running_times => <RunningTimesHelp/>
+    }
+    <p class="muted">"Cells from a spreadsheet can be pasted as they are. A # begins a remark."</p>
+  </details>
+}
+
+view Tip(code: Str, children: view()) {
+  <div><dt><code>{code}</code></dt><dd>children()</dd></div>
+}
+
+view TripsHelp() {
+  <dl>
+    <Tip code="Workdays">
+      "A heading for the trips below: Workdays, School days, School holidays, Saturday, Sunday, Weekend or Daily. PD, So and Ne work too."
+    </Tip>
+    <Tip code="A 4:35 5:05">"A route, and when its trips leave their first stop."</Tip>
+    <Tip code="A 6:00-8:00 every 10">"A series, which includes 8:00."</Tip>
+    <Tip code="A 7:25 school days">"Days for this line alone."</Tip>
+    <Tip code="A 0:25">"A night run at the end of its day, just as 24:25 is."</Tip>
+  </dl>
+}
+
+view RoutesHelp() {
+  <dl>
+    <Tip code="Direction: Lesná">"A heading for the routes below. List the main route first."</Tip>
+    <Tip code="A: Nádraží > Lesná">"A code of your choice, and each stop in order."</Tip>
+    <Tip code="B: Nádraží ... Divadlo">
+      "Dots fill in the stops from a route above, backward if it's in the other direction."
+    </Tip>
+    <Tip code="Depot: Vozovna">"A trip that ends at this stop is a depot journey."</Tip>
+  </dl>
+}
+
+view RunningTimesHelp() {
+  <dl>
+    <Tip code="Workdays 4:00 6:30">"Day types, and when each band of the day begins."</Tip>
+    <Tip code="Nádraží > Divadlo; 2 3">
+      "Minutes for each band, or one figure for all day. The band is the one in which the trolleybus leaves the first of the two stops."
+    </Tip>
+    <Tip code="Divadlo > Nádraží; 4">"Only needed if the way back takes a different time."</Tip>
+  </dl>
+}

@@ -1,0 +1,56 @@
+// The chosen poster, and the controls that choose it.
+import icons { Icon }
+import ../rules/lists { distinct }
+import ../rules/poster { Poster }
+import ../sheet/sheet { Sheet }
+import ../state/desk
+
+pub view PosterPicker() {
+  live directions = distinct(desk.posters.map(poster => poster.place.direction))
+
+  <div class="picker">
+    <button
+      class="icon"
+      aria-label="Previous poster"
+      disabled={desk.poster_at == 0}
+      on.click={desk.choose_poster(desk.poster_at - 1)}
+    >
+      <Icon name={icons.chevron_left}/>
+    </button>
+    <select aria-label="Poster" value={desk.poster_at} on.change={desk.choose_poster(value)}>
+      for direction in @directions {
+        <optgroup label="Direction {direction}">
+          for at, poster in desk.posters if poster.place.direction == direction key at {
+            <option value="{at}">"{poster.place.stop} → {direction}"</option>
+          }
+        </optgroup>
+      }
+    </select>
+    <button
+      class="icon"
+      aria-label="Next poster"
+      disabled={desk.poster_at + 1 >= desk.posters.size}
+      on.click={desk.choose_poster(desk.poster_at + 1)}
+    >
+      <Icon name={icons.chevron_right}/>
+    </button>
+    <span class="muted count">"{desk.poster_at + 1} of {desk.posters.size}"</span>
+  </div>
+}
+
+pub view Preview(poster: Poster) {
+  <div class="preview" class.incomplete={not desk.mistakes.is_empty()}>
+    <Sheet poster={poster} heading={desk.line.heading} valid_from={desk.line.valid_from}/>
+    if not desk.mistakes.is_empty() {
+      <p class="stamp">"Incomplete until the mistakes are mended"</p>
+    }
+  </div>
+}
+
+pub view NoPosters() {
+  <div class="empty">
+    <Icon name={icons.signpost}/>
+    <h2>"No posters yet"</h2>
+    <p>"They appear as soon as a route has its running times and a start time."</p>
+  </div>
+}

@@ -1,0 +1,64 @@
+// What the page tests do again and again.
+import json
+import test_tabs { BrowserTab, css, open_blank_tab }
+import time
+import ./input/source { Source }
+import ./sheet/heading { Heading }
+import ./state/line { Line }
+
+pub fn paste(tab: BrowserTab, part: Str, text: Str) {
+  tab.click(css("[role=tab]", showing: part))
+  tab.type(css("#part-text"), text)
+}
+
+// Short runs end at Dub, and a depot journey leaves the line at Buk.
+pub const small_routes = """
+  Depot: Vozovna
+  Direction: Javor
+  A: Akát > Buk > Dub > Javor
+  S: Akát ... Dub
+  V: Akát > Buk > Vozovna
+  Direction: Akát
+  B: Javor ... Akát
+  """
+
+pub const small_running_times = """
+  Daily  4:00  7:00  8:00
+  Akát > Buk  2 5 2
+  Buk > Dub  3
+  Dub > Javor  4
+  Buk > Vozovna  6
+  """
+
+pub const small_trips = """
+  Workdays
+  A 5:00-9:30 every 30
+  S 9:10
+  V 23:59
+  Weekend
+  A 8:15 9:15
+  Daily B 12:00
+  """
+
+pub fn small_line() -> Line {
+  Line {
+    heading: Heading { number: "4", language: :english },
+    valid_from: time.Date.of(2027, 3, 1),
+    source: Source { routes: small_routes, running_times: small_running_times, trips: small_trips },
+  }
+}
+
+// Opens the page as someone finds it who has already entered this line.
+pub fn open_line(line: Line) -> BrowserTab {
+  tab = open_blank_tab()
+  tab.store(:local, "line", json.encode(line))
+  tab.visit("/")
+  tab
+}
+
+pub fn open_small_line() -> BrowserTab { open_line(small_line()) }
+
+// The titles, rows and footnotes of the poster on the screen, in reading order.
+pub fn poster_text(tab: BrowserTab) -> List<Text> {
+  tab.texts(css(".preview h3, .preview .hours > p, .preview .notes dt, .preview .notes dd"))
+}
