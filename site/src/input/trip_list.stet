@@ -27,7 +27,7 @@ pub fn read(text: Str, codes: [Text], day_start: DayStart) -> TripList {
       // The trips below a misspelled heading mustn't be taken for those of the heading before it.
       heading = some([])
     } else {
-      days_run = if days.is_empty() { heading } else { days }
+      days_run = if days.is_empty() { copy heading } else { days }
       list.add_line(rest, days_run, codes, day_start) catch mistake { list.mistakes.push(mistake) }
     }
   }

@@ -4,12 +4,14 @@ import ../rules/poster { Column, Poster }
 
 const columns_width = 205.0
 const column_gap = 3.0
+const title_width = 36.0
 const stops_width = 66.0
 const stops_height = 140.0
 
 // What's left for rows and footnotes, under the header and the columns' titles.
 const rows_height = 132.0
 
+const least_entries_a_line = 3
 const hour_ems = 3.6
 const entry_ems = 2.1
 const stop_indent_ems = 4.4
@@ -25,19 +27,14 @@ const type_sizes = [7.0, 6.5, 6.0, 5.6, 5.2, 4.8, 4.5, 4.2, 3.9, 3.6, 3.3, 3.0, 
 // An hour is easier to read on one line, which is worth smaller type down to this size.
 const comfortable_size = 3.9
 
+// The columns share out the whole width in proportion to `widths`.
 pub data Fit { type_size: F64, stop_size: F64, widths: List<F64> }
 
 // If even the smallest type is too large, the sheet grows, and prints on two pages.
 pub fn fit(poster: Poster, notes: [Text]) -> Fit {
   note_lines = notes.sum(note => note.char_count().ceil_div(note_line_letters))
   room = rows_height - F64(note_lines) * note_line_height
-  widths = column_widths(poster.columns)
-  fitting = type_sizes.filter(size => fits(poster.columns, widths, size, room))
-  unwrapped = fitting.first_where(size => {
-    size >= comfortable_size and not wraps(poster.columns, widths, size)
-  })
-
-  type_size = unwrapped else (fitting.first() else type_sizes[type_sizes.size - 1])
+  (type_size, widths) = largest_type(poster.columns, room)
   Fit { type_size, stop_size: stop_size(poster), widths }
 }
 
@@ -48,39 +45,46 @@ fn stop_size(poster: Poster) -> F64 {
   min(by_width.clamp(2.4, 4.4), stops_height / F64(stops.size) / line_ems)
 }
 
-// A column's share of the width follows its busiest hour.
-fn column_widths(columns: [Column]) -> List<F64> {
-  wishes = columns.map(column => {
-    hour_ems + entry_ems * F64(busiest_hour(column).clamp(4, 12))
-  })
-
-  room = columns_width - column_gap * F64(columns.size - 1)
-  wishes.map(wish => room * wish / wishes.sum())
-}
-
-fn busiest_hour(column: Column) -> Int { column.rows.map(row => row.entries.size).max() else 0 }
-
-fn entries_a_line(width: F64, size: F64) -> Int {
-  ((width / size - hour_ems) / entry_ems).floor().to_int_clamped(0, 1000)
-}
-
-fn wraps(columns: [Column], widths: [F64], size: F64) -> Bool {
-  for i, column in columns {
-    if busiest_hour(column) > entries_a_line(widths[i], size) { return true }
+// The size of the type, and the least width that each column needs at that size.
+fn largest_type(columns: [Column], height: F64) -> (F64, List<F64>) {
+  for size in type_sizes {
+    if size < comfortable_size { break }
+    widths = columns.map(column => width_for(busiest_hour(column), size))
+    is_short_enough = columns.all(it => height_of(it, busiest_hour(it), size) <= height)
+    if is_short_enough and are_narrow_enough(widths) { return (size, widths) }
   }
 
-  false
-}
-
-fn fits(columns: [Column], widths: [F64], size: F64, room: F64) -> Bool {
-  for i, column in columns {
-    per_line = entries_a_line(widths[i], size)
-    if per_line < 3 { return false }
-    lines = column.rows.sum(row => row.entries.size.ceil_div(per_line))
-    night_lines = if column.rows.any(row => row.is_after_midnight()) { 1 } else { 0 }
-    ems = F64(lines + night_lines) * line_ems + F64(column.rows.size) * row_padding_ems
-    if ems * size > room { return false }
+  for size in type_sizes {
+    widths = columns.filter_map(column => least_width(column, size, height))
+    if widths.size == columns.size and are_narrow_enough(widths) { return (size, widths) }
   }
 
-  true
+  (type_sizes[type_sizes.size - 1], columns.map(column => width_for(busiest_hour(column), 1.0)))
+}
+
+// It's none if the column is too tall even with each hour on one line.
+fn least_width(column: Column, size: F64, height: F64) -> F64? {
+  for per_line in least_entries_a_line..=busiest_hour(column) {
+    if height_of(column, per_line, size) <= height { return width_for(per_line, size) }
+  }
+
+  none
+}
+
+fn busiest_hour(column: Column) -> Int {
+  max(least_entries_a_line, column.rows.map(row => row.entries.size).max() else 0)
+}
+
+fn width_for(entries: Int, size: F64) -> F64 {
+  max(title_width, (hour_ems + entry_ems * F64(entries)) * size + 0.5)
+}
+
+fn are_narrow_enough(widths: [F64]) -> Bool {
+  widths.sum() + column_gap * F64(widths.size - 1) <= columns_width
+}
+
+fn height_of(column: Column, per_line: Int, size: F64) -> F64 {
+  lines = column.rows.sum(row => row.entries.size.ceil_div(per_line))
+  night_lines = if column.rows.any(row => row.is_after_midnight()) { 1 } else { 0 }
+  (F64(lines + night_lines) * line_ems + F64(column.rows.size) * row_padding_ems) * size
 }
