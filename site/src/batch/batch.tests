@@ -1,0 +1,44 @@
+import ../rules/fixtures { north, on, route, timetable_of }
+import ../rules/timetable { Day, Route }
+
+const line_4 = Heading { number: "4" }
+
+fn posters_of(routes: [Route]) -> List<Poster> { stages.all_posters(timetable_of(routes)) }
+
+fn printed(routes: [Route]) -> Batch {
+  var batch = Batch {}
+  for poster in posters_of(routes) { batch.record(line_4, poster) }
+  batch
+}
+
+fn whole() -> Route { route("A B C D", on(Day.all, "6:00 7:00")) }
+
+test "a new short run changes only the stops that it leaves" {
+  posters =
+    posters_of([whole(), route("B C", on([:sunday], "6:30")), route("E D", on([:sunday], "6:30"))])
+  expect posters.map(it => printed([whole()]).status(line_4, it))
+    == [:unchanged, :changed, :unchanged, :new]
+}
+
+test "the order in which trips and variants are written changes nothing" {
+  (one, other) = (route("A B Dub", on(Day.all, "6:00")), route("A B Depot", on(Day.all, "6:00")))
+  reordered = posters_of([route("A B C D", on(Day.all, "7:00 6:00")), other, one])
+  expect printed([whole(), one, other]).due(line_4, reordered).is_empty()
+}
+
+test "a new line number changes every poster" {
+  expect printed([whole()]).due(Heading { number: "5" }, posters_of([whole()])).size == 3
+}
+
+test "a stop that has lost its departures is listed until its poster is taken down" {
+  var batch = printed([whole()])
+  shortened = posters_of([route("A B C", on(Day.all, "6:00"))])
+  expect batch.withdrawn(shortened) == [north("C")]
+  batch.take_down(north("C"))
+  expect batch.withdrawn(shortened).is_empty() and batch.printed.size == 2
+}
+
+test "a batch is the same after it has been saved" {
+  batch = printed([whole(), route("A B Depot", on([:sunday], "24:10"))])
+  expect json.try_decode<Batch>(json.encode(batch)) == batch
+}
