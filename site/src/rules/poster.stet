@@ -80,3 +80,26 @@ pub spec fn lead_somewhere(entries: [Entry], footnotes: [Footnote], usual: [Text
 }
 
 pub fn Poster.destination(self) -> Text { @usual.last() else "" }
+
+// The day's departures, as a passenger reads them. A poster from a damaged file may have a letter
+// that leads nowhere, and a passenger would get nothing from that.
+pub fn Poster.read(self, day: Day) -> List<Departure> {
+  column = @columns.first_where(column => column.days.has(day)) else return []
+  var found = List<Departure>()
+  for row in column.rows {
+    for hour in row.first_hour..=row.last_hour {
+      for entry in row.entries {
+        onward = @onward_by(entry.letter)
+        if onward.size > 0 { found.push(Departure { time: hour * 60 + entry.minute, onward }) }
+      }
+    }
+  }
+
+  found
+}
+
+fn Poster.onward_by(self, letter: Text?) -> List<Text> {
+  if letter is none { return @usual }
+  footnote = @footnotes.first_where(footnote => footnote.letter == letter) else return []
+  footnote.onward(@usual)
+}
