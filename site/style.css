@@ -10,6 +10,9 @@
 .bar h1 { display: flex; align-items: center; gap: 0.6rem; margin: 0; font-size: 1.05rem; white-space: nowrap }
 .bar h1 svg { box-sizing: content-box; width: 1.25rem; height: 1.25rem; padding: 0.35rem; border-radius: 0.45rem; background: #0b6b43; color: white }
 
+.line-menu { margin-left: auto; --gap: 0.4rem }
+.bar .alert { flex-basis: 100%; margin: 0 }
+
 @media screen and (width >= 960px) {
   .app { display: grid; grid-template: auto minmax(0, 1fr) / minmax(0, 1fr); height: 100dvh }
   .editor, .table-top { box-sizing: border-box; height: 100%; overflow: auto }

@@ -4,7 +4,7 @@ import test_tabs { BrowserTab, css, open_blank_tab }
 import time
 import ./input/source { Source }
 import ./sheet/heading { Heading }
-import ./state/line { Line }
+import ./state/line { Line, Lines }
 
 pub fn paste(tab: BrowserTab, part: Str, text: Str) {
   tab.click(css("[role=tab]", showing: part))
@@ -51,7 +51,7 @@ pub fn small_line() -> Line {
 // Opens the page as someone finds it who has already entered this line.
 pub fn open_line(line: Line) -> BrowserTab {
   tab = open_blank_tab()
-  tab.store(:local, "line", json.encode(line))
+  tab.store(:local, "lines", json.encode(Lines { by_id: Map.of([line], it => ("small", it)) }))
   tab.visit("/")
   tab
 }

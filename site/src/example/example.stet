@@ -4,6 +4,8 @@ import ../input/source { Source }
 import ../sheet/heading { Heading }
 import ../state/line { Line }
 
+pub const id = "example"
+
 const routes: Str = embed "routes.txt"
 const running_times: Str = embed "running_times.txt"
 const trips: Str = embed "trips.txt"

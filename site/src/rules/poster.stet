@@ -90,7 +90,9 @@ pub fn Poster.read(self, day: Day) -> List<Departure> {
     for hour in row.first_hour..=row.last_hour {
       for entry in row.entries {
         onward = @onward_by(entry.letter)
-        if onward.size > 0 { found.push(Departure { time: hour * 60 + entry.minute, onward }) }
+        if onward.size > 0 {
+          found.push(Departure { time: hour * 60 + entry.minute, onward })
+        }
       }
     }
   }

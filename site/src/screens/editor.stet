@@ -25,7 +25,11 @@ pub view Editor() {
       }
     </tabs.Tabs>
     <tabs.Panel id="parts" class="part">
-      <PartField key={@open_part} part={@open_part} text={desk.line.source.text_of(@open_part)}/>
+      <PartField
+        key={(desk.line_id, @open_part)}
+        part={@open_part}
+        text={desk.line.source.text_of(@open_part)}
+      />
     </tabs.Panel>
     <Verdict/>
     <Help part={@open_part}/>

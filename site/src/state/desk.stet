@@ -1,16 +1,25 @@
-// The line that's being worked on, which is saved in the browser, and what follows from it.
+// The clerk's lines, which are saved in the browser, and what follows from the one that's open.
 import storage
-import time
 import ../example/example
 import ../input/source { Part }
-import ../rules/clock { DayStart }
 import ../rules/departures { Place }
 import ../rules/stages
-import ../sheet/heading { Heading }
+import ./line { Line, Lines }
 
-live store = storage.slot("line", example.line())
+live store = storage.slot("lines", only_the_example())
+live chosen_id = storage.slot<Text>("open-line", "", area: :session)
 
-pub live line = @store.value
+pub live is_unreadable = @store.is_unreadable
+pub live lines = @store.value.by_id
+
+pub live line_id = if @lines.has(@chosen_id.value) {
+  @chosen_id.value
+} else {
+  @lines.keys()[@lines.size - 1]
+}
+
+pub live line = @lines[@line_id]
+
 live source = @line.source
 pub live reading = @source.read()
 pub live mistakes = @reading.mistakes
@@ -22,12 +31,42 @@ var chosen_place: Place? = none
 pub live poster_at = @posters.find_where(poster => poster.place == @chosen_place) else 0
 pub live poster = @posters.get(@poster_at)
 
+// Otherwise this tab would jump to each line that another tab adds.
+task stay_on_line {
+  restart on @line_id
+
+  @chosen_id.set(@line_id)
+}
+
+fn only_the_example() -> Lines {
+  var by_id = Map<Text, Line>()
+  by_id[example.id] = example.line()
+  Lines { by_id }
+}
+
 pub fn choose_poster(at: Int) { @chosen_place = @posters.get(at)?.place }
 
-pub fn set_text(part: Part, text: Str) { @store.change(line => line.source.text_of(part) = text) }
+pub fn open_line(id: Str) {
+  @chosen_id.set(id)
+  @chosen_place = none
+}
 
-pub fn set_day_start(hour: DayStart) { @store.change(line => line.source.day_start = hour) }
+// Adds a line, or replaces the one with this id, and opens it.
+pub fn save_line(id: Str, line: Line) {
+  @store.change(saved => saved.by_id[id] = copy line)
+  if id != @line_id { open_line(id) }
+}
 
-pub fn set_heading(heading: Heading) { @store.change(line => line.heading = heading) }
+pub fn delete_line(id: Str) {
+  @store.change(saved => {
+    others = saved.by_id.filter((other, _) => other != id)
+    if others.size > 0 { saved = Lines { by_id: others } }
+  })
+}
 
-pub fn set_valid_from(day: time.Date?) { @store.change(line => line.valid_from = day) }
+pub fn set_text(part: Part, text: Str) {
+  id = @line_id
+  @store.change(saved => if edit saved.by_id.get(id) is some(line) {
+    line.source.text_of(part) = text
+  })
+}

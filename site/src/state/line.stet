@@ -10,4 +10,6 @@ pub data Line {
   source: Source = Source {},
 }
 
-pub Line is Json
+// The lines by their ids. There's always one to show.
+pub data Lines { by_id: Map<Text, Line> } where by_id.size > 0
+pub Lines is Json
