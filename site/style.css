@@ -10,11 +10,14 @@
 .bar h1 { display: flex; align-items: center; gap: 0.6rem; margin: 0; font-size: 1.05rem; white-space: nowrap }
 .bar h1 svg { box-sizing: content-box; width: 1.25rem; height: 1.25rem; padding: 0.35rem; border-radius: 0.45rem; background: #0b6b43; color: white }
 
+.bar [role=tablist] { align-self: stretch; margin: -0.6rem 0; border: 0; box-shadow: none }
+.app .screen { padding: 0 }
 .line-menu { margin-left: auto; --gap: 0.4rem }
 .bar .alert { flex-basis: 100%; margin: 0 }
 
 @media screen and (width >= 960px) {
   .app { display: grid; grid-template: auto minmax(0, 1fr) / minmax(0, 1fr); height: 100dvh }
+  .screen { height: 100%; overflow: auto }
   .editor, .table-top { box-sizing: border-box; height: 100%; overflow: auto }
 }
 
@@ -63,4 +66,31 @@
   font-weight: 700;
   text-align: center;
   transform: translateX(-50%) rotate(-4deg);
+}
+
+/* The batch */
+
+.batch { display: grid; gap: 1rem; grid-template-columns: minmax(0, 1fr); max-width: 72rem; margin: 0 auto; padding: 2rem 1.5rem }
+.batch > header { display: flex; flex-wrap: wrap; align-items: center; justify-content: space-between; gap: 1rem }
+.batch h2 { font-size: 1.6rem }
+.batch > p { margin: 0; font-size: 0.875rem }
+.list-controls { min-height: 2rem }
+
+/* Paper */
+
+@page poster { size: A4 landscape; margin: 0 }
+
+@media screen {
+  .for-printer { display: none }
+}
+
+@media print {
+  .screen-only { display: none !important }
+  .batch { padding: 0 }
+
+  /* The look would print an open dialog in place of the page, and one is open during a batch. */
+  body .for-printer { display: block !important; page: poster }
+  .for-printer > article { width: 297mm }
+  .for-printer > article + article { break-before: page }
+  .for-printer > p { margin: 2cm }
 }

@@ -1,27 +1,66 @@
 import icons { Icon }
 import site
 import widgets/dialog
+import widgets/tabs
+import ./screens/batch_screen { BatchScreen }
 import ./screens/line_menu { LineMenu }
+import ./screens/paper { Paper }
+import ./screens/screen { Screen }
 import ./screens/timetable_screen { TimetableScreen }
 import ./state/desk
+import ./state/printing
 
 const config = site.Config { base: "./" }
 
 // No line is deleted without a yes.
 claim before desk.delete_line(_) { dialog.confirm returned true }
 
+// No batch is recorded until the print dialog has been opened, and the clerk has said yes.
+claim before printing.record(_) { Window.print called and last dialog.confirm returned true }
+
 view Page() {
-  <div class="app">
-    <header class="bar">
-      <h1><Icon name={icons.bus_front}/>"Trips to Stop Posters"</h1>
-      <LineMenu/>
-      if desk.is_unreadable {
-        <p class="alert warning" role="alert">
-          "The lines that were saved in this browser can't be read, so this is the example."
-        </p>
-      }
-    </header>
-    <main><TimetableScreen/></main>
+  live prints_the_list = screen.current == :batch and printing.job is none
+
+  <div class="app" class.screen-only={not @prints_the_list}>
+    <Bar/>
+    <main>
+      <tabs.Panel id="screens" class="screen">
+        match screen.current {
+          :timetable => <TimetableScreen/>
+          :batch => <BatchScreen key={desk.line_id}/>
+        }
+      </tabs.Panel>
+    </main>
     <dialog.ConfirmDialog/>
   </div>
+  if not @prints_the_list { <Paper/> }
+}
+
+view Bar() {
+  live errands = printing.due.size + printing.withdrawn.size
+
+  <header class="bar screen-only">
+    <h1><Icon name={icons.bus_front}/>"Trips to Stop Posters"</h1>
+    <tabs.Tabs
+      id="screens"
+      aria-label="Screens"
+      items={Screen.all}
+      selected={screen.current}
+      on.select={screen.show(value)}
+    >
+      view label(tab) {
+        {tab.title}
+        if tab == :batch and printing.is_ready and @errands > 0 {
+          " "
+          <span class="badge warning">"{@errands}"</span>
+        }
+      }
+    </tabs.Tabs>
+    <LineMenu/>
+    if desk.is_unreadable {
+      <p class="alert warning" role="alert">
+        "The lines that were saved in this browser can't be read, so this is the example."
+      </p>
+    }
+  </header>
 }

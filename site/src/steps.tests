@@ -6,6 +6,8 @@ import ./input/source { Source }
 import ./sheet/heading { Heading }
 import ./state/line { Line, Lines }
 
+pub fn go_to(tab: BrowserTab, screen: Str) { tab.click(css(".bar [role=tab]", showing: screen)) }
+
 pub fn paste(tab: BrowserTab, part: Str, text: Str) {
   tab.click(css("[role=tab]", showing: part))
   tab.type(css("#part-text"), text)

@@ -1,6 +1,8 @@
 // An invented line, which shows a first-time visitor what the page does.
 import time
+import ../batch/batch { Batch }
 import ../input/source { Source }
+import ../rules/stages
 import ../sheet/heading { Heading }
 import ../state/line { Line }
 
@@ -16,4 +18,13 @@ pub fn line() -> Line {
     valid_from: time.Date.of(2027, 3, 1),
     source: Source { routes, running_times, trips },
   }
+}
+
+// The example comes with a batch from before two small changes, so that there are some to list.
+pub fn last_batch() -> Batch {
+  earlier_trips = trips.replace("7:05  7:25", "7:05  7:35").replace("NB  0:50  Saturday", "")
+  timetable = Source { routes, running_times, trips: earlier_trips }.read().timetable
+  var batch = Batch { last_printed_on: time.Date.of(2026, 12, 7) }
+  for poster in stages.all_posters(timetable) { batch.record(line().heading, poster) }
+  batch
 }

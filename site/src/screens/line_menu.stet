@@ -9,8 +9,10 @@ import ../sheet/heading { Heading }
 import ../sheet/wording
 import ../state/desk
 import ../state/line { Line }
+import ../state/printing
 import ./editor
 import ./line_details { LineDetails }
+import ./screen
 
 // The id of the line whose details are open. A new line has one before it's saved.
 var editing: Text? = none
@@ -69,7 +71,11 @@ fn blank_like(line: Line) -> Line {
 }
 
 fn save(id: Str, line: Line) {
-  if not desk.lines.has(id) { editor.go_to(:routes, 1) }
+  if not desk.lines.has(id) {
+    screen.show(:timetable)
+    editor.go_to(:routes, 1)
+  }
+
   desk.save_line(id, line)
   @editing = none
 }
@@ -84,5 +90,7 @@ action ask_to_delete(id: Text, line: Line) {
     is_destructive: true,
   )
 
-  if is_sure { desk.delete_line(id) }
+  if not is_sure { return }
+  desk.delete_line(id)
+  if not desk.lines.has(id) { printing.forget(id) }
 }

@@ -1,0 +1,118 @@
+import test_tabs { BrowserTab, css, open_tab }
+import ../steps { go_to, open_small_line, paste, small_trips }
+
+with test_tabs
+
+fn summary(tab: BrowserTab) -> Text { tab.texts(css(".batch h2")).join("") }
+
+fn listed(tab: BrowserTab) -> List<Text> {
+  cells = tab.texts(css(".batch tbody tr > :nth-child(n + 2):nth-child(-n + 5)"))
+  cells.chunks(4).map(row => row.join(" | "))
+}
+
+fn open_printed_line() -> BrowserTab {
+  tab = open_small_line()
+  go_to(tab, "Print")
+  tab.click("Print 6 posters")
+  tab.click("Yes, record the batch")
+  tab
+}
+
+fn retype_trips(tab: BrowserTab, trips: Str) {
+  go_to(tab, "Timetable")
+  paste(tab, "Start times", trips)
+  go_to(tab, "Print")
+}
+
+// The stop and the destination of each sheet that the printer would get.
+fn on_paper(tab: BrowserTab) -> List<Text> {
+  tab.set_printing(true)
+  names =
+    tab.texts(css(":is(.stop-name, .destination strong, .batch h2, dialog h2, .for-printer > p)"))
+  tab.set_printing(false)
+  names
+}
+
+test "a first batch has every poster, and only counts once the clerk says that it came out" {
+  tab = open_small_line()
+  go_to(tab, "Print")
+  expect summary(tab) == "6 posters to print"
+  tab.click("Print 6 posters")
+  expect on_paper(tab).join(" ") == "Akát Javor Buk Javor Dub Javor Javor Akát Dub Akát Buk Akát"
+  tab.click("No")
+  expect summary(tab) == "6 posters to print"
+  tab.click("Print 6 posters")
+  tab.click("Yes, record the batch")
+  tab.reload()
+  go_to(tab, "Print")
+  expect summary(tab) == "Every poster is up to date"
+}
+
+test "a moved short run is listed at the stops that it leaves, and only those are printed" {
+  tab = open_printed_line()
+  retype_trips(tab, small_trips.replace("S 9:10", "S 7:10"))
+  expect listed(tab) == [
+    "Akát | Javor | Changed | Workdays: added 7:10; removed 9:10.",
+    "Buk | Javor | Changed | Workdays: added 7:15; removed 9:12.",
+  ]
+  expect tab.texts(css(".bar .badge")) == ["2"]
+  expect on_paper(tab) == ["2 posters to print"]
+  tab.click("Print 2 posters")
+  expect on_paper(tab) == ["Akát", "Javor", "Buk", "Javor"]
+}
+
+test "a change that's undone, or a new date, leaves nothing to print" {
+  tab = open_printed_line()
+  retype_trips(tab, small_trips + "\nDaily A 3:00")
+  expect summary(tab) == "3 posters to print"
+  retype_trips(tab, "# A remark\n" + small_trips)
+  tab.click("Line details")
+  tab.type("Valid from", "2027-09-01")
+  tab.click("Save")
+  expect summary(tab) == "Every poster is up to date"
+  tab.click("Print all")
+  expect on_paper(tab).size == 12
+}
+
+test "printing the ticked posters leaves the others due" {
+  tab = open_small_line()
+  go_to(tab, "Print")
+  tab.click(css(".batch tbody tr:has([aria-label='Look at Dub → Akát']) input"))
+  tab.click("Print 1 ticked")
+  expect on_paper(tab) == ["Dub", "Akát"]
+  tab.click("Yes, record the batch")
+  expect summary(tab) == "5 posters to print"
+  tab.click("Show unchanged posters")
+  expect listed(tab)[4] == "Dub | Akát | Unchanged | "
+}
+
+test "a poster with nothing left on it is listed until it has been taken down" {
+  tab = open_printed_line()
+  retype_trips(tab, small_trips.replace("Daily B 12:00", ""))
+  expect summary(tab) == "3 posters to take down"
+  tab.click("Taken down at Dub → Akát")
+  expect listed(tab) == [
+    "Javor | Akát | Take down | Nothing leaves here any more.",
+    "Buk | Akát | Take down | Nothing leaves here any more.",
+  ]
+}
+
+test "nothing can be printed while there's a mistake, even by the browser's own Print" {
+  tab = open_small_line()
+  expect on_paper(tab) == ["Akát", "Javor"]
+  retype_trips(tab, small_trips + "\nA 9:75")
+  expect summary(tab) == "The timetable has 1 mistake" and not tab.is_visible("Print all")
+  tab.click("Go to the timetable")
+  expect on_paper(tab) == ["There are no posters to print until the timetable is complete."]
+}
+
+test "what's recorded is what was printed, even if another tab has changed the line since" {
+  tab = open_small_line()
+  other = open_tab("/")
+  go_to(tab, "Print")
+  tab.click("Print 6 posters")
+  retype_trips(other, small_trips + "\nDaily S 15:00")
+  tab.click("Yes, record the batch")
+  expect summary(tab) == "2 posters to print"
+  expect test_tabs.becomes_true(5s, () => summary(other) == "2 posters to print")
+}

@@ -1,0 +1,8 @@
+pub table Screen | title: Str {
+  timetable      | "Timetable"
+  batch          | "Print"
+}
+
+pub var current = Screen.timetable
+
+pub fn show(screen: Screen) { @current = screen }
