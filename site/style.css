@@ -2,7 +2,7 @@
 
 @palette { color: #0b6b43 }
 
-:root { --table-top: light-dark(#e7e5de, #191d1b) }
+:root { --easel: light-dark(#e7e5de, #191d1b) }
 
 /* The frame */
 
@@ -18,7 +18,7 @@
 @media screen and (width >= 960px) {
   .app { display: grid; grid-template: auto minmax(0, 1fr) / minmax(0, 1fr); height: 100dvh }
   .screen { height: 100%; overflow: auto }
-  .editor, .table-top { box-sizing: border-box; height: 100%; overflow: auto }
+  .editor, .easel { box-sizing: border-box; height: 100%; overflow: auto }
 }
 
 /* The editor */
@@ -46,7 +46,7 @@
 
 /* A poster on the screen */
 
-.table-top { display: flex; flex-direction: column; gap: 1rem; padding: 1rem 1.5rem 1.5rem; background: var(--table-top) }
+.easel { display: flex; flex-direction: column; gap: 1rem; padding: 1rem 1.5rem 1.5rem; background: var(--easel) }
 .picker { display: flex; align-items: center; gap: 0.4rem }
 .picker select { flex: 0 1 22rem; min-width: 0 }
 .picker .count { margin-left: 0.4rem; white-space: nowrap }

@@ -116,3 +116,9 @@ test "what's recorded is what was printed, even if another tab has changed the l
   expect summary(tab) == "2 posters to print"
   expect test_tabs.becomes_true(5s, () => summary(other) == "2 posters to print")
 }
+
+test "the list begins on the first screen" {
+  tab = open_small_line()
+  go_to(tab, "Print")
+  expect tab.bounding_box("Look at Akát → Javor").y < 400.0
+}

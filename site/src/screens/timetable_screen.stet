@@ -27,7 +27,7 @@ pub view TimetableScreen() {
 }
 
 view Result() {
-  <section class="table-top" aria-label="Preview">
+  <section class="easel" aria-label="Preview">
     if desk.poster is some(poster) {
       <PosterPicker/>
       <Preview poster={poster}/>
