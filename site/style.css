@@ -51,6 +51,8 @@
 .picker select { flex: 0 1 22rem; min-width: 0 }
 .picker .count { margin-left: 0.4rem; white-space: nowrap }
 .preview { position: relative; box-shadow: 0 1px 2px #0002, 0 10px 30px -8px #0004 }
+.since { display: flex; flex-wrap: wrap; align-items: baseline; gap: 0.25rem 0.75rem }
+.since p { margin: 0 }
 .preview.incomplete > article { filter: grayscale(1); opacity: 0.55 }
 
 .stamp {

@@ -122,3 +122,18 @@ test "the list begins on the first screen" {
   go_to(tab, "Print")
   expect tab.bounding_box("Look at Akát → Javor").y < 400.0
 }
+
+test "the preview highlights what's new since the last batch, and the paper doesn't" {
+  tab = open_printed_line()
+  retype_trips(tab, small_trips.replace("A 8:15 9:15", "A 8:15 9:15 10:15 10:45"))
+  tab.click("Look at Buk → Javor")
+  expect tab.texts(css(".preview .hour:has(.fresh)")) == ["10 17 47"]
+  expect tab.texts(css(".fresh")) == ["17", "47"]
+  expect tab.texts(css(".since p"))[1..]
+    == ["Saturdays, Sundays and public holidays: added 10:17, 10:47."]
+  tab.set_printing(true)
+  expect tab.texts(css(".fresh")).is_empty() and tab.texts(css(".stop-name")) == ["Buk"]
+  tab.set_printing(false)
+  tab.type("Poster", "Buk → Akát")
+  expect tab.texts(css(".since p")) == ["It's the same as in the last batch."]
+}

@@ -49,9 +49,9 @@ pub view ChangeList() {
     "Nothing leaves here any more.",
   ])) + @listed.map(poster => errand_for(poster, desk.line.heading, printing.batch))
   live columns = [
-    data_table.column("stop", "Stop"),
-    data_table.column("direction", "Direction"),
-    data_table.column("state", "Status"),
+    data_table.column("stop", "Stop", width: 200, cell_class: "wrap"),
+    data_table.column("direction", "Direction", width: 180, cell_class: "wrap"),
+    data_table.column("state", "Status", width: 120),
     data_table.column("changes", "What changed", sortable: false, cell_class: "wrap"),
     data_table.actions_column("Action", width: 130),
   ]

@@ -1,9 +1,12 @@
 // The chosen poster, and the controls that choose it.
 import icons { Icon }
+import ../batch/batch { Printed }
+import ../batch/differences
 import ../rules/lists { distinct }
 import ../rules/poster { Poster }
 import ../sheet/sheet { Sheet }
 import ../state/desk
+import ../state/printing
 
 pub view PosterPicker() {
   live directions = distinct(desk.posters.map(poster => poster.place.direction))
@@ -39,10 +42,41 @@ pub view PosterPicker() {
 }
 
 pub view Preview(poster: Poster) {
+  live fresh = match last_printed(poster) {
+    some(before) => differences.fresh(before.poster, poster)
+    none => Set()
+  }
+
   <div class="preview" class.incomplete={not desk.mistakes.is_empty()}>
-    <Sheet poster={poster} heading={desk.line.heading} valid_from={desk.line.valid_from}/>
+    <Sheet
+      poster={poster}
+      heading={desk.line.heading}
+      valid_from={desk.line.valid_from}
+      fresh={@fresh}
+    />
     if not desk.mistakes.is_empty() {
       <p class="stamp">"Incomplete until the mistakes are mended"</p>
+    }
+  </div>
+}
+
+fn last_printed(poster: Poster) -> Printed? {
+  if not printing.is_ready { return none }
+  printing.batch.printed.get(poster.place)
+}
+
+pub view SinceLastBatch(poster: Poster) {
+  <div class="since">
+    if last_printed(poster) is some(before) {
+      changes = differences.describe(before, Printed { heading: desk.line.heading, poster })
+      if changes.is_empty() {
+        <p class="muted">"It's the same as in the last batch."</p>
+      } else {
+        <p><span class="badge warning">"Changed since the last batch"</span></p>
+        for i, change in changes key i { <p>{change}</p> }
+      }
+    } else if printing.is_ready {
+      <p class="muted">"It hasn't been printed yet."</p>
     }
   </div>
 }

@@ -3,7 +3,7 @@ import viewport
 import extra/panes { Pane, Panes }
 import ../state/desk
 import ./editor { Editor }
-import ./preview { NoPosters, PosterPicker, Preview }
+import ./preview { NoPosters, PosterPicker, Preview, SinceLastBatch }
 
 const layout = [
   Pane { label: "Timetable", size: 560, least: 360 },
@@ -31,6 +31,7 @@ view Result() {
     if desk.poster is some(poster) {
       <PosterPicker/>
       <Preview poster={poster}/>
+      <SinceLastBatch poster={poster}/>
     } else {
       <NoPosters/>
     }

@@ -1,13 +1,21 @@
 // Draws one poster. The screen and the printer get the same drawing, at different sizes.
 import icons { Icon }
 import time
-import ../rules/hours { Row }
+import ../rules/clock { Time }
+import ../rules/hours { Entry, Row }
 import ../rules/poster { Column, Poster }
+import ../rules/timetable { Day }
 import ./fit { fit }
 import ./heading { Heading }
 import ./wording { Language }
 
-pub view Sheet(poster: Poster, heading: Heading, valid_from: time.Date?) {
+// The departures in `fresh` are highlighted.
+pub view Sheet(
+  poster: Poster,
+  heading: Heading,
+  valid_from: time.Date?,
+  fresh: Set<(Day, Time)> = Set(),
+) {
   live language = heading.language
   live notes =
     poster.footnotes.map(note => (note.letter, @language.footnote(note, poster))).sorted()
@@ -38,6 +46,7 @@ pub view Sheet(poster: Poster, heading: Heading, valid_from: time.Date?) {
             language={@language}
             width={@layout.widths[i]}
             type_size={@layout.type_size}
+            fresh={fresh}
           />
         }
       </div>
@@ -74,7 +83,13 @@ view Stops(poster: Poster, language: Language) {
   </ol>
 }
 
-view DayColumn(column: Column, language: Language, width: F64, type_size: F64) {
+view DayColumn(
+  column: Column,
+  language: Language,
+  width: F64,
+  type_size: F64,
+  fresh: Set<(Day, Time)>,
+) {
   live first_at_night = column.rows.find_where(row => row.is_after_midnight())
 
   <section
@@ -89,19 +104,28 @@ view DayColumn(column: Column, language: Language, width: F64, type_size: F64) {
         if @first_at_night == i {
           <p class="midnight"><Icon name={icons.moon}/>{language.say(:after_midnight)}</p>
         }
-        <HourRow row={row}/>
+        <HourRow row={row} days={column.days} fresh={fresh}/>
       }
     </div>
   </section>
 }
 
-view HourRow(row: Row) {
+// One minute may stand for several days and hours, and is highlighted if it's new in any of them.
+fn is_fresh(entry: Entry, row: Row, days: [Day], fresh: Set<(Day, Time)>) -> Bool {
+  for hour in row.first_hour..=row.last_hour {
+    if days.any(day => fresh.has((day, hour * 60 + entry.minute))) { return true }
+  }
+
+  false
+}
+
+view HourRow(row: Row, days: [Day], fresh: Set<(Day, Time)>) {
   <p class="hour">
     <b>{wording.hours(row)}</b>
     <span class="minutes">
       for i, entry in row.entries key i {
         " "
-        <span class="entry">
+        <span class="entry" class.fresh={is_fresh(entry, row, days, fresh)}>
           {entry.minute.zero_pad(2)}
           if entry.letter is some(letter) { <sup>{letter}</sup> }
         </span>
