@@ -70,6 +70,53 @@
   transform: translateX(-50%) rotate(-4deg);
 }
 
+/* The stages */
+
+.workshop aside { display: grid; gap: 1rem; grid-template-columns: minmax(0, 1fr) }
+.stages { display: grid; gap: 0.5rem; margin: 0; padding: 0; list-style: none; counter-reset: stage }
+.stages li { margin: 0 }
+
+.stages button {
+  display: grid;
+  grid-template-columns: 2rem 1fr;
+  gap: 0.1rem 0.75rem;
+  width: 100%;
+  padding: 0.85rem 1rem;
+  border-radius: var(--radius);
+  background: color-mix(in srgb, var(--background) 55%, transparent);
+  text-align: left;
+}
+
+.stages button::before {
+  counter-increment: stage;
+  content: counter(stage);
+  grid-row: 1 / 3;
+  display: grid;
+  place-items: center;
+  height: 2rem;
+  border-radius: 50%;
+  box-shadow: inset 0 0 0 2px var(--primary-text);
+  color: var(--primary-text);
+  font-weight: 700;
+}
+
+.stages button:hover { background: var(--background) }
+.stages [aria-pressed=true] { background: var(--background); box-shadow: 0 0 0 2px var(--primary) }
+.stages [aria-pressed=true]::before { background: var(--primary); color: var(--primary-foreground); box-shadow: none }
+.stages span { color: var(--muted-foreground) }
+
+@media screen and (width >= 960px) {
+  .workshop.easel {
+    display: grid;
+    grid-template-columns: 23rem minmax(0, max(44rem, (100dvh - 11rem) * 1.42));
+    justify-content: center;
+    align-items: start;
+    gap: 2rem;
+    height: auto;
+    padding: 1.5rem;
+  }
+}
+
 /* The batch */
 
 .batch { display: grid; gap: 1rem; grid-template-columns: minmax(0, 1fr); max-width: 72rem; margin: 0 auto; padding: 2rem 1.5rem }

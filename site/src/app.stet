@@ -6,6 +6,7 @@ import ./screens/batch_screen { BatchScreen }
 import ./screens/line_menu { LineMenu }
 import ./screens/paper { Paper }
 import ./screens/screen { Screen }
+import ./screens/stages_screen { StagesScreen }
 import ./screens/timetable_screen { TimetableScreen }
 import ./state/desk
 import ./state/printing
@@ -27,6 +28,7 @@ view Page() {
       <tabs.Panel id="screens" class="screen">
         match screen.current {
           :timetable => <TimetableScreen/>
+          :stages => <StagesScreen/>
           :batch => <BatchScreen key={desk.line_id}/>
         }
       </tabs.Panel>

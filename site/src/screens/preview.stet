@@ -47,13 +47,19 @@ pub view Preview(poster: Poster) {
     none => Set()
   }
 
-  <div class="preview" class.incomplete={not desk.mistakes.is_empty()}>
+  <Framed>
     <Sheet
       poster={poster}
       heading={desk.line.heading}
       valid_from={desk.line.valid_from}
       fresh={@fresh}
     />
+  </Framed>
+}
+
+pub view Framed(children: view()) {
+  <div class="preview" class.incomplete={not desk.mistakes.is_empty()}>
+    children()
     if not desk.mistakes.is_empty() {
       <p class="stamp">"Incomplete until the mistakes are mended"</p>
     }

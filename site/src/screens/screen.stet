@@ -1,5 +1,6 @@
 pub table Screen | title: Str {
   timetable      | "Timetable"
+  stages         | "Stages"
   batch          | "Print"
 }
 

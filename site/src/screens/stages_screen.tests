@@ -1,0 +1,36 @@
+import test_tabs { css }
+import ../steps { go_to, open_small_line, poster_text }
+
+with test_tabs
+
+test "each stage says what it did, and shows the poster as it left it" {
+  tab = open_small_line()
+  go_to(tab, "Stages")
+  tab.click("Next poster")
+  expect tab.texts(css(".stages span")) == [
+    "28 departures from this stop, over the four day types.",
+    "Four day types fit in 2 columns.",
+    "Trips that go another way get D, V.",
+    "8 rows become 6.",
+  ]
+
+  workday = "5 02 32|6 02 32|7 05 35|8 02 32|9 02 12 32|after midnight|0 01"
+  weekend = "8 17|9 17"
+  expect poster_text(tab).join("|")
+    == "School days|{workday}|Workdays in school holidays|{workday}|Saturdays|{weekend}|Sundays and public holidays|{weekend}"
+  tab.click(css(".stages button", showing: "Combine day types"))
+  expect poster_text(tab).join("|")
+    == "Workdays|{workday}|Saturdays, Sundays and public holidays|{weekend}"
+  tab.click(css(".stages button", showing: "Assign footnotes"))
+  expect poster_text(tab)[1..6] == ["5 02 32", "6 02 32", "7 05 35", "8 02 32", "9 02 12D 32"]
+  tab.click(css(".stages button", showing: "Collapse hours"))
+  expect poster_text(tab)[1] == "5–6 02 32"
+}
+
+test "the browser's Print gives the finished poster, whichever stage is showing" {
+  tab = open_small_line()
+  go_to(tab, "Stages")
+  expect tab.texts(css(".notes dt")).is_empty()
+  tab.set_printing(true)
+  expect tab.texts(css(".notes dt")) == ["D", "V"]
+}
