@@ -103,12 +103,14 @@
 .stages button:hover { background: var(--background) }
 .stages [aria-pressed=true] { background: var(--background); box-shadow: 0 0 0 2px var(--primary) }
 .stages [aria-pressed=true]::before { background: var(--primary); color: var(--primary-foreground); box-shadow: none }
+.trips { max-width: 72rem; margin: 0 auto; padding: 1.5rem }
+.trips h2 { margin-bottom: 1rem }
 .stages span { color: var(--muted-foreground) }
 
 @media screen and (width >= 960px) {
   .workshop.easel {
     display: grid;
-    grid-template-columns: 23rem minmax(0, max(44rem, (100dvh - 11rem) * 1.42));
+    grid-template-columns: 25rem minmax(0, max(44rem, (100dvh - 11rem) * 1.42));
     justify-content: center;
     align-items: start;
     gap: 2rem;

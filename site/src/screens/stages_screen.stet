@@ -3,6 +3,7 @@ import ../sheet/sheet { Sheet }
 import ../sheet/unfold { Stage }
 import ../state/desk
 import ./preview { Framed, NoPosters, PosterPicker }
+import ./trip_table { TripTable }
 
 pub view StagesScreen() {
   var stage = Stage.departures
@@ -30,6 +31,7 @@ pub view StagesScreen() {
         />
       </Framed>
     </div>
+    <TripTable key={poster.place} poster={poster}/>
   } else {
     <NoPosters/>
   }
