@@ -2,6 +2,7 @@ import icons { Icon }
 import site
 import widgets/dialog
 import widgets/tabs
+import widgets/toasts
 import ./screens/batch_screen { BatchScreen }
 import ./screens/line_menu { LineMenu }
 import ./screens/paper { Paper }
@@ -34,6 +35,7 @@ view Page() {
       </tabs.Panel>
     </main>
     <dialog.ConfirmDialog/>
+    <toasts.ToastList/>
   </div>
   if not @prints_the_list { <Paper/> }
 }

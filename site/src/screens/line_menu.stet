@@ -12,6 +12,7 @@ import ../state/line { Line }
 import ../state/printing
 import ./editor
 import ./line_details { LineDetails }
+import ./line_files { FileButtons }
 import ./screen
 
 // The id of the line whose details are open. A new line has one before it's saved.
@@ -19,9 +20,10 @@ var editing: Text? = none
 
 pub view LineMenu() {
   <div class="row line-menu">
-    <button class="ghost" on.click={@editing = desk.line_id}>
+    <FileButtons/>
+    <button class="ghost" aria-label="Line details" on.click={@editing = desk.line_id}>
       <Icon name={icons.pencil}/>
-      "Line details"
+      <span class="wide-only">"Line details"</span>
     </button>
     <menus.Menu id="lines">
       view label() {

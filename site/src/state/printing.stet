@@ -16,10 +16,11 @@ pub data Job { line_id: Text, heading: Heading, valid_from: time.Date?, posters:
 
 live batches = storage.records<Batch>("batches")
 
+pub live is_loading = @batches.is_loading
 pub live batch = batch_of(desk.line_id)
 
 // With a mistake in the text, the posters lack some trips, and can't be compared or printed.
-pub live is_ready = desk.mistakes.is_empty() and not @batches.is_loading
+pub live is_ready = desk.mistakes.is_empty() and not @is_loading
 pub live due = @batch.due(desk.line.heading, desk.posters)
 pub live withdrawn = @batch.withdrawn(desk.posters)
 
@@ -68,5 +69,7 @@ pub fn take_down(place: Place) {
   next.take_down(place)
   @batches.set(desk.line_id, next)
 }
+
+pub fn adopt(line_id: Str, batch: Batch) { @batches.set(line_id, batch) }
 
 pub fn forget(line_id: Str) { @batches.remove(line_id) }

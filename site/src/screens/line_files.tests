@@ -1,0 +1,35 @@
+import test_tabs { BrowserTab, css, open_tab, role }
+import ../steps { go_to, open_small_line, paste, small_trips }
+
+with test_tabs
+
+fn open_file(tab: BrowserTab, name: Str, contents: [u8]) {
+  tab.add_file(name, "application/json", contents)
+  tab.type(css("input[type=file]"), name)
+}
+
+test "a colleague who opens a downloaded line has its texts and its last batch" {
+  tab = open_small_line()
+  go_to(tab, "Print")
+  tab.click("Print all")
+  tab.click("Yes, record the batch")
+  go_to(tab, "Timetable")
+  paste(tab, "Start times", small_trips + "\nDaily S 15:00")
+  tab.click("Download this line")
+  expect tab.downloads().map(file => file.name) == ["line-4.json"]
+
+  colleague = open_tab("/", browser: "colleague")
+  open_file(colleague, "line-4.json", tab.downloads()[0].body)
+  go_to(colleague, "Print")
+  expect colleague.texts(css(".batch h2")) == ["2 posters to print"]
+  colleague.click(css("#lines"))
+  expect colleague.texts(role(:menuitemradio))
+    == ["Line 7, from 1 March 2027", "Line 4, from 1 March 2027"]
+}
+
+test "some other file is refused, and changes nothing" {
+  tab = open_small_line()
+  open_file(tab, "notes.json", "\{}")
+  expect tab.is_visible("notes.json isn't a line that was downloaded from this page.")
+  expect tab.value("Text of the start times") == small_trips
+}
