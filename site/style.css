@@ -18,13 +18,26 @@
 @media screen and (width >= 960px) {
   .app { display: grid; grid-template: auto minmax(0, 1fr) / minmax(0, 1fr); height: 100dvh }
   .screen { height: 100%; overflow: auto }
+  .editor .part { flex: 1 1 0 }
   .editor, .easel { box-sizing: border-box; height: 100%; overflow: auto }
+}
+
+@media screen and (width < 960px) {
+  .bar { column-gap: 0.5rem }
+  .bar [role=tablist] { order: 1; flex-basis: 100%; margin-top: 0 }
+}
+
+@media screen and (width < 480px) {
+  .bar h1 { gap: 0; font-size: 0 }
+  .app .batch table { min-width: 0 !important }
+  .app .help dl { grid-template-columns: 1fr }
+  .app :is(.easel, .batch, .trips) { padding-inline: 0.75rem }
 }
 
 /* The editor */
 
 .editor { display: flex; flex-direction: column; gap: 0.75rem; padding: 0.5rem 1rem 1rem }
-.editor .part { flex: 1; min-height: 16rem; padding: 0; container-type: size; --code-min-height: 100cqh; --code-max-height: 100cqh }
+.editor .part { height: 20rem; min-height: 12rem; padding: 0; container-type: size; --code-min-height: 100cqh; --code-max-height: 100cqh }
 .verdict p, .mistakes { margin: 0 }
 .all-well { display: flex; align-items: center; gap: 0.4rem; color: var(--primary-text) }
 
@@ -37,12 +50,12 @@
   list-style: none;
 }
 
-.mistakes .link { margin-right: 0.25rem; font-weight: 600 }
+.mistakes .link { margin-right: 0.25rem; color: inherit; font-weight: 600 }
 .help { font-size: 0.875rem }
 .help dl { display: grid; grid-template-columns: auto 1fr; gap: 0.4rem 0.75rem; margin: 0.5rem 0 }
 .help dl div { display: contents }
 .help dd { margin: 0 }
-.help code { white-space: nowrap }
+.help code { color: var(--foreground); white-space: nowrap }
 
 /* A poster on the screen */
 

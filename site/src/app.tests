@@ -1,4 +1,5 @@
 import test_tabs { css, open_tab }
+import ./steps
 
 with test_tabs
 
@@ -14,4 +15,21 @@ test "saved lines that can't be read are owned up to" {
   tab.store(:local, "lines", `{"by_id":{}}`)
   expect tab.has_text(css(".bar .alert"), "can't be read")
   expect tab.texts(css("#lines")) == ["Line 7"]
+}
+
+test "every screen fits a phone, and the text has room to be typed in" {
+  tab = open_tab("/")
+  tab.resize(375, 700)
+  expect tab.bounding_box("Text of the start times").height > 200.0
+  for screen in ["Timetable", "Stages", "Print"] {
+    steps.go_to(tab, screen)
+    expect not tab.overflows_horizontally(css("html"))
+  }
+
+  expect tab.bounding_boxes(css(".change")).all(box => box.x + box.width <= 375.0)
+}
+
+test "random use doesn't break the page" {
+  set_time_limit(120s)
+  steps.open_small_line().run_random_steps(80)
 }

@@ -1,4 +1,6 @@
-# Change a time, and watch the poster follow.
+# An invented line. Change a time, and watch the poster.
+# To begin your own, open the “Line 7” menu above.
+
 Workdays
 A   4:35  5:00-5:45 every 15  6:00-7:50 every 10
 A   8:00-13:45 every 15  14:00-17:48 every 12

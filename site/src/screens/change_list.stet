@@ -83,7 +83,7 @@ pub view ChangeList() {
     view cell(errand, field) {
       match field {
         "state" => <span class="badge {errand.state.tone}">{errand.state.title}</span>
-        "changes" => for i, change in errand.changes key i { <div>{change}</div> }
+        "changes" => for i, change in errand.changes key i { <div class="change">{change}</div> }
         "actions" => <RowButton errand={errand}/>
         else => "{@table.cell_text(errand, field)}"
       }

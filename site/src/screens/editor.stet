@@ -10,7 +10,9 @@ import ./help { Help }
 var open_part = Part.trips
 
 pub view Editor() {
-  <section class="editor" aria-label="Timetable">
+  live text = desk.line.source.text_of(@open_part)
+
+  <section id="editor" class="editor" aria-label="Timetable">
     <tabs.Tabs
       id="parts"
       aria-label="What to paste"
@@ -25,14 +27,10 @@ pub view Editor() {
       }
     </tabs.Tabs>
     <tabs.Panel id="parts" class="part">
-      <PartField
-        key={(desk.line_id, @open_part)}
-        part={@open_part}
-        text={desk.line.source.text_of(@open_part)}
-      />
+      <PartField key={(desk.line_id, @open_part)} part={@open_part} text={@text}/>
     </tabs.Panel>
     <Verdict/>
-    <Help part={@open_part}/>
+    <Help key={(desk.line_id, @open_part)} part={@open_part} is_blank={@text.is_blank()}/>
   </section>
 }
 
@@ -65,8 +63,10 @@ fn mark_for(mistake: Mistake) -> code_view.Mark? {
 pub fn go_to(part: Part, line_number: Int) {
   @open_part = part
   lines = desk.line.source.text_of(part).split_inclusive('\n')
+  before = lines.first_items(line_number - 1).map(line => "{line}").join("")
   Window.focus("part-text")
-  Window.place_caret("part-text", lines.first_items(line_number - 1).map(line => "{line}").join(""))
+  Window.place_caret("part-text", before)
+  Window.scroll_to_row("editor", "{min(line_number, lines.size)}", -80.0)
 }
 
 const most_mistakes_shown = 20
@@ -84,7 +84,7 @@ view Verdict() {
           <li>"…and {desk.mistakes.size - most_mistakes_shown} more."</li>
         }
       </ul>
-    } else if @routes.is_empty() {
+    } else if desk.posters.is_empty() {
       <p>"Begin with the routes, then their running times, and then the start times."</p>
     } else {
       <p class="all-well">

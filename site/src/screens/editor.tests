@@ -92,3 +92,30 @@ test "the text outlasts a reload, and two tabs don't undo each other's typing" {
   first.reload()
   expect poster_text(first) == ["Every day", "6 00"]
 }
+
+test "a mistake far down a long text is brought into sight" {
+  tab = open_small_line()
+  paste(tab, "Start times", "\n".repeat(200) + "Daily A 9:75" + "\n".repeat(200))
+  tab.click("Routes")
+  tab.click("Start times, line 201")
+  (word, field) = (tab.bounding_box(css(".part [data-line='201']")), tab.bounding_box(css(".part")))
+  expect word.overlaps(field)
+}
+
+test "what the field's own keys do is saved too" {
+  tab = open_small_line()
+  paste(tab, "Start times", "  Daily A 5:00")
+  tab.press("enter")
+  tab.press("tab")
+  typed = tab.value("Text of the start times")
+  tab.reload()
+  expect typed.size > 15 and tab.value("Text of the start times") == typed
+}
+
+test "the posters follow the text even when it can't be saved" {
+  tab = open_small_line()
+  tab.set_storage_full(true)
+  paste(tab, "Start times", "Daily A 5:00")
+  expect poster_text(tab) == ["Every day", "5 00"]
+  expect tab.screen().contains("save")
+}

@@ -1,7 +1,10 @@
 import ../input/source { Part }
 
-pub view Help(part: Part) {
-  <details class="help">
+// It starts open beside a blank text, and stays as it is once typing begins.
+pub view Help(part: Part, is_blank: Bool) {
+  var is_open = is_blank
+
+  <details class="help" open={@is_open}>
     <summary>"How to write {part.title.lower_ascii()}"</summary>
     match part {
       :trips => <TripsHelp/>

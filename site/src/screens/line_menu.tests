@@ -58,6 +58,7 @@ test "a new line starts blank, and each line and each tab keeps its own" {
   other = open_tab("/")
   add_line(tab, "9")
   expect tab.is_visible("No posters yet") and tab.value("Text of the routes") == ""
+  expect tab.is_visible("A code of your choice, and each stop in order.")
   expect other.texts(css("#lines")) == ["Line 4"]
   paste(tab, "Routes", "Direction: Up")
   pick(tab, "Line 4, from 1 March 2027")

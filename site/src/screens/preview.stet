@@ -91,6 +91,10 @@ pub view NoPosters() {
   <div class="empty">
     <Icon name={icons.signpost}/>
     <h2>"No posters yet"</h2>
-    <p>"They appear as soon as a route has its running times and a start time."</p>
+    if desk.mistakes.is_empty() {
+      <p>"They appear as soon as a route has its running times and a start time."</p>
+    } else {
+      <p>"They'll appear once the timetable's mistakes are mended."</p>
+    }
   </div>
 }

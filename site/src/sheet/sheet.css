@@ -123,7 +123,7 @@ header {
 
 .minutes { display: flex; flex-wrap: wrap; align-content: center; padding: 0.1em 0 }
 .entry { min-width: 2.1em; white-space: nowrap }
-.entry.fresh { margin-left: -0.2em; padding-left: 0.2em; border-radius: 0.25em; background: #ffdf6b; box-sizing: content-box }
+.entry.fresh { box-sizing: border-box; margin-inline: -0.2em 0.2em; padding-left: 0.2em; border-radius: 0.25em; background: #ffdf6b }
 .entry sup { position: relative; top: -0.3em; margin-left: 0.03em; color: var(--green); font-size: 0.7em; font-weight: 700; line-height: 0; vertical-align: baseline }
 
 .paper .midnight {
