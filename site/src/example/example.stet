@@ -28,3 +28,6 @@ pub fn last_batch() -> Batch {
   for poster in stages.all_posters(timetable) { batch.record(line().heading, poster) }
   batch
 }
+
+// A clerk who pastes a real line over the example has none of its posters to take down.
+pub fn resembles(other: Line) -> Bool { other.source.routes.contains("Sídliště Lesná") }

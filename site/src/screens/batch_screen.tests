@@ -137,3 +137,17 @@ test "the preview highlights what's new since the last batch, and the paper does
   tab.type("Poster", "Buk → Akát")
   expect tab.texts(css(".since p")) == ["It's the same as in the last batch."]
 }
+
+test "the example has changes to show, but its batch doesn't haunt a line that's pasted over it" {
+  tab = open_tab("/")
+  go_to(tab, "Print")
+  expect summary(tab) == "12 posters to print"
+  expect listed(tab)[6]
+    == "Nemocnice | Hlavní nádraží | Changed | Saturdays: added 0:50 (after midnight)."
+  go_to(tab, "Timetable")
+  paste(tab, "Routes", steps.small_routes)
+  paste(tab, "Running times", steps.small_running_times)
+  retype_trips(tab, small_trips)
+  expect tab.texts(css(".batch hgroup > *"))
+    == ["6 posters to print", "Line 7 has 6 posters. None has been printed yet."]
+}

@@ -79,3 +79,17 @@ test "a line is only deleted after a yes" {
   expect tab.texts(role(:menuitemradio)) == ["Line 4, from 1 March 2027"]
   expect tab.is_disabled("Delete this line…")
 }
+
+test "a deleted line's batch goes with it" {
+  tab = open_small_line()
+  steps.go_to(tab, "Print")
+  tab.click("Print all")
+  tab.click("Yes, record the batch")
+  expect test_tabs.becomes_true(5s, () => tab.stored_file("batches/small") is not none)
+  pick(tab, "Add a copy of the example")
+  expect tab.texts(css(".batch h2")) == ["24 posters to print"]
+  pick(tab, "Line 4, from 1 March 2027")
+  pick(tab, "Delete this line…")
+  tab.click("Delete")
+  expect test_tabs.becomes_true(5s, () => tab.stored_file("batches/small") is none)
+}

@@ -15,6 +15,7 @@ import ./desk
 pub data Job { line_id: Text, heading: Heading, valid_from: time.Date?, posters: List<Poster> }
 
 live batches = storage.records<Batch>("batches")
+live example_batch = example.last_batch()
 
 pub live is_loading = @batches.is_loading
 pub live batch = batch_of(desk.line_id)
@@ -28,7 +29,9 @@ pub var job: Job? = none
 
 fn batch_of(line_id: Text) -> Batch {
   if @batches.all.get(line_id) is some(saved) { return saved }
-  if line_id == example.id { example.last_batch() } else { Batch {} }
+  is_example =
+    line_id == example.id and desk.lines.get(line_id) is some(line) and example.resembles(line)
+  if is_example { @example_batch } else { Batch {} }
 }
 
 // A page can't tell whether the print dialog was canceled, so it has to ask.
