@@ -18,7 +18,7 @@ const config = site.Config { base: "./" }
 claim before desk.delete_line(_) { dialog.confirm returned true }
 
 // No batch is recorded until the print dialog has been opened, and the clerk has said yes.
-claim before printing.record(_) { Window.print called and last dialog.confirm returned true }
+claim before printing.record(_) { Window.print called and dialog.confirm returned true }
 
 view Page() {
   live prints_the_list = screen.current == :batch and printing.job is none
