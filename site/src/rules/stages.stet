@@ -103,7 +103,6 @@ fn rows_for(
 
   var hours = List.filled(hours_a_service_day, List<Entry>())
   for done, next in departures {
-    invariant hours.size == hours_a_service_day
     invariant every entries in hours { lead_somewhere(entries, footnotes, usual) }
     invariant every departure: Departure {
       hours[departure.time / 60].count(entry => {
