@@ -59,3 +59,15 @@ test "a main route with no trips isn't shown as the usual way" {
   line = timetable_of([route("A B C", []), route("A B", on(Day.all, "5:00"))])
   expect all_posters(line).map(poster => poster.destination()) == ["B"]
 }
+
+test "a detour with as many stops doesn't count toward the ride times" {
+  detour = timetable.Route {
+    code: "X",
+    direction: "North",
+    stops: stops("A X C"),
+    trips: [timetable.Trip { day: :sunday, times: [400, 409, 420], source_line: 1 }],
+  }
+
+  line = timetable_of([route("A B C", on(Day.all, "6:00")), detour])
+  expect make_poster(line, north("A")).rides.map(ride => ride.most) == [2, 4]
+}

@@ -1,4 +1,5 @@
 import test_tabs { BrowserTab, css, open_tab }
+import time
 import ../steps { go_to, open_small_line, paste, small_trips }
 
 with test_tabs
@@ -150,4 +151,24 @@ test "the example has changes to show, but its batch doesn't haunt a line that's
   retype_trips(tab, small_trips)
   expect tab.texts(css(".batch hgroup > *"))
     == ["6 posters to print", "Line 7 has 6 posters. None has been printed yet."]
+}
+
+test "a printed sheet says all that its preview does, and the batch is dated today" {
+  tab = open_small_line()
+  tab.click("Next poster")
+  expect tab.texts(css(".preview footer > *"))[..2] == [
+    "Valid from 1 March 2027",
+    "A span of hours has the same minutes in each hour. “After midnight” is the night that follows the day.",
+  ]
+
+  previewed = tab.texts(css(".preview article"))
+  go_to(tab, "Print")
+  tab.click("Print all")
+  tab.set_printing(true)
+  expect tab.texts(css(".for-printer article"))[1..2] == previewed
+  tab.set_printing(false)
+  tab.click("Yes, record the batch")
+  today = Language.english.date(time.date(Clock.now()))
+  expect tab.texts(css(".batch hgroup p"))
+    == ["Line 4 has 6 posters. The last batch was printed on {today}."]
 }
