@@ -1,4 +1,4 @@
-# An invented line. Change a time, and watch the poster.
+# An invented line. Try changing a time.
 # To begin your own, open the “Line 7” menu above.
 
 Workdays

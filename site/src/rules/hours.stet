@@ -36,7 +36,9 @@ pub fn collapse(hours: [List<Entry>]) -> List<Row> {
 
   // Hours that could share a row always do.
   claim every i in 1..result.size {
-    not continues(result[i - 1], result[i].first_hour, result[i].entries)
+    if result[i].first_hour == result[i - 1].last_hour + 1 and result[i].first_hour != 24 {
+      result[i].entries != result[i - 1].entries
+    }
   }
 
   var rows = List<Row>()
