@@ -1,0 +1,96 @@
+// Pastes as a clerk would write them, with the departures that were worked out by hand.
+import ./input/source { Source }
+import ./rules/clock
+import ./rules/stages
+import ./rules/timetable { Day }
+
+pub fn pasted(trips: Str, running_times: Str = "Akát > Buk  2\nBuk > Dub  3") -> Source {
+  Source { routes: "Direction: Dub\nA: Akát > Buk > Dub", running_times, trips }
+}
+
+// What a stop's poster has on each day type. A night run is written as 24:10.
+fn shown_at(stop: Str, source: Source) -> List<Text> {
+  posters = stages.all_posters(source.read().timetable).filter(it => it.place.stop == stop)
+  Day.all.map(day => {
+    times = posters.flat_map(poster => poster.read(day).map(it => Int(it.time))).sorted()
+    times.map(time => "{time / 60}:{(time % 60).zero_pad(2)}").join(" ")
+  })
+}
+
+// Each mistake's text and line, and the word that it points at.
+fn refused(source: Source) -> List<Text> {
+  source.read().mistakes.map(((part, mistake)) => {
+    "{part.title} {mistake.piece?.line else 0}: {mistake.piece?.text else ""}"
+  })
+}
+
+test "day types side by side in a heading are refused, with the trips below them" {
+  trips = each(
+    "\tWorkdays\tSaturday\tSunday\nA\t5:00\t6:10\t7:20",
+    ";Workdays;Saturday\nA;5:00;6:10",
+    "Workdays  Saturday\nA 5:00 6:10",
+    "Workdays,  Saturday\nA 5:00 6:10",
+    "Workdays\u{a0} Saturday\nA 5:00 6:10",
+    "School days, Prázdniny\tSaturday\nA 5:00 6:10",
+  )
+
+  expect refused(pasted(trips)) == ["Start times 1: Saturday"]
+  expect shown_at("Akát", pasted("Sunday\nA 4:00\n{trips}")) == ["", "", "", "4:00"]
+}
+
+test "a day type between two start times is refused" {
+  (trips, mistake) = each(
+    ("A Workdays 5:00 Saturday 6:10", "Start times 1: Saturday"),
+    ("Workdays\nA 5:00 7:25 school days 8:00", "Start times 2: school days"),
+    ("A PD 5:00-6:00 every 30 So 7:00-8:00 every 30", "Start times 1: So"),
+    ("5:00;So;6:10;Ne;A", "Start times 1: So"),
+  )
+
+  expect refused(pasted(trips)) == [mistake]
+  expect shown_at("Akát", pasted(trips)) == ["", "", "", ""]
+}
+
+test "a day type between two bands is refused" {
+  source = pasted(
+    "Daily A 5:00",
+    running_times: "Workdays 4:00 Weekend 8:00\nAkát > Buk  2 6\nBuk > Dub  3",
+  )
+  expect refused(source) == ["Running times 1: Weekend"]
+}
+
+test "day types that share their trips are read together" {
+  source = pasted("""
+    So, Ne
+    A 6:10
+    Prázdniny Weekend
+    A 7:00
+    Workdays
+    A 5:00
+    A 6:45 7:05 school days
+    A;9:00;So;Ne
+    10:00;A;Saturday
+    """)
+
+  expect refused(source).is_empty()
+  expect shown_at("Akát", source)
+    == ["5:00 6:45 7:05", "5:00 7:00", "6:10 7:00 9:00 10:00", "6:10 7:00 9:00"]
+}
+
+test "a gap that parts no two day types is harmless" {
+  (trips, shown) = each(
+    ("\tSo , Ne\t\t\nA 5:00", ["", "", "5:00", "5:00"]),
+    ("School  days, So\nA 5:00", ["5:00", "", "5:00", ""]),
+    ("Saturday\tSo\nA\t5:00\t6:10", ["", "", "5:00 6:10", ""]),
+    ("A 5:00-5:10 So every 10", ["", "", "5:00 5:10", ""]),
+  )
+
+  expect refused(pasted(trips)).is_empty()
+  expect shown_at("Akát", pasted(trips)) == shown.map(it => "{it}")
+}
+
+test "the running times may have their day types in separate cells" {
+  source =
+    pasted("Weekend A 8:00", running_times: "So\tNe\t4:00\t8:00\nAkát\tBuk\t2\t6\nBuk\tDub\t3")
+  expect refused(source).is_empty()
+  expect shown_at("Buk", source) == ["", "", "8:06", "8:06"]
+}
