@@ -1,0 +1,98 @@
+// A trip is never shown on a day that the pasted text didn't give it. These tests begin with what a
+// clerk means, write it down in the ways that a clerk might, and read the posters back.
+import ./input/source { Source }
+import ./pastes { pasted }
+import ./rules/stages
+import ./rules/timetable { Day }
+
+table Kind        | english: Str      | czech: Str {
+  daily           | "Every day"       | "denně"
+  workdays        | "Workdays"        | "PD"
+  school_days     | "School days"     | "školní dny"
+  school_holidays | "School holidays" | "prázdniny"
+  weekend         | "Weekend"         | "víkend"
+  saturday        | "Saturday"        | "So"
+  sunday          | "Sunday"          | "Ne"
+}
+
+table has_day(kind: Kind, day: Day) -> Bool {
+  :daily                        | _               => true
+  :workdays or :school_days     | :school_day     => true
+  :workdays or :school_holidays | :school_holiday => true
+  :weekend or :saturday         | :saturday       => true
+  :weekend or :sunday           | :sunday         => true
+  _                             | _               => false
+}
+
+data Name { kind: Kind, is_czech: Bool }
+type Names = List<Name> where 1 <= it.size <= 4
+
+fn written(name: Name) -> Text {
+  if name.is_czech { name.kind.czech } else { name.kind.english }
+}
+
+table Gap     | text: Str {
+  tab         | "\t"
+  semicolon   | ";"
+  two_spaces  | "  "
+  empty_cell  | "\t\t"
+  padded_cell | " ; "
+  wide_comma  | ",   "
+}
+
+// Each trip on the first stop's poster, as its day and its hour.
+fn shown(source: Source) -> List<(Int, Int)> {
+  posters = stages.all_posters(source.read().timetable).filter(it => it.place.stop == "Akát")
+  posters
+    .flat_map(
+      poster => Day.all.flat_map(day => poster.read(day).map(it => (Int(day), it.time / 60)))
+    )
+    .sorted()
+}
+
+type Layout = headings | own_lines | columns | days_before_times | days_after_times
+
+// The first day type has a trip at 5:00, the second has one at 6:00, and so on.
+fn laid_out(names: Names, layout: Layout, gap: Str) -> Text {
+  pairs = List.filled_by(names.size, i => (written(names[i]), "{5 + i}:00"))
+  match layout {
+    :headings => pairs.map(((day, time)) => "{gap}{day}\nA{gap}{time}").join("\n")
+    :own_lines => pairs.map(((day, time)) => "A{gap}{time}{gap}{day}").join("\n")
+    :columns => "{gap}{pairs.map(it => it.0).join(gap)}\nA{gap}{pairs.map(it => it.1).join(gap)}"
+    :days_before_times => "A {pairs.map(((day, time)) => "{day} {time}").join(gap)}"
+    :days_after_times => "A {pairs.map(((day, time)) => "{time} {day}").join(gap)}"
+  }
+}
+
+test "however day types are laid out, each trip is shown on its own days or the clerk is told" (
+  names: Names,
+  layout: Layout,
+  gap: Gap,
+) {
+  var meant = Day.all.map(day => (Int(day), 4))
+  for i, name in names {
+    for day in Day.all {
+      if has_day(name.kind, day) { meant.push((Int(day), 5 + i)) }
+    }
+  }
+
+  source = pasted("Daily\nA 4:00\n{laid_out(names, layout, gap.text)}")
+  expect shown(source).all(trip => meant.has(trip))
+  if source.read().mistakes.is_empty() {
+    expect shown(source) == meant.sorted()
+  } else {
+    expect names.size > 1 and layout is not :headings | :own_lines
+  }
+}
+
+test "running times that give each day type its own band on one line are never merged" (
+  first: Name,
+  second: Name,
+  gap: Gap,
+) {
+  heading = [written(first), "4:00", written(second), "8:00"].join(gap.text)
+  source = pasted("Daily A 9:00", running_times: "{heading}\nAkát > Buk  2 6\nBuk > Dub  3")
+  expect source.read().mistakes.map(((part, it)) => (part, it.piece?.line))
+    == [(:running_times, some(1))]
+  expect shown(source).is_empty()
+}
