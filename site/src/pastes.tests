@@ -79,7 +79,7 @@ test "day types that share their trips are read together" {
 test "a gap that parts no two day types is harmless" {
   (trips, shown) = each(
     ("\tSo , Ne\t\t\nA 5:00", ["", "", "5:00", "5:00"]),
-    ("School  days, So\nA 5:00", ["5:00", "", "5:00", ""]),
+    ("So, School  days, Ne\nA 5:00", ["5:00", "", "5:00", "5:00"]),
     ("Saturday\tSo\nA\t5:00\t6:10", ["", "", "5:00 6:10", ""]),
     ("A 5:00-5:10 So every 10", ["", "", "5:00 5:10", ""]),
   )

@@ -21,16 +21,22 @@ fn days_called(phrase: Str) -> List<Day>? {
 
 pub fn is_day_word(word: Str) -> Bool { days_called(word) is not none }
 
-// Takes the day types out of a line's words, and returns them with the words that are left.
-pub fn take_days(words: [Piece]) -> (List<Day>, List<Piece>) {
-  var named = List<Day>(), rest = List<Piece>(), at = 0
+// A day type where a line names it, in one word or two.
+pub data DayType { piece: Piece, days: List<Day> }
+
+pub fn DayType.name(self) -> Text { @piece.text.trim_suffix(":") }
+
+// Takes the day types out of a line, and returns them with the words that are left.
+pub fn take_day_types(line: Piece) -> (List<DayType>, List<Piece>) {
+  words = line.words()
+  var named = List<DayType>(), rest = List<Piece>(), at = 0
   while at < words.size {
     if words.get(at + 1) is some(next)
         and days_called("{words[at].text} {next.text}") is some(days) {
-      named.extend(days)
+      named.push(DayType { piece: line.spanning(words[at], next), days })
       at += 1
     } else if days_called(words[at].text) is some(days) {
-      named.extend(days)
+      named.push(DayType { piece: words[at], days })
     } else {
       rest.push(words[at])
     }
@@ -38,7 +44,21 @@ pub fn take_days(words: [Piece]) -> (List<Day>, List<Piece>) {
     at += 1
   }
 
-  (Day.all.filter(day => named.has(day)), rest)
+  (named, rest)
+}
+
+// The days that a line gives to all of its times. It fails if the line could mean something else.
+pub fn days_meant(named: [DayType], times: [Piece]) -> List<Day> {
+  for day_type in named {
+    at = day_type.piece.start
+    if times.any(time => time.start < at) and times.any(time => time.start > at) {
+      fail day_type.piece.mistake(
+        "“{day_type.name()}” stands between two times, so it isn't clear which it's for. Give each day type its own line."
+      )
+    }
+  }
+
+  Day.all.filter(day => named.any(day_type => day_type.days.has(day)))
 }
 
 pub table plural(day: Day) -> Str {

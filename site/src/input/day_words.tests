@@ -1,6 +1,6 @@
 fn read_days(line: Str) -> (List<Day>, List<Text>) {
-  (days, rest) = take_days(pieces.lines_of(line)[0].words())
-  (days, rest.map(word => word.text))
+  (named, rest) = take_day_types(pieces.lines_of(line)[0])
+  (days_meant(named, []), rest.map(word => word.text))
 }
 
 test "day types are found anywhere, in English or Czech, and each counts once" {

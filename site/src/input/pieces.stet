@@ -11,7 +11,8 @@ pub data Mistake { piece: Piece?, message: Text }
 const no_break_space = "\u{a0}"
 
 // Commas aren't here, since many Czech stops have one in their name.
-const cell_separators: List<Text> = ["\t", ";", "->", ">", "→", "  "]
+const column_separators: List<Text> = ["\t", ";", "  "]
+const cell_separators: List<Text> = column_separators + ["->", ">", "→"]
 const word_separators: List<Text> = ["\t", ";", ",", " ", no_break_space]
 
 // The lines that say something. A # begins a remark.
@@ -54,6 +55,17 @@ pub fn Piece.split(self, separators: [Text]) -> List<Piece> {
 
 // What comes after one of its own parts.
 pub fn Piece.after(self, part: Piece) -> Piece { @part(part.end() - @start, @text.size).trimmed() }
+
+// From one of its own parts to the end of a later one.
+pub fn Piece.spanning(self, first: Piece, last: Piece) -> Piece {
+  @part(first.start - @start, last.end() - @start)
+}
+
+// Whether a tab, a semicolon or a run of spaces stands between one of its parts and a later one.
+pub fn Piece.has_column_gap(self, left: Piece, right: Piece) -> Bool {
+  gap = @part(left.end() - @start, right.start - @start).name()
+  column_separators.any(separator => gap.contains(separator))
+}
 
 // Word processors put a no-break space in a name such as "U Pošty", where nobody can see it.
 pub fn Piece.name(self) -> Text { @text.replace(no_break_space, " ") }

@@ -5,7 +5,7 @@
 //     Nádraží > Divadlo   2     3     2
 import ../rules/clock { DayStart, Time }
 import ../rules/timetable { Band, Day, Leg }
-import ./day_words { plural, take_days }
+import ./day_words { days_meant, plural, take_day_types }
 import ./pieces { Mistake, Piece }
 import ./route_list { RouteList }
 
@@ -41,12 +41,15 @@ pub fn read(text: Str, routes: RouteList, day_start: DayStart) -> RunningTimes {
 
 fn is_heading(line: Piece, routes: RouteList) -> Bool {
   if line.cells().first() is some(first) and routes.calls_at(first.name()) { return false }
-  (_, rest) = take_days(line.words())
-  rest.is_empty() or rest.any(word => clock.parse(word.text) is not none)
+  (_, rest) = take_day_types(line)
+  rest.is_empty() or rest.any(is_time)
 }
 
+fn is_time(word: Piece) -> Bool { clock.parse(word.text) is not none }
+
 fn read_heading(line: Piece, day_start: DayStart) -> Heading {
-  (days, rest) = take_days(line.words())
+  (named, rest) = take_day_types(line)
+  days = days_meant(named, rest.filter(is_time))
   var starts = List<Time>()
   for word in rest {
     written =

@@ -7,7 +7,7 @@
 import text_search
 import ../rules/clock { DayStart, Time }
 import ../rules/timetable { Day }
-import ./day_words { plural, take_days }
+import ./day_words { DayType, days_meant, plural, take_day_types }
 import ./pieces { Mistake, Piece }
 
 pub data Start { code: Text, day: Day, time: Time }
@@ -16,23 +16,41 @@ pub data Start { code: Text, day: Day, time: Time }
 pub data TripList { starts: Map<Start, Piece> = Map(), mistakes: List<Mistake> = [] }
 
 pub fn read(text: Str, codes: [Text], day_start: DayStart) -> TripList {
+  // A refused heading has no days, so the trips below it aren't taken for the heading before it.
   var list = TripList {}, heading: List<Day>? = none
   for line in pieces.lines_of(text) {
-    (days, rest) = take_days(line.words())
-    if rest.is_empty() {
-      heading = days
-    } else if rest.all(word => code_in(word, codes) is none and not is_numeric(word)) {
-      list.mistakes.push(rest[0].mistake("“{rest[0].text}” isn't a day type or a route."))
-
-      // The trips below a misspelled heading mustn't be taken for those of the heading before it.
-      heading = some([])
+    (named, rest) = take_day_types(line)
+    if rest.all(word => code_in(word, codes) is none and not is_numeric(word)) {
+      heading = read_heading(line, named, rest) catch mistake {
+        list.mistakes.push(mistake)
+        List<Day>()
+      }
     } else {
-      days_run = if days.is_empty() { copy heading } else { days }
-      list.add_line(rest, days_run, codes, day_start) catch mistake { list.mistakes.push(mistake) }
+      list.add_line(rest, named, heading, codes, day_start) catch mistake {
+        list.mistakes.push(mistake)
+      }
     }
   }
 
   list
+}
+
+fn read_heading(line: Piece, named: [DayType], rest: [Piece]) -> List<Day> {
+  if rest.first() is some(word) {
+    fail word.mistake("“{word.text}” isn't a day type or a route.")
+  }
+
+  // Different day types side by side may each head a column of their own.
+  are_different = named.any(day_type => day_type.days != named[0].days)
+  for at in 1..named.size {
+    if are_different and line.has_column_gap(named[at - 1].piece, named[at].piece) {
+      fail named[at].piece.mistake(
+        "Day types can't head columns. Give each day type its own heading, or join them with a comma if they share their trips."
+      )
+    }
+  }
+
+  days_meant(named, [])
 }
 
 fn code_in(word: Piece, codes: [Text]) -> read Text? {
@@ -44,11 +62,13 @@ fn is_numeric(word: Piece) -> Bool { word.text.bytes.first() is some(first) and 
 fn TripList.add_line(
   edit self,
   words: [Piece],
-  days: List<Day>?,
+  named: [DayType],
+  heading: List<Day>?,
   codes: [Text],
   day_start: DayStart,
 ) {
   (code, rest) = take_code(words, codes)
+  days = if named.is_empty() { heading } else { days_meant(named, rest.filter(is_time)) }
   days_run =
     days else fail words[0].mistake("Put a day type, such as “Workdays”, on or above this line.")
   for (time, word) in read_times(rest, day_start) {

@@ -45,6 +45,14 @@ test "a mistake is explained, and its word is pointed at" {
       "Daily A 2:00-4:00 every 5",
       "4:00|This series ends before it starts, in a day that begins at 3:00.",
     ),
+    (
+      "Workdays\tSaturday:\nA 5:00 6:10",
+      "Saturday:|Day types can't head columns. Give each day type its own heading, or join them with a comma if they share their trips.",
+    ),
+    (
+      "A So 5:00 school days 6:10",
+      "school days|“school days” stands between two times, so it isn't clear which it's for. Give each day type its own line.",
+    ),
     ("Sunday\nA 0:10\nA 24:10", "24:10|Line 2 already has the 0:10 trip of route A on Sundays."),
   )
 

@@ -107,6 +107,17 @@ test "nothing can be printed while there's a mistake, even by the browser's own 
   expect on_paper(tab) == ["There are no posters to print until the timetable is complete."]
 }
 
+test "day types pasted as columns are pointed at, and stop the printing" {
+  tab = open_small_line()
+  retype_trips(tab, "Daily A 4:00\n\tWorkdays\tSaturday\tSunday\nA\t5:00\t6:10\t7:20")
+  expect summary(tab) == "The timetable has 1 mistake" and not tab.is_visible("Print all")
+  tab.click("Go to the timetable")
+  expect tab.texts(css(".mistakes li")) == [
+    "Start times, line 2 Day types can't head columns. Give each day type its own heading, or join them with a comma if they share their trips.",
+  ]
+  expect steps.poster_text(tab) == ["Every day", "4 00"]
+}
+
 test "what's recorded is what was printed, even if another tab has changed the line since" {
   tab = open_small_line()
   other = open_tab("/")

@@ -24,9 +24,12 @@ view TripsHelp() {
     <Tip code="Workdays">
       "A heading for the trips below: Workdays, School days, School holidays, Saturday, Sunday, Weekend or Daily. PD, So and Ne work too."
     </Tip>
+    <Tip code="Saturday, Sunday">
+      "Day types that share their trips. Otherwise give each its own heading. Columns aren't read, so a tab, a semicolon or two spaces between day types is a mistake."
+    </Tip>
     <Tip code="A 4:35 5:05">"A route, and when its trips leave their first stop."</Tip>
     <Tip code="A 6:00-8:00 every 10">"A series, which includes 8:00."</Tip>
-    <Tip code="A 7:25 school days">"Days for this line alone."</Tip>
+    <Tip code="A 7:25 school days">"Days for all of this line, and for it alone. A day type between two times is a mistake."</Tip>
     <Tip code="A 0:25">"A night run at the end of its day, just as 24:25 is."</Tip>
   </dl>
 }
@@ -44,7 +47,7 @@ view RoutesHelp() {
 
 view RunningTimesHelp() {
   <dl>
-    <Tip code="Workdays 4:00 6:30">"Day types, and when each band of the day begins."</Tip>
+    <Tip code="Workdays 4:00 6:30">"Day types, and when each band of the day begins. A day type between two times is a mistake."</Tip>
     <Tip code="Nádraží > Divadlo; 2 3">
       "Minutes for each band, or one figure for all day. The band is the one in which the trolleybus leaves the first of the two stops."
     </Tip>
