@@ -94,3 +94,35 @@ test "the running times may have their day types in separate cells" {
   expect refused(source).is_empty()
   expect shown_at("Buk", source) == ["", "", "8:06", "8:06"]
 }
+
+test "a heading with one day type inside another is refused, with the trips below it" {
+  (heading, word) =
+    each(("PD prázdniny", "prázdniny"), ("Workdays school holidays", "school holidays"))
+  source = pasted("Školní dny\nA 7:05\n{heading}\nA 7:20")
+  expect refused(source) == ["Start times 3: {word}"]
+  expect shown_at("Akát", source) == ["7:05", "", "", ""]
+}
+
+test "one day type inside another is refused wherever they stand on the line" {
+  (trips, word) = each(
+    ("PD A 5:00 školní dny", "školní dny"),
+    ("Weekend, Sunday\nA 5:00", "Sunday"),
+    ("Ne, PD, víkend\nA 5:00", "Ne"),
+    ("A 5:00 Daily So", "So"),
+  )
+
+  expect refused(pasted(trips)) == ["Start times 1: {word}"]
+  expect shown_at("Akát", pasted(trips)) == ["", "", "", ""]
+}
+
+test "one day type inside another is refused in the running times, with the rows below it" {
+  source = pasted("PD A 5:00", running_times: "PD\nBuk > Dub  3\nPD prázdniny\nAkát > Buk  2")
+  expect refused(source) == ["Running times 3: prázdniny"]
+  expect shown_at("Akát", source) == ["", "", "", ""]
+}
+
+test "the same day type may be named twice" {
+  source = pasted("PD, Workdays\nA 5:00\nSo A 6:00 Saturday")
+  expect refused(source).is_empty()
+  expect shown_at("Akát", source) == ["5:00", "5:00", "6:00", ""]
+}
