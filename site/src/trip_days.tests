@@ -1,6 +1,6 @@
 // A trip is never shown on a day that the pasted text didn't give it. These tests begin with what a
 // clerk means, write it down in the ways that a clerk might, and read the posters back.
-import ./input/source { Source }
+import ./input/source { Part, Source }
 import ./pastes { pasted }
 import ./rules/stages
 import ./rules/timetable { Day }
@@ -95,4 +95,49 @@ test "running times that give each day type its own band on one line are never m
   expect source.read().mistakes.map(((part, it)) => (part, it.piece?.line))
     == [(:running_times, some(1))]
   expect shown(source).is_empty()
+}
+
+type Spot = heading | before_times | after_times | around_times | running_times
+
+// A trip at 5:00, with all of these day types on the first line of one of the texts.
+fn named_at(spot: Spot, names: Names) -> Source {
+  words = names.map(written)
+  match spot {
+    :heading => pasted("{words.join(", ")}\nA 5:00")
+    :before_times => pasted("{words.join(", ")} A 5:00")
+    :after_times => pasted("A;5:00;{words.join(";")}")
+    :around_times => pasted("{words[0]} A 5:00 {words[1..].join(" ")}")
+    :running_times => {
+      kinds = Kind.all.filter(kind => names.any(name => name.kind == kind))
+      trips = kinds.map(kind => "{kind.english} A 5:00").join("\n")
+      pasted(trips, running_times: "{words.join(" ")} 4:00\nAkát > Buk  2\nBuk > Dub  3")
+    }
+  }
+}
+
+// Day types that share a day may be meant to add up, or one may be meant to narrow the other.
+test "day types that are named together add up, unless that's in doubt and the clerk is told" (
+  names: Names,
+  spot: Spot,
+) {
+  in_doubt = names.filter(name => {
+    names.any(other => {
+      other.kind != name.kind
+        and Day.all.any(day => has_day(name.kind, day) and has_day(other.kind, day))
+    })
+  })
+
+  source = named_at(spot, names)
+  part = if spot is :running_times { Part.running_times } else { Part.trips }
+  mistakes = source.read().mistakes.filter(it => it.0 == part).map(it => it.1)
+  if in_doubt.is_empty() {
+    days = Day.all.filter(day => names.any(name => has_day(name.kind, day)))
+    expect mistakes.is_empty()
+    expect shown(source) == days.map(day => (Int(day), 5))
+  } else {
+    expect shown(source).is_empty()
+    expect mistakes.size == 1 and mistakes[0].piece?.line == 1
+    quoted = in_doubt.filter(name => mistakes[0].message.contains("“{written(name)}”"))
+    expect Set.of(quoted.map(name => name.kind)).size == 2
+  }
 }
