@@ -24,7 +24,11 @@ pub fn is_day_word(word: Str) -> Bool { days_called(word) is not none }
 // A day type where a line names it, in one word or two.
 pub data DayType { piece: Piece, days: List<Day> }
 
-pub fn DayType.name(self) -> Text { @piece.text.trim_suffix(":") }
+fn DayType.name(self) -> Text { @piece.text.trim_suffix(":") }
+
+fn DayType.is_wider_than(self, other: DayType) -> Bool {
+  @days != other.days and other.days.all(day => @days.has(day))
+}
 
 // Takes the day types out of a line, and returns them with the words that are left.
 pub fn take_day_types(line: Piece) -> (List<DayType>, List<Piece>) {
@@ -56,6 +60,14 @@ pub fn days_meant(named: [DayType], times: [Piece]) -> List<Day> {
         "“{day_type.name()}” stands between two times, so it isn't clear which it's for. Give each day type its own line."
       )
     }
+  }
+
+  // "PD prázdniny" could be every workday, or only those in the holidays.
+  for narrow in named {
+    wide = named.first_where(it => it.is_wider_than(narrow)) else continue
+    fail narrow.piece.mistake(
+      "“{wide.name()}” includes “{narrow.name()}”. Keep just the one that's meant."
+    )
   }
 
   Day.all.filter(day => named.any(day_type => day_type.days.has(day)))

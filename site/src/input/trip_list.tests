@@ -53,6 +53,10 @@ test "a mistake is explained, and its word is pointed at" {
       "A So 5:00 school days 6:10",
       "school days|“school days” stands between two times, so it isn't clear which it's for. Give each day type its own line.",
     ),
+    (
+      "PD prázdniny:\nA 7:20",
+      "prázdniny:|“PD” includes “prázdniny”. Keep just the one that's meant.",
+    ),
     ("Sunday\nA 0:10\nA 24:10", "24:10|Line 2 already has the 0:10 trip of route A on Sundays."),
   )
 

@@ -19,6 +19,12 @@ view Tip(code: Str, children: view()) {
   <div><dt><code>{code}</code></dt><dd>children()</dd></div>
 }
 
+view OverlapTip() {
+  <Tip code="School holidays">
+    "Just the workdays in the holidays. A line with one day type that includes another, as in “Workdays school holidays”, is a mistake, so keep the one that's meant."
+  </Tip>
+}
+
 view TripsHelp() {
   <dl>
     <Tip code="Workdays">
@@ -27,6 +33,7 @@ view TripsHelp() {
     <Tip code="Saturday, Sunday">
       "Day types that share their trips. Otherwise give each its own heading. Columns aren't read, so a tab, a semicolon or two spaces between day types is a mistake."
     </Tip>
+    <OverlapTip/>
     <Tip code="A 4:35 5:05">"A route, and when its trips leave their first stop."</Tip>
     <Tip code="A 6:00-8:00 every 10">"A series, which includes 8:00."</Tip>
     <Tip code="A 7:25 school days">"Days for all of this line, and for it alone. A day type between two times is a mistake."</Tip>
@@ -48,6 +55,7 @@ view RoutesHelp() {
 view RunningTimesHelp() {
   <dl>
     <Tip code="Workdays 4:00 6:30">"Day types, and when each band of the day begins. A day type between two times is a mistake."</Tip>
+    <OverlapTip/>
     <Tip code="Nádraží > Divadlo; 2 3">
       "Minutes for each band, or one figure for all day. The band is the one in which the trolleybus leaves the first of the two stops."
     </Tip>
