@@ -126,3 +126,27 @@ test "the same day type may be named twice" {
   expect refused(source).is_empty()
   expect shown_at("Akát", source) == ["5:00", "5:00", "6:00", ""]
 }
+
+// Buk's Sunday departures, when the ride from Akát takes 2, 6 and 4 minutes in the three bands.
+fn at_buk(bands: Str, starts: Str) -> Text {
+  source =
+    pasted("Daily A {starts}", running_times: "Daily {bands}\nAkát > Buk  2 6 4\nBuk > Dub  3")
+  expect refused(source).is_empty()
+  shown_at("Buk", source)[Int(Day.sunday)]
+}
+
+test "a first band that's headed before the day begins holds in the night too" {
+  expect at_buk("0:00 5:00 19:00", "4:30 12:00 23:59 0:00 0:25") == "4:32 12:06 24:02 24:03 24:27"
+  expect at_buk("0:30 5:00 19:00", "4:30 0:25 0:30") == "4:32 24:29 24:32"
+  expect at_buk("2:00 5:00 1:00", "0:59 1:10 2:00") == "25:05 25:14 26:02"
+}
+
+test "a first band doesn't come back if another begins at its time of the night or later" {
+  expect at_buk("0:00 5:00 0:30", "4:30 0:25 0:30") == "4:32 24:31 24:34"
+  expect at_buk("0:00 5:00 24:00", "4:30 0:25") == "4:32 24:29"
+}
+
+test "a first band that's headed within the day doesn't come back" {
+  expect at_buk("4:00 7:00 19:00", "3:30 2:50") == "3:32 26:54"
+  expect at_buk("3:00 7:00 19:00", "3:00 27:00") == "3:02 27:04"
+}
