@@ -1,0 +1,57 @@
+// A ride takes the running time of the band in which it leaves, after midnight too. This test draws
+// headings and service days, and compares each ride with a model that follows the clock.
+import ./input/source { Source }
+import ./pastes { pasted }
+import ./rules/clock { DayStart }
+
+// Bands begin on the hour, so that they often tie with each other and with the day's start.
+type ClockHour = Int where 0 <= it < 24
+
+// The band that holds in each hour of the day. A band takes over when the clock shows its heading,
+// except that the first never comes back while another has yet to begin.
+fn bands_through(day: [Int], first: Int, later: [Int]) -> List<Int> {
+  var bands = List<Int>(), band = 0
+  for hour in day {
+    if later.find(hour) is some(at) {
+      band = at + 1
+    } else if hour == first and band == later.size {
+      band = 0
+    }
+
+    bands.push(band)
+  }
+
+  bands
+}
+
+test "each ride takes the time of the band that the clock is in as it leaves" (
+  day_start: DayStart,
+  first: ClockHour,
+  others: List<ClockHour>,
+) {
+  day = List.filled_by(24, i => (day_start + i) % 24)
+  after_first = if first < day_start { day[..] } else { day[first - day_start + 1..] }
+  later = after_first.filter(hour => others.has(hour))
+
+  // Band 0 takes one minute, band 1 takes two, and so on.
+  heading = "Daily {first}:00 {later.map(hour => "{hour}:00").join(" ")}"
+  figures = List.filled_by(later.size + 1, band => "{band + 1}").join(" ")
+  source = pasted(
+    "Sunday A {day.map(hour => "{hour}:00 {hour}:59").join(" ")}",
+    running_times: "{heading}\nAkát > Buk  {figures}\nBuk > Dub  {figures}",
+  )
+
+  reading = Source { ..source, day_start }.read()
+  expect reading.mistakes.is_empty()
+  trips = reading.timetable.routes[0].trips
+  expect trips.size == 48
+
+  bands = bands_through(day, first, later)
+  for trip in trips {
+    for stop in 0..2 {
+      // A trip that outlasts the day's 24 hours stays in the band that ended it.
+      hours_in = min(trip.times[stop] / 60 - day_start, 23)
+      expect trip.times[stop + 1] - trip.times[stop] == bands[hours_in] + 1
+    }
+  }
+}
