@@ -14,7 +14,8 @@ pub type RunningTimes {
   pub readonly mistakes: List<Mistake> = [],
 }
 
-data Heading { days: List<Day>, starts: List<Time> }
+// `night` is when the first band comes back at the day's end, if it does.
+data Heading { days: List<Day>, starts: List<Time>, night: Time? = none }
 
 // A ride that isn't listed takes as long as the same one in the other direction.
 pub fn RunningTimes.leg(self, from: Text, to: Text, day: Day) -> Leg? {
@@ -50,27 +51,31 @@ fn is_time(word: Piece) -> Bool { clock.parse(word.text) is not none }
 fn read_heading(line: Piece, day_start: DayStart) -> Heading {
   (named, rest) = take_day_types(line)
   days = days_meant(named, rest.filter(is_time))
-  var starts = List<Time>()
+  var starts = List<Time>(), night: Time? = none
   for word in rest {
     written =
       clock.parse(word.text) else fail word.mistake("“{word.text}” isn't a day type or a time.")
 
-    // The first band begins with the service day, even if it's headed 0:00.
-    start = if starts.is_empty() and written < day_start * 60 {
-      0
-    } else {
-      clock.in_service_day(written, day_start)
+    start = clock.in_service_day(written, day_start)
+
+    // A first band that's headed before the day begins, as with 0:00, holds at both of its ends.
+    if starts.is_empty() and written < day_start * 60 {
+      starts.push(0)
+      night = start
+      continue
     }
 
     if starts.last() is some(previous) and start <= previous {
       fail word.mistake("The bands have to be in order, in a day that begins at {day_start}:00.")
     }
 
+    // The first band doesn't come back if another begins at its time of the night or later.
+    if night is some(from) and start >= from { night = none }
     starts.push(start)
   }
 
   if starts.is_empty() { starts.push(0) }
-  Heading { days: if days.is_empty() { Day.all.list() } else { days }, starts }
+  Heading { days: if days.is_empty() { Day.all.list() } else { days }, starts, night }
 }
 
 fn RunningTimes.add_row(edit self, line: Piece, heading: Heading, routes: RouteList) {
@@ -82,7 +87,7 @@ fn RunningTimes.add_row(edit self, line: Piece, heading: Heading, routes: RouteL
     if not routes.calls_at(stop.name()) { fail routes.unknown_stop(stop) }
   }
 
-  leg = read_leg(line.after(to), heading.starts)
+  leg = read_leg(line.after(to), heading)
   for day in heading.days {
     key = (from.name(), to.name(), day)
     if @legs.has(key) {
@@ -93,7 +98,9 @@ fn RunningTimes.add_row(edit self, line: Piece, heading: Heading, routes: RouteL
   }
 }
 
-fn read_leg(figures: Piece, starts: [Time]) -> Leg {
+fn read_leg(figures: Piece, heading: Heading) -> Leg {
+  starts = heading.starts
+
   // A comma doesn't separate these, or the Czech 1,5 would pass for two bands.
   words = figures.split(["\t", ";", " "]).filter(word => not word.text.is_empty())
   if words.size != 1 and words.size != starts.size {
@@ -109,6 +116,7 @@ fn read_leg(figures: Piece, starts: [Time]) -> Leg {
     bands.push(Band { from: starts[i], minutes })
   }
 
+  if heading.night is some(from) { bands.push(Band { from, minutes: bands[0].minutes }) }
   Leg { bands }
 }
 

@@ -60,6 +60,14 @@ test "a day with no trips says so, and a ride time is a range" {
   ]
 }
 
+test "a night run is timed by the band that's headed 0:00" {
+  tab = open_small_line()
+  paste(tab, "Running times", "Daily 0:00 5:00 19:00\nAkát > Buk  2 6 4\nBuk > Vozovna  3")
+  paste(tab, "Start times", "Daily V 23:50 0:25")
+  tab.click("Next poster")
+  expect poster_text(tab).first_items(4) == ["Every day", "23 54", "after midnight", "0 27"]
+}
+
 test "a mistake is listed, leads to its text, and marks the poster as incomplete" {
   tab = open_small_line()
   paste(tab, "Start times", small_trips + "\nA 9:75")

@@ -55,6 +55,9 @@ view RoutesHelp() {
 view RunningTimesHelp() {
   <dl>
     <Tip code="Workdays 4:00 6:30">"Day types, and when each band of the day begins. A day type between two times is a mistake."</Tip>
+    <Tip code="Daily 0:00 5:00 19:00">
+      "A first band that's headed before the service day begins holds in the morning until the second, and again from its own time in the night. It doesn't come back if another band begins at that time of the night or later."
+    </Tip>
     <OverlapTip/>
     <Tip code="Nádraží > Divadlo; 2 3">
       "Minutes for each band, or one figure for all day. The band is the one in which the trolleybus leaves the first of the two stops."
