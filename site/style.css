@@ -37,6 +37,7 @@
 /* The editor */
 
 .editor { display: flex; flex-direction: column; gap: 0.75rem; padding: 0.5rem 1rem 1rem }
+.editor [role=tablist] { flex: none }
 .editor .part { height: 20rem; min-height: 12rem; padding: 0; container-type: size; --code-min-height: 100cqh; --code-max-height: 100cqh }
 .verdict p, .mistakes { margin: 0 }
 .all-well { display: flex; align-items: center; gap: 0.4rem; color: var(--primary-text) }

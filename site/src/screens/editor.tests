@@ -127,3 +127,24 @@ test "the posters follow the text even when it can't be saved" {
   expect poster_text(tab) == ["Every day", "5 00"]
   expect tab.screen().contains("save")
 }
+
+test "on a short screen, the open help leaves the three texts' tabs in sight" {
+  tab = open_small_line()
+  tab.resize(1280, 600)
+  tabs = css(".editor [role=tablist]")
+  height = tab.bounding_box(tabs).height
+  tab.click(css(".help summary"))
+  expect tab.bounding_box(tabs).height == height
+}
+
+test "the help gives the rules for day types and for the night's band" {
+  tab = open_small_line()
+  for (part, rules) in [
+    ("Start times", ["Columns aren't read", "between two times", "includes another"]),
+    ("Running times", ["in the night", "between two times", "includes another"]),
+  ] {
+    tab.click(part)
+    tab.click(css(".help summary"))
+    for rule in rules { expect tab.has_text(css(".help"), rule) }
+  }
+}

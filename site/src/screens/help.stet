@@ -11,7 +11,7 @@ pub view Help(part: Part, is_blank: Bool) {
       :routes => <RoutesHelp/>
       :running_times => <RunningTimesHelp/>
     }
-    <p class="muted">"Cells from a spreadsheet can be pasted as they are. A # begins a remark."</p>
+    <p class="muted">"Cells from a spreadsheet can be pasted as they are, but not with a column for each day type. A # begins a remark."</p>
   </details>
 }
 
@@ -31,13 +31,13 @@ view TripsHelp() {
       "A heading for the trips below: Workdays, School days, School holidays, Saturday, Sunday, Weekend or Daily. PD, So and Ne work too."
     </Tip>
     <Tip code="Saturday, Sunday">
-      "Day types that share their trips. Otherwise give each its own heading. Columns aren't read, so a tab, a semicolon or two spaces between day types is a mistake."
+      "Day types that share their trips. Otherwise give each its own heading. Columns aren't read, so a tab, a semicolon or two spaces between a heading's day types is a mistake."
     </Tip>
-    <OverlapTip/>
     <Tip code="A 4:35 5:05">"A route, and when its trips leave their first stop."</Tip>
     <Tip code="A 6:00-8:00 every 10">"A series, which includes 8:00."</Tip>
     <Tip code="A 7:25 school days">"Days for all of this line, and for it alone. A day type between two times is a mistake."</Tip>
     <Tip code="A 0:25">"A night run at the end of its day, just as 24:25 is."</Tip>
+    <OverlapTip/>
   </dl>
 }
 
@@ -55,13 +55,13 @@ view RoutesHelp() {
 view RunningTimesHelp() {
   <dl>
     <Tip code="Workdays 4:00 6:30">"Day types, and when each band of the day begins. A day type between two times is a mistake."</Tip>
-    <Tip code="Daily 0:00 5:00 19:00">
-      "A first band that's headed before the service day begins holds in the morning until the second, and again from its own time in the night. It doesn't come back if another band begins at that time of the night or later."
-    </Tip>
-    <OverlapTip/>
     <Tip code="Nádraží > Divadlo; 2 3">
       "Minutes for each band, or one figure for all day. The band is the one in which the trolleybus leaves the first of the two stops."
     </Tip>
     <Tip code="Divadlo > Nádraží; 4">"Only needed if the way back takes a different time."</Tip>
+    <Tip code="Daily 0:00 5:00 19:00">
+      "A first band that's headed before the service day begins holds in the morning until the second, and again from its own time in the night. It doesn't come back if another band begins at that time of the night or later."
+    </Tip>
+    <OverlapTip/>
   </dl>
 }
