@@ -11,7 +11,9 @@ pub view Help(part: Part, is_blank: Bool) {
       :routes => <RoutesHelp/>
       :running_times => <RunningTimesHelp/>
     }
-    <p class="muted">"Cells from a spreadsheet can be pasted as they are, but not with a column for each day type. A # begins a remark."</p>
+    <p class="muted">
+      "Cells from a spreadsheet can be pasted as they are, but not with a column for each day type. A # begins a remark."
+    </p>
   </details>
 }
 
@@ -35,7 +37,9 @@ view TripsHelp() {
     </Tip>
     <Tip code="A 4:35 5:05">"A route, and when its trips leave their first stop."</Tip>
     <Tip code="A 6:00-8:00 every 10">"A series, which includes 8:00."</Tip>
-    <Tip code="A 7:25 school days">"Days for all of this line, and for it alone. A day type between two times is a mistake."</Tip>
+    <Tip code="A 7:25 school days">
+      "Days for all of this line, and for it alone. A day type between two times is a mistake."
+    </Tip>
     <Tip code="A 0:25">"A night run at the end of its day, just as 24:25 is."</Tip>
     <OverlapTip/>
   </dl>
@@ -54,7 +58,9 @@ view RoutesHelp() {
 
 view RunningTimesHelp() {
   <dl>
-    <Tip code="Workdays 4:00 6:30">"Day types, and when each band of the day begins. A day type between two times is a mistake."</Tip>
+    <Tip code="Workdays 4:00 6:30">
+      "Day types, and when each band of the day begins. A day type between two times is a mistake."
+    </Tip>
     <Tip code="Nádraží > Divadlo; 2 3">
       "Minutes for each band, or one figure for all day. The band is the one in which the trolleybus leaves the first of the two stops."
     </Tip>
