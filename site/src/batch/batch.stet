@@ -60,4 +60,13 @@ pub fn Batch.record(edit self, heading: Heading, poster: Poster) {
   @printed[poster.place] = Printed { heading, poster }
 }
 
-pub fn Batch.take_down(edit self, place: Place) { @printed.retain((other, _) => other != place) }
+pub fn Batch.take_down(edit self, place: Place) {
+  claim not @printed.has(place)
+  claim every other: Place {
+    other == place or @printed.get(other) == (old @printed).get(other)
+  }
+
+  claim @last_printed_on == old @last_printed_on
+
+  @printed.retain((other, _) => other != place)
+}

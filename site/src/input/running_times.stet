@@ -15,7 +15,13 @@ pub type RunningTimes {
 }
 
 // `night` is when the first band comes back at the day's end, if it does.
-data Heading { days: List<Day>, starts: List<Time>, night: Time? = none }
+type Heading { days: List<Day>, starts: List<Time>, night: Time? = none }
+  claim every later in 0..@starts.size {
+    every earlier in 0..later { @starts[earlier] < @starts[later] }
+  }
+  claim if @night is some(from) {
+    every start in @starts { start < from }
+  }
 
 // A ride that isn't listed takes as long as the same one in the other direction.
 pub fn RunningTimes.leg(self, from: Text, to: Text, day: Day) -> Leg? {
@@ -117,7 +123,7 @@ fn read_leg(figures: Piece, heading: Heading) -> Leg {
   }
 
   if heading.night is some(from) { bands.push(Band { from, minutes: bands[0].minutes }) }
-  Leg { bands }
+  Leg(bands)
 }
 
 fn read_minutes(text: Str) -> Time? { Time.of(try text.parse_digits(10)) }
