@@ -19,7 +19,16 @@ pub data RouteList {
 
 pub fn RouteList.calls_at(self, stop: Str) -> Bool { @variants.any(it => it.stops.has(stop)) }
 
+// Each route has a code of its own, and somewhere to go.
+pub spec fn are_well_formed(variants: [Variant]) -> Bool {
+  every at, variant in variants {
+    variant.stops.size >= 2 and every earlier in 0..at { variants[earlier].code != variant.code }
+  }
+}
+
 pub fn read(text: Str) -> RouteList {
+  claim are_well_formed(result.variants)
+
   var list = RouteList {}, direction: Text? = none, depots = List<Piece>()
   for line in pieces.lines_of(text) {
     label = line.split([":", "\t", ";"])[0]

@@ -15,7 +15,14 @@ pub data Start { code: Text, day: Day, time: Time }
 // Each start is kept with the word that gave it.
 pub data TripList { starts: Map<Start, Piece> = Map(), mistakes: List<Mistake> = [] }
 
+// Each start is on one of the routes, and none is left before the service day's beginning.
+pub spec fn TripList.fits(self, codes: [Text], day_start: DayStart) -> Bool {
+  every start, _ in @starts { codes.has(start.code) and start.time >= day_start * 60 }
+}
+
 pub fn read(text: Str, codes: [Text], day_start: DayStart) -> TripList {
+  claim result.fits(codes, day_start)
+
   // A refused heading has no days, so the trips below it aren't taken for the heading before it.
   var list = TripList {}, heading: List<Day>? = none
   for line in pieces.lines_of(text) {
@@ -67,6 +74,8 @@ fn TripList.add_line(
   codes: [Text],
   day_start: DayStart,
 ) {
+  claim if (old self).fits(codes, day_start) { @fits(codes, day_start) }
+
   (code, rest) = take_code(words, codes)
   days = if named.is_empty() { heading } else { days_meant(named, rest.filter(is_time)) }
   days_run =
@@ -87,6 +96,8 @@ fn TripList.add_line(
 
 // The route's code comes before the times or after them.
 fn take_code(words: [Piece], codes: [Text]) -> (Text, List<Piece>) {
+  claim if succeeds { codes.has(result.0) }
+
   (first, last) = (words[0], words[words.size - 1])
   if code_in(first, codes) is some(code) {
     if words.size == 1 {
@@ -114,6 +125,10 @@ fn is_time(word: Piece) -> Bool { clock.parse(ends_of(word)[0].text) is not none
 fn is_every(word: Piece) -> Bool { text_search.fold(word.text) is "every" | "po" }
 
 fn read_times(words: [Piece], day_start: DayStart) -> List<(Time, Piece)> {
+  claim if succeeds {
+    every found in result { found.0 >= day_start * 60 }
+  }
+
   var times = List<(Time, Piece)>(), at = 0
   while at < words.size {
     word = words[at]
@@ -135,7 +150,6 @@ fn read_time(word: Piece, day_start: DayStart) -> Time {
   clock.in_service_day(written, day_start)
 }
 
-// A series such as "6:00-8:00 every 10" includes its end, if the interval lands on it.
 fn read_series(first: Piece, last: Piece, following: [Piece], day_start: DayStart) -> List<Time> {
   (from, to) = (read_time(first, day_start), read_time(last, day_start))
   if to < from {
@@ -144,6 +158,17 @@ fn read_series(first: Piece, last: Piece, following: [Piece], day_start: DayStar
 
   interval = read_interval(following)
     else fail last.mistake("Say how often in minutes, as in “{first.text}-{last.text} every 10”.")
+  series(from, to, interval)
+}
+
+// A series such as "6:00-8:00 every 10" includes its end, if the interval lands on it.
+fn series(from: Time, to: Time, interval: Int) -> List<Time> {
+  require from <= to and interval > 0
+  claim result.size > 0 and result[0] == from
+  claim every i in 1..result.size { result[i] == result[i - 1] + interval }
+  claim every time in result { from <= time <= to }
+  claim result[result.size - 1] + interval > to
+
   List.filled_by((to - from) / interval + 1, i => from + i * interval)
 }
 
