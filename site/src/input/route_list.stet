@@ -17,6 +17,8 @@ pub data RouteList {
   mistakes: List<Mistake> = [],
 }
 
+pub fn RouteList.codes(self) -> List<Text> { @variants.map(variant => variant.code) }
+
 pub fn RouteList.calls_at(self, stop: Str) -> Bool { @variants.any(it => it.stops.has(stop)) }
 
 // Each route has a code of its own, and somewhere to go.

@@ -1,11 +1,14 @@
 // Joins the three pasted texts into a timetable.
 import ../rules/clock { DayStart }
-import ../rules/timetable { Day, Leg, Route, Timetable, Trip, times_along }
-import ./day_words { plural }
+import ../rules/timetable { Route, Timetable, Trip }
 import ./pieces { Mistake }
-import ./route_list { Variant }
+import ./route_list { RouteList, are_well_formed }
 import ./running_times { RunningTimes }
-import ./trip_list { TripList }
+import ./timing {
+  are_timed_by, has_each_start_once, has_only_its_starts, has_untimed_start, setting_off,
+  stay_after_their_starts, time_trips,
+}
+import ./trip_list { Start, TripList }
 
 pub table Part  | title: Str {
   trips         | "Start times"
@@ -32,12 +35,82 @@ pub fn Source.text_of(self, part: Part) -> edit Text {
 pub data Reading { timetable: Timetable, mistakes: List<(Part, Mistake)> }
 
 pub fn Source.read(self) -> Reading {
+  claim if route_list.read(@routes) returns list {
+    if running_times.read(@running_times, list, @day_start) returns table {
+      if trip_list.read(@trips, list.codes(), @day_start) returns starts {
+        result.accounts_for(list, table, starts)
+      }
+    }
+  }
+
+  // Whatever was pasted, no trip is at any stop before its service day has begun.
+  claim every route in result.timetable.routes { none_is_before(@day_start, route.trips) }
+
   list = route_list.read(@routes)
   table = running_times.read(@running_times, list, @day_start)
-  starts = trip_list.read(@trips, list.variants.map(variant => variant.code), @day_start)
+  starts = trip_list.read(@trips, list.codes(), @day_start)
+  join(list, table, starts)
+}
+
+// No trip is made up, and with no mistakes, each start gives just one. A mistake always has a
+// cause, so refusing every text wouldn't do.
+spec fn Reading.accounts_for(self, list: RouteList, table: RunningTimes, starts: TripList) -> Bool {
+  has_the_routes(@timetable, list)
+    and (every route in @timetable.routes { has_only_its_starts(route.trips, route.code, starts) })
+    and (every route in @timetable.routes { are_timed_by(table, route.trips, route.stops) })
+    and if @mistakes.is_empty() {
+      are_clean(list, table, starts)
+        and every start, _ in starts.starts { is_run_once(start, @timetable) }
+    } else {
+      not are_clean(list, table, starts)
+        or any variant in list.variants { has_untimed_start(variant, starts, table) }
+    }
+}
+
+spec fn has_the_routes(timetable: Timetable, list: RouteList) -> Bool {
+  timetable.depots == list.depots
+    and timetable.routes.size == list.variants.size
+    and every at, route in timetable.routes {
+      variant = list.variants[at]
+      route.code == variant.code
+        and route.direction == variant.direction
+        and route.stops == variant.stops
+    }
+}
+
+spec fn are_clean(list: RouteList, table: RunningTimes, starts: TripList) -> Bool {
+  list.mistakes.is_empty() and table.mistakes.is_empty() and starts.mistakes.is_empty()
+}
+
+// Just one route has the start's code, and just one of its trips sets off then, on that day.
+spec fn is_run_once(start: Start, timetable: Timetable) -> Bool {
+  any at, route in timetable.routes {
+    route.code == start.code
+      and setting_off(route.trips, start.day, start.time) == 1
+      and every i, other in timetable.routes { i == at or other.code != start.code }
+  }
+}
+
+spec fn none_is_before(day_start: DayStart, trips: [Trip]) -> Bool {
+  every trip in trips {
+    every time in trip.times { time >= day_start * 60 }
+  }
+}
+
+fn join(list: RouteList, table: RunningTimes, starts: TripList) -> Reading {
+  proved require are_well_formed(list.variants)
+  proved require every start, _ in starts.starts { list.codes().has(start.code) }
+  claim result.accounts_for(list, table, starts)
+  claim every route in result.timetable.routes { stay_after_their_starts(route.trips) }
 
   var routes = List<Route>(), untimed = List<(Part, Mistake)>()
   for variant in list.variants {
+    invariant untimed.is_empty()
+      or any done in list.variants { has_untimed_start(done, starts, table) }
+    invariant if untimed.is_empty() {
+      every route in routes { has_each_start_once(route.trips, route.code, starts) }
+    }
+
     trips = time_trips(variant, starts, table, edit untimed)
     routes.push(Route {
       code: variant.code,
@@ -61,48 +134,4 @@ pub fn Source.read(self) -> Reading {
 
 fn in_part(part: Part, mistakes: [Mistake]) -> List<(Part, Mistake)> {
   mistakes.map(mistake => (part, mistake))
-}
-
-fn time_trips(
-  variant: Variant,
-  list: TripList,
-  table: RunningTimes,
-  edit mistakes: List<(Part, Mistake)>,
-) -> List<Trip> {
-  var trips = List<Trip>()
-  for day in Day.all {
-    starts = list.starts.filter((start, _) => start.code == variant.code and start.day == day)
-    if starts.is_empty() { continue }
-    legs = legs_of(variant, day, table) catch missing {
-      mistakes.push_unique((:running_times, missing))
-      continue
-    }
-
-    for start, word in starts {
-      match times_along(legs, start.time) {
-        some(times) => trips.push(Trip { day, times, source_line: word.line })
-        none => mistakes.push_unique(
-          (:trips, word.mistake("This trip would run past a second midnight."))
-        )
-      }
-    }
-  }
-
-  trips
-}
-
-fn legs_of(variant: Variant, day: Day, table: RunningTimes) -> List<Leg> {
-  var legs = List<Leg>()
-  for at in 1..variant.stops.size {
-    (from, to) = (variant.stops[at - 1], variant.stops[at])
-    leg = table.leg(from, to, day) else {
-      is_listed = Day.all.any(other => table.leg(from, to, other) is not none)
-      when = if is_listed { " on {plural(day)}" } else { "" }
-      fail Mistake { piece: none, message: "There's no running time for “{from} > {to}”{when}." }
-    }
-
-    legs.push(leg)
-  }
-
-  legs
 }
