@@ -1,4 +1,5 @@
 // What a poster says, and how a passenger reads it.
+import ./clock { Hour }
 import ./departures { Departure, Place }
 import ./footnotes { Footnote, letters_differ }
 import ./hours { Entry, Row, are_in_order }
@@ -35,7 +36,16 @@ pub spec fn times_in_rows(
   usual: [Text],
 ) -> Int {
   row = rows.first_where(row => row.covers(departure.time / 60)) else return 0
-  row.entries.count(entry => {
+  times_in_hour(departure, row.entries, footnotes, usual)
+}
+
+spec fn times_in_hour(
+  departure: Departure,
+  entries: [Entry],
+  footnotes: [Footnote],
+  usual: [Text],
+) -> Int {
+  entries.count(entry => {
     entry.minute == departure.time % 60
       and goes_by(entry.letter, departure.onward, footnotes, usual)
   })
@@ -79,28 +89,96 @@ pub spec fn lead_somewhere(entries: [Entry], footnotes: [Footnote], usual: [Text
   }
 }
 
+// Every poster that the stages make is, but one from a damaged file may not be.
+pub spec fn Poster.is_legible(self) -> Bool { @is_unambiguous() and @always_leads_somewhere() }
+
 pub fn Poster.destination(self) -> Text { @usual.last() else "" }
 
 // The day's departures, as a passenger reads them. A poster from a damaged file may have a letter
 // that leads nowhere, and a passenger would get nothing from that.
 pub fn Poster.read(self, day: Day) -> List<Departure> {
+  claim if @is_legible() {
+    every departure: Departure { result.count_of(departure) == @times_shown(departure, day) }
+  }
+
   column = @columns.first_where(column => column.days.has(day)) else return []
+  @read_rows(column.rows)
+}
+
+fn Poster.read_rows(self, rows: [Row]) -> List<Departure> {
+  spec are_legible = are_in_order(rows) and every row in rows { @explains(row.entries) }
+  claim if are_legible {
+    every departure: Departure {
+      result.count_of(departure) == times_in_rows(departure, rows, @footnotes, @usual)
+    }
+  }
+
   var found = List<Departure>()
-  for row in column.rows {
-    for hour in row.first_hour..=row.last_hour {
-      for entry in row.entries {
-        onward = @onward_by(entry.letter)
-        if onward.size > 0 {
-          found.push(Departure { time: hour * 60 + entry.minute, onward })
-        }
+  for at, row in rows {
+    invariant if are_legible {
+      every departure: Departure {
+        found.count_of(departure) == times_in_rows(departure, rows[..at], @footnotes, @usual)
       }
+    }
+
+    found.append(@read_row(row))
+  }
+
+  found
+}
+
+fn Poster.read_row(self, row: Row) -> List<Departure> {
+  claim if @explains(row.entries) {
+    every departure: Departure {
+      result.count_of(departure)
+        == if row.covers(departure.time / 60) {
+          times_in_hour(departure, row.entries, @footnotes, @usual)
+        } else {
+          0
+        }
+    }
+  }
+
+  var found = List<Departure>()
+  for hour in row.first_hour..row.last_hour + 1 { found.append(@read_hour(hour, row.entries)) }
+
+  found
+}
+
+fn Poster.read_hour(self, hour: Hour, entries: [Entry]) -> List<Departure> {
+  claim if @explains(entries) {
+    every departure: Departure {
+      result.count_of(departure)
+        == if departure.time / 60 == hour {
+          times_in_hour(departure, entries, @footnotes, @usual)
+        } else {
+          0
+        }
+    }
+  }
+
+  var found = List<Departure>()
+  for entry in entries {
+    onward = @onward_by(entry.letter)
+    if onward.size > 0 {
+      found.push(Departure { time: hour * 60 + entry.minute, onward })
     }
   }
 
   found
 }
 
+spec fn Poster.explains(self, entries: [Entry]) -> Bool {
+  letters_differ(@footnotes) and lead_somewhere(entries, @footnotes, @usual)
+}
+
 fn Poster.onward_by(self, letter: Text?) -> List<Text> {
+  claim if letters_differ(@footnotes) {
+    every onward: List<Text> {
+      if goes_by(letter, onward, @footnotes, @usual) { result == onward }
+    }
+  }
+
   if letter is none { return @usual }
   footnote = @footnotes.first_where(footnote => footnote.letter == letter) else return []
   footnote.onward(@usual)

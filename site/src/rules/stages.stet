@@ -32,6 +32,17 @@ pub fn all_posters(timetable: Timetable) -> List<Poster> {
   places(timetable).map(place => make_poster(timetable, place))
 }
 
+// The same rule, about the reader that the page itself uses to count and to compare departures.
+pub proof fn posters_read_back(timetable: Timetable, day: Day, departure: Departure) {
+  claim if all_posters(timetable) returns posters {
+    every poster in posters {
+      if poster.read(day) returns found {
+        found.count_of(departure) == trips_making(departure, timetable, poster.place, day)
+      }
+    }
+  }
+}
+
 fn make_poster(timetable: Timetable, place: Place) -> Poster {
   claim result.place == place
   claim is_true_to(result, timetable)
