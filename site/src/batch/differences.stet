@@ -1,5 +1,6 @@
 // Says what has changed on a poster, by reading the old paper and the new one as a passenger would.
 import ../rules/clock { Time }
+import ../rules/departures { Departure }
 import ../rules/lists { distinct }
 import ../rules/poster { Poster }
 import ../rules/timetable { Day }
@@ -11,16 +12,64 @@ data DayChange { added: List<Time>, removed: List<Time>, rerouted: List<Time> }
 
 const most_times_listed = 4
 
+spec fn DayChange.is_none(self) -> Bool {
+  @added.is_empty() and @removed.is_empty() and @rerouted.is_empty()
+}
+
 fn compare(before: Poster, now: Poster, day: Day) -> DayChange {
-  (old_ones, new_ones) = (before.read(day), now.read(day))
-  gained = without(new_ones, old_ones).map(departure => departure.time)
-  lost = without(old_ones, new_ones).map(departure => departure.time)
+  // No change to the day's departures goes unmentioned, and none is made up.
+  claim if before.is_legible() and now.is_legible() {
+    result.is_none() == every departure: Departure {
+      now.times_shown(departure, day) == before.times_shown(departure, day)
+    }
+  }
+
+  change_between(before.read(day), now.read(day))
+}
+
+spec fn leaving_at(time: Time, departures: [Departure]) -> Int {
+  departures.count(departure => departure.time == time)
+}
+
+fn change_between(old_ones: [Departure], new_ones: [Departure]) -> DayChange {
+  claim result.is_none()
+    == every departure: Departure { new_ones.count_of(departure) == old_ones.count_of(departure) }
+
+  // A time is added or removed just as often as more or fewer trolleybuses leave in that minute.
+  claim every time: Time {
+    more = leaving_at(time, new_ones) - leaving_at(time, old_ones)
+    result.added.count_of(time) == max(more, 0) and result.removed.count_of(time) == max(-more, 0)
+  }
+
+  (come, gone) = (without(new_ones, old_ones), without(old_ones, new_ones))
+  prove is_permutation(new_ones + gone, old_ones + come)
+  prove every time: Time {
+    leaving_at(time, new_ones) + leaving_at(time, gone)
+      == leaving_at(time, old_ones) + leaving_at(time, come)
+  }
+
+  (gained, lost) = (times_of(come), times_of(gone))
   added = without(gained, lost)
-  DayChange { added, removed: without(lost, gained), rerouted: without(gained, added) }
+  change = DayChange { added, removed: without(lost, gained), rerouted: without(gained, added) }
+  prove change.is_none() == (gained.is_empty() and lost.is_empty())
+  prove if come.size > 0 { new_ones.count_of(come[0]) > old_ones.count_of(come[0]) }
+  prove if gone.size > 0 { new_ones.count_of(gone[0]) < old_ones.count_of(gone[0]) }
+  change
+}
+
+fn times_of(departures: [Departure]) -> List<Time> {
+  claim result.size == departures.size
+  claim every time: Time { result.count_of(time) == leaving_at(time, departures) }
+
+  departures.map(departure => departure.time)
 }
 
 // Each of `taken` cancels one item, since two trolleybuses may leave in the same minute.
 fn without<T: Equal + Copy>(items: [T], taken: [T]) -> List<T> {
+  claim every item: T {
+    result.count_of(item) == max(items.count_of(item) - taken.count_of(item), 0)
+  }
+
   var left = items.list()
   for item in taken {
     if left.find(item) is some(at) { left.remove(at) }
@@ -31,9 +80,42 @@ fn without<T: Equal + Copy>(items: [T], taken: [T]) -> List<T> {
 
 // The departures that the old paper doesn't have.
 pub fn fresh(before: Poster, now: Poster) -> Set<(Day, Time)> {
-  Set.of(
-    Day.all.flat_map(day => without(now.read(day), before.read(day)).map(it => (day, it.time)))
-  )
+  claim if before.is_legible() and now.is_legible() {
+    every day: Day {
+      every time: Time {
+        result.has((day, time)) == has_gained(before, now, day, time)
+      }
+    }
+  }
+
+  week = Day.all.map(day => times_gained(before, now, day))
+  pairs = Day.all.flat_map(day => week[Int(day)].map(time => (day, time)))
+  prove every day: Day {
+    every time: Time { pairs.has((day, time)) == week[Int(day)].has(time) }
+  }
+
+  Set.of(pairs)
+}
+
+pub spec fn has_gained(before: Poster, now: Poster, day: Day, time: Time) -> Bool {
+  any departure: Departure {
+    departure.time == time and now.times_shown(departure, day) > before.times_shown(departure, day)
+  }
+}
+
+fn times_gained(before: Poster, now: Poster, day: Day) -> List<Time> {
+  claim if before.is_legible() and now.is_legible() {
+    every time: Time { result.has(time) == has_gained(before, now, day, time) }
+  }
+
+  come = without(now.read(day), before.read(day))
+  prove if before.is_legible() and now.is_legible() {
+    every departure: Departure {
+      come.has(departure) == (now.times_shown(departure, day) > before.times_shown(departure, day))
+    }
+  }
+
+  come.map(departure => departure.time)
 }
 
 pub fn describe(before: Printed, now: Printed) -> List<Text> {
