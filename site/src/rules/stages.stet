@@ -1,12 +1,11 @@
 // Runs the four stages, to make every poster of a line.
 import ./clock { hours_a_service_day }
 import ./day_groups { DayGroup, combine }
-import ./departures {
-  Departure, Place, departures_from, is_served_by, leaves, places, trips_making,
-}
+import ./departures { Departure, Place, departures_from, is_served_by, places, trips_making }
 import ./footnotes { Footnote, footnotes_for, letters_differ }
 import ./hours { Entry, Row, are_in_order, collapse }
-import ./poster { Column, Poster, Ride, goes_by, lead_somewhere, times_in_rows }
+import ./poster { Column, Poster, goes_by, lead_somewhere, times_in_rows }
+import ./rides { are_true_rides, is_usual_way, rides_along, usual_way }
 import ./timetable { Day, Timetable }
 
 // Reading the poster gives each departure just as many times as trips make it, which is never for
@@ -19,9 +18,16 @@ pub spec fn is_true_to(poster: Poster, timetable: Timetable) -> Bool {
   }
 }
 
+// The list of stops is the usual way, with the minutes that its trips take.
+pub spec fn has_true_stops(poster: Poster, timetable: Timetable) -> Bool {
+  is_usual_way(poster.earlier, poster.usual, timetable, poster.place)
+    and are_true_rides(poster.rides, poster.usual, timetable, poster.place)
+}
+
 pub fn all_posters(timetable: Timetable) -> List<Poster> {
   claim every poster in result { is_true_to(poster, timetable) and poster.is_unambiguous() }
   claim every poster in result { poster.always_leads_somewhere() }
+  claim every poster in result { has_true_stops(poster, timetable) }
 
   // There's one poster for each place that a trip leaves, and none where trips only end.
   claim every place: Place {
@@ -48,6 +54,7 @@ fn make_poster(timetable: Timetable, place: Place) -> Poster {
   claim is_true_to(result, timetable)
   claim result.is_unambiguous()
   claim result.always_leads_somewhere()
+  claim has_true_stops(result, timetable)
 
   (earlier, usual) = usual_way(timetable, place)
   groups = combine(Day.all.map(day => departures_from(timetable, place, day)))
@@ -60,19 +67,6 @@ fn make_poster(timetable: Timetable, place: Place) -> Poster {
   depots = timetable.depots.filter(depot => usual.has(depot) or ways.any(way => way.has(depot)))
   rides = rides_along(usual, timetable, place)
   Poster { place, earlier, usual, rides, depots: depots.sorted(), columns, footnotes }
-}
-
-// The stops before and after the place, on the first route that has trips from it.
-fn usual_way(timetable: Timetable, place: Place) -> (List<Text>, List<Text>) {
-  for route in timetable.routes {
-    for at in 0..route.stops.size {
-      if leaves(route, at, place) and not route.trips.is_empty() {
-        return (route.stops[..at].list(), route.stops[at + 1..].list())
-      }
-    }
-  }
-
-  panic("no trip leaves the place")
 }
 
 // They're sorted so that a poster's letters depend on nothing but its own departures.
@@ -141,21 +135,4 @@ fn letter_for(way: List<Text>, ways: [List<Text>], footnotes: [Footnote], usual:
   claim every onward: List<Text> { goes_by(result, onward, footnotes, usual) == (onward == way) }
 
   footnotes[try ways.find(way)].letter
-}
-
-// How long the trips that go the usual way take to reach each of its stops.
-fn rides_along(usual: [Text], timetable: Timetable, place: Place) -> List<Ride> {
-  var rides = List.filled(usual.size, Ride { least: Int.max_value(), most: 0 })
-  for route in timetable.routes {
-    at = route.stops.size - usual.size - 1
-    if not leaves(route, at, place) or not route.stops.ends_with(usual) { continue }
-    for trip in route.trips {
-      for i, edit ride in rides {
-        minutes = trip.times[at + 1 + i] - trip.times[at]
-        ride = Ride { least: min(ride.least, minutes), most: max(ride.most, minutes) }
-      }
-    }
-  }
-
-  rides
 }

@@ -1,5 +1,6 @@
 import ./clock
 import ./fixtures { north, on, route, stops, timetable_of }
+import ./poster { Ride }
 
 fn small_line() -> Timetable {
   timetable_of([
