@@ -3,6 +3,9 @@ import site
 import widgets/dialog
 import widgets/tabs
 import widgets/toasts
+import ./batch/batch { Batch }
+import ./batch/job { Job }
+import ./example/example
 import ./screens/batch_screen { BatchScreen }
 import ./screens/line_menu { LineMenu }
 import ./screens/paper { Paper }
@@ -18,10 +21,14 @@ const config = site.Config { base: "./" }
 claim before desk.delete_line(_) { dialog.confirm returned true }
 
 // No batch is recorded until the print dialog has been opened, and the clerk has said yes.
-claim before printing.record(_) { Window.print called and dialog.confirm returned true }
+claim before printing.record(_, _) { Window.print called and dialog.confirm returned true }
+
+// A poster is only recorded as part of a Job, whose text had no mistake.
+claim never uses Batch.record except [Job.record_in, example.last_batch]
+claim never uses Job.record_in except [printing.record]
 
 view Page() {
-  live prints_the_list = screen.current == :batch and printing.job is none
+  live prints_the_list = screen.current == :batch and printing.at_printer is none
 
   <div class="app" class.screen-only={not @prints_the_list}>
     <Bar/>

@@ -11,8 +11,14 @@ import ../sheet/heading { Heading }
 pub data Printed { heading: Heading, poster: Poster }
 
 // The latest poster that was printed for each place. A batch may be printed a few at a time.
-pub data Batch { printed: Map<Place, Printed> = Map(), last_printed_on: time.Date? = none }
+pub type Batch {
+  pub readonly printed: Map<Place, Printed> = Map(),
+  pub last_printed_on: time.Date? = none,
+}
+
 pub Batch is Json
+
+pub fn Batch.new() -> Batch { Batch {} }
 
 pub type Status = new | changed | unchanged
 

@@ -42,3 +42,19 @@ test "a batch is the same after it has been saved" {
   batch = printed([whole(), route("A B Depot", on([:sunday], "24:10"))])
   expect json.try_decode<Batch>(json.encode(batch)) == batch
 }
+
+test "a batch that the first version saved is still read" {
+  saved = concat([
+    `{"printed":[[{"direction":"North","stop":"A"},{"heading":{"number":"4","operator":"",`,
+    `"language":"czech"},"poster":{"place":{"direction":"North","stop":"A"},"earlier":[],`,
+    `"usual":["B"],"rides":[{"least":2,"most":2}],"depots":["Depot"],"columns":[{"days":`,
+    `["school_day","school_holiday","saturday","sunday"],"rows":[{"first_hour":6,"last_hour":6,`,
+    `"entries":[{"minute":0}]},{"first_hour":24,"last_hour":24,"entries":[{"minute":10,`,
+    `"letter":"D"}]}]}],"footnotes":[{"letter":"D","kept":0,"instead":["Depot"],"rejoined":0}]}}]],`,
+    `"last_printed_on":"2026-12-07"}`,
+  ])
+
+  var batch = printed([route("A B", on(Day.all, "6:00")), route("A Depot", on(Day.all, "24:10"))])
+  batch.last_printed_on = time.Date.of(2026, 12, 7)
+  expect json.try_decode<Batch>(saved.utf8_lossy()) == batch
+}

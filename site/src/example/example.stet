@@ -24,7 +24,8 @@ pub fn line() -> Line {
 pub fn last_batch() -> Batch {
   earlier_trips = trips.replace("7:05  7:25", "7:05  7:35").replace("NB  0:50  Saturday", "")
   timetable = Source { routes, running_times, trips: earlier_trips }.read().timetable
-  var batch = Batch { last_printed_on: time.Date.of(2026, 12, 7) }
+  var batch = Batch()
+  batch.last_printed_on = time.Date.of(2026, 12, 7)
   for poster in stages.all_posters(timetable) { batch.record(line().heading, poster) }
   batch
 }

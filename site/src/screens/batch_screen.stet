@@ -39,11 +39,14 @@ view Summary() {
     </hgroup>
     <div class="row screen-only">
       <button class="ghost" on.click={Window.print()}>"Print this list"</button>
-      <button disabled={desk.posters.is_empty()} on.click={printing.print(desk.posters)}>
+      <button
+        disabled={desk.posters.is_empty()}
+        on.click={printing.print(desk.posters.map(poster => poster.place))}
+      >
         "Print all"
       </button>
       if not printing.due.is_empty() {
-        <button class="primary" on.click={printing.print(printing.due)}>
+        <button class="primary" on.click={printing.print(printing.due.map(poster => poster.place))}>
           <Icon name={icons.printer}/>
           "Print {printing.due.size.with_noun("poster", "posters")}"
         </button>

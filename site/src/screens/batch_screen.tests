@@ -107,6 +107,39 @@ test "nothing can be printed while there's a mistake, even by the browser's own 
   expect on_paper(tab) == ["There are no posters to print until the timetable is complete."]
 }
 
+test "a mistake in any of the texts keeps the posters off the paper, on every screen" {
+  set_time_limit(120s)
+  (part, text) = each(
+    ("Routes", steps.small_routes + "\nC: Akát"),
+    ("Running times", steps.small_running_times.replace("Buk > Vozovna  6", "")),
+    ("Start times", small_trips + "\nDaily X 9:00"),
+  )
+
+  tab = open_small_line()
+  paste(tab, part, text)
+  expect tab.texts(css(".preview .stop-name")) == ["Akát"]
+  for screen in ["Timetable", "Stages"] {
+    go_to(tab, screen)
+    expect on_paper(tab) == ["There are no posters to print until the timetable is complete."]
+  }
+
+  go_to(tab, "Print")
+  expect on_paper(tab) == ["The timetable has 1 mistake"]
+}
+
+test "a mistake that another tab makes during a print run reaches neither paper nor batch" {
+  tab = open_small_line()
+  other = open_tab("/")
+  go_to(tab, "Print")
+  tab.click("Print 6 posters")
+  paste(other, "Start times", "Daily A 5:00 9:75\nDaily S 6:00")
+  expect on_paper(tab).join(" ") == "Akát Javor Buk Javor Dub Javor Javor Akát Dub Akát Buk Akát"
+  tab.click("Yes, record the batch")
+  expect summary(tab) == "The timetable has 1 mistake"
+  retype_trips(tab, small_trips)
+  expect summary(tab) == "Every poster is up to date"
+}
+
 test "day types pasted as columns are pointed at, and stop the printing" {
   tab = open_small_line()
   retype_trips(tab, "Daily A 4:00\n\tWorkdays\tSaturday\tSunday\nA\t5:00\t6:10\t7:20")

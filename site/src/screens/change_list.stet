@@ -70,7 +70,7 @@ pub view ChangeList() {
       "Show unchanged posters"
     </label>
     if not @ticked.is_empty() {
-      <button class="small end" on.click={printing.print(@ticked)}>
+      <button class="small end" on.click={printing.print(@ticked.map(poster => poster.place))}>
         "Print {@ticked.size} ticked"
       </button>
     }

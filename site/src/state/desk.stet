@@ -1,9 +1,9 @@
 // The clerk's lines, which are saved in the browser, and what follows from the one that's open.
 import storage
+import ../batch/job { Draft }
 import ../example/example
 import ../input/source { Part }
 import ../rules/departures { Place }
-import ../rules/stages
 import ./line { Line, Lines }
 
 live store = storage.slot("lines", only_the_example())
@@ -21,9 +21,10 @@ pub live line_id = if @lines.has(@chosen_id.value) {
 pub live line = @lines[@line_id]
 
 live source = @line.source
-pub live reading = @source.read()
+pub live draft = Draft(@source)
+pub live reading = @draft.reading
 pub live mistakes = @reading.mistakes
-pub live posters = stages.all_posters(@reading.timetable)
+pub live posters = @draft.posters
 
 // A half-typed route may take this place away for a moment, so it's remembered even then.
 var chosen_place: Place? = none

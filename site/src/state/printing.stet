@@ -1,18 +1,12 @@
 // The open line's last batch, which is saved in the browser, and the printing of the next.
 import locale
 import storage
-import time
 import widgets/dialog
 import ../batch/batch { Batch }
+import ../batch/job { Job }
 import ../example/example
 import ../rules/departures { Place }
-import ../rules/poster { Poster }
-import ../sheet/heading { Heading }
 import ./desk
-
-// The posters as they were when they went to the printer. Another tab may change the line before
-// the clerk says that they came out.
-pub data Job { line_id: Text, heading: Heading, valid_from: time.Date?, posters: List<Poster> }
 
 live batches = storage.records<Batch>("batches")
 live example_batch = example.last_batch()
@@ -25,46 +19,51 @@ pub live is_ready = desk.mistakes.is_empty() and not @is_loading
 pub live due = @batch.due(desk.line.heading, desk.posters)
 pub live withdrawn = @batch.withdrawn(desk.posters)
 
-pub var job: Job? = none
+pub var at_printer: Job? = none
+
+// Outside a batch, the browser's own Print gives the poster that's being looked at.
+pub live on_paper = if @at_printer is some(sent) {
+  some(sent)
+} else {
+  job_for(desk.poster.map(it => [it.place]) else [])
+}
+
+fn job_for(places: [Place]) -> Job? {
+  desk.draft.job_for(places, desk.line.heading, desk.line.valid_from)
+}
 
 fn batch_of(line_id: Text) -> Batch {
   if @batches.all.get(line_id) is some(saved) { return saved }
   is_example =
     line_id == example.id and desk.lines.get(line_id) is some(line) and example.resembles(line)
-  if is_example { @example_batch } else { Batch {} }
+  if is_example { @example_batch } else { Batch() }
 }
 
 // A page can't tell whether the print dialog was canceled, so it has to ask.
-pub action print(posters: List<Poster>) {
+pub action print(places: List<Place>) {
   skip if running
 
-  if not @is_ready or posters.is_empty() { return }
-  sent = Job {
-    line_id: desk.line_id,
-    heading: desk.line.heading,
-    valid_from: desk.line.valid_from,
-    posters,
-  }
-
-  @job = sent
+  if @is_loading { return }
+  sent = job_for(places) else return
+  line_id = copy desk.line_id
+  @at_printer = sent
   await next_draw()
   Window.print()
   came_out = await dialog.confirm(
-    "Did {if posters.size == 1 { "the poster" } else { "all {posters.size} posters" }} come out?",
+    "Did {if sent.posters.size == 1 { "the poster" } else { "all {sent.posters.size} posters" }} come out?",
     detail: "If so, later changes will be compared with this batch.",
     accept: "Yes, record the batch",
     decline: "No",
   )
 
-  @job = none
-  if came_out { record(sent) }
+  @at_printer = none
+  if came_out { record(line_id, sent) }
 }
 
-pub fn record(sent: Job) {
-  var next = batch_of(sent.line_id)
-  for poster in sent.posters { next.record(sent.heading, poster) }
-  next.last_printed_on = locale.local_date(Clock.now())
-  @batches.set(sent.line_id, next)
+pub fn record(line_id: Text, sent: Job) {
+  var next = batch_of(line_id)
+  sent.record_in(edit next, locale.local_date(Clock.now()))
+  @batches.set(line_id, next)
 }
 
 pub fn take_down(place: Place) {
