@@ -5,19 +5,19 @@ import ./input/source { Source }
 import ./rules/stages
 import ./rules/timetable { Day }
 
-type Stop = Int where 0 <= it < 4
-type Pace = Int where 0 <= it <= 9
-type ClockTime = Int where 0 <= it < 24 * 60
+pub type Stop = Int where 0 <= it < 4
+pub type Pace = Int where 0 <= it <= 9
+pub type ClockTime = Int where 0 <= it < 24 * 60
 
-data Run { day: Day, start: ClockTime }
-data Plan { is_inbound: Bool, first: Stop, later: List<Stop>, runs: List<Run> }
+pub data Run { day: Day, start: ClockTime }
+pub data Plan { is_inbound: Bool, first: Stop, later: List<Stop>, runs: List<Run> }
 
 // One departure: its direction, stop and day, its minute in the service day, and the stops to come.
 type Seen = (Text, Text, Int, Int, List<Text>)
 
 const day_names = ["School days", "Prázdniny", "So", "Sunday"]
 
-fn stops_of(plan: Plan) -> List<Int> {
+pub fn stops_of(plan: Plan) -> List<Int> {
   var stops: List<Int> = [plan.first]
   for stop in plan.later.first_items(6) {
     if stop != stops[stops.size - 1] { stops.push(stop) }
@@ -27,16 +27,16 @@ fn stops_of(plan: Plan) -> List<Int> {
   stops
 }
 
-fn name(stop: Int) -> Text { "Ulice {stop}, škola" }
+pub fn name(stop: Int) -> Text { "Ulice {stop}, škola" }
 
-fn direction(plan: Plan) -> Text {
+pub fn direction(plan: Plan) -> Text {
   if plan.is_inbound { "In" } else { "Out" }
 }
 
-fn runs_of(plan: Plan) -> List<Run> { Set.of(plan.runs).keys() }
+pub fn runs_of(plan: Plan) -> List<Run> { Set.of(plan.runs).keys() }
 
 // Rides are slower from 7:00 until 0:30, and differ by direction.
-fn written(plans: [Plan], pace: Pace) -> Source {
+pub fn written(plans: [Plan], pace: Pace) -> Source {
   var source = Source { running_times: "Daily\t\t4:00\t7:00\t0:30\n" }
   used = Set.of(plans.flat_map(stops_of))
   for from in used {
@@ -55,16 +55,23 @@ fn written(plans: [Plan], pace: Pace) -> Source {
   source
 }
 
-fn driven(plan: Plan, run: Run, pace: Pace) -> List<Seen> {
-  var seen = List<Seen>(), ahead = stops_of(plan)
+// The minute of the service day at which the trolleybus is at each of its stops.
+pub fn calls(plan: Plan, run: Run, pace: Pace) -> List<Int> {
+  var minutes = List<Int>()
   var now: Int = if run.start < 3 * 60 { run.start + 24 * 60 } else { run.start }
-  while ahead.size > 1 {
-    here = ahead.remove(0)
-    seen.push((direction(plan), name(here), Int(run.day), now, ahead.map(name)))
+  for here in stops_of(plan) {
+    minutes.push(now)
     now += here + if now >= 24 * 60 + 30 { 1 } else if now >= 7 * 60 { pace } else { 0 }
   }
 
-  seen
+  minutes
+}
+
+fn driven(plan: Plan, run: Run, pace: Pace) -> List<Seen> {
+  (names, minutes) = (stops_of(plan).map(name), calls(plan, run, pace))
+  List.filled_by(names.size - 1, at => {
+    (direction(plan), names[at], Int(run.day), minutes[at], names[at + 1..].list())
+  })
 }
 
 test "the posters hold just the departures that the trolleybuses make" (

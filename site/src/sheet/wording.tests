@@ -1,4 +1,5 @@
 import ../rules/fixtures { north, stops }
+import ./passenger { Passenger }
 
 fn sentence(language: Language, way: List<Text>, usual: List<Text>) -> Text {
   notes = footnotes.footnotes_for([way], usual)
@@ -56,6 +57,26 @@ test "no two ways get the same words, even on a route with loops" {
       if way != usual { expect said.add(sentence(language, way, usual)) }
     }
   }
+}
+
+test "a passenger works out every way from its footnote, even on a route with loops" {
+  language = each(Language.czech, Language.english)
+  reader = Passenger { is_czech: language == :czech }
+  usual = stops(each("P", "P Q R", "P Q P R", "P Q R Q P", "P Q Depot"))
+  var ways: List<List<Text>> = [[]]
+  for _ in 0..5 {
+    ways = ways.flat_map(way => stops("P Q R Depot").map(stop => way + [stop]))
+    for way in ways {
+      if way == usual { continue }
+      expect reader.way_in(sentence(language, way, usual), usual) == (way, way.last() == "Depot")
+    }
+  }
+}
+
+test "a passenger takes every column's title for just its own days" {
+  (language, bits) = (each(Language.czech, Language.english), each(1..16))
+  days = Day.all.filter(day => (bits >> Int(day)) % 2 == 1)
+  expect Passenger { is_czech: language == :czech }.days_in(language.days(days)) == days
 }
 
 test "days that share a column are named together" {
