@@ -156,6 +156,14 @@ fn read_series(first: Piece, last: Piece, following: [Piece], day_start: DayStar
     fail last.mistake("This series ends before it starts, in a day that begins at {day_start}:00.")
   }
 
+  // Otherwise both ends of 0:00-24:00 would be the same midnight, and the day's trips would be
+  // lost.
+  if clock.parse(first.text) != from and clock.parse(last.text) == to {
+    fail last.mistake(
+      "This series runs through {day_start}:00, when a new day begins. Split it there."
+    )
+  }
+
   interval = read_interval(following)
     else fail last.mistake("Say how often in minutes, as in “{first.text}-{last.text} every 10”.")
   series(from, to, interval)

@@ -46,6 +46,10 @@ test "a mistake is explained, and its word is pointed at" {
       "4:00|This series ends before it starts, in a day that begins at 3:00.",
     ),
     (
+      "Daily A 0:00-24:00 every 30",
+      "24:00|This series runs through 3:00, when a new day begins. Split it there.",
+    ),
+    (
       "Workdays\tSaturday:\nA 5:00 6:10",
       "Saturday:|Day types can't head columns. Give each day type its own heading, or join them with a comma if they share their trips.",
     ),

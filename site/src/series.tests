@@ -1,0 +1,40 @@
+// A series gives every trip that it names. This test draws its ends, its interval and the service
+// day, and compares the trips with a count on the clock.
+import ./input/source { Source }
+import ./pastes { pasted }
+import ./rules/clock { DayStart }
+
+type WrittenHour = Int where 0 <= it < 30
+type Interval = Int where 1 <= it <= 90
+
+fn trips_of(series: Str, day_start: DayStart) -> List<Int>? {
+  reading = Source { ..pasted("Sunday A {series}"), day_start }.read()
+  if not reading.mistakes.is_empty() { return none }
+  reading.timetable.routes[0].trips.map(trip => Int(trip.times[0]))
+}
+
+test "a series for the whole calendar day isn't cut down to its night runs" {
+  expect trips_of(each("0:00-24:00 every 30", "0:10-24:50 every 20"), 3) is none
+  expect trips_of("0:00-24:00 every 720", 0) == some([0, 720, 1440])
+}
+
+test "a series has each of its trips, unless it doesn't fit in one service day" (
+  first: WrittenHour,
+  last: WrittenHour,
+  interval: Interval,
+  day_start: DayStart,
+) {
+  // The hours that pass from the first time to the last, which may be written as the clock shows
+  // it.
+  length = if last < first and last < day_start { last + 24 - first } else { last - first }
+  crosses_the_handover = first < day_start <= first + length
+  begins = if first < day_start { first + 24 } else { first }
+
+  trips = trips_of("{first}:00-{last}:00 every {interval}", day_start)
+  if length < 0 or crosses_the_handover {
+    expect trips is none
+  } else {
+    minutes = List.filled_by(length * 60 + 1, minute => minute).filter(it => it % interval == 0)
+    expect trips == minutes.map(minute => begins * 60 + minute)
+  }
+}
