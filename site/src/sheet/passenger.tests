@@ -149,10 +149,19 @@ fn Passenger.stops_in(self, note: Str, usual: [Text]) -> List<Text> {
   stops
 }
 
-// Czech puts the word for one stop or for several before their names.
+// Dashes part the names, except within quotes. Czech begins with the word for one stop or several.
 fn Passenger.names_in(self, text: Str) -> List<Text> {
-  noun = @word("", if text.contains(" – ") { "zastávky " } else { "zastávku " })
-  after(noun, text).split_text(" – ").map(name => "{name}")
+  (opening, closing) = (@word("“", "„"), @word("”", "“"))
+  noun = @word("", "{text.cut(' ').0} ")
+  var names = List<Text>(), is_in_quotes = false
+  for part in after(noun, text).split_text(" – ") {
+    bare = part.trim_prefix(opening).trim_suffix(closing)
+    if is_in_quotes { names[names.size - 1].add(" – {bare}") } else { names.push(bare) }
+    is_in_quotes = (is_in_quotes or part.starts_with(opening)) and not part.ends_with(closing)
+  }
+
+  expect noun == @word("", if names.size == 1 { "zastávku " } else { "zastávky " })
+  names
 }
 
 // Where a stop is in the list. One that's listed twice has to come with its visit.

@@ -112,7 +112,7 @@ fn Language.detour(self, note: Footnote, usual: [Text]) -> Text {
   onward = note.onward(usual)
   missed = usual[note.kept..back_at].filter(stop => not onward.has(stop))
   if missed.is_empty() { return leg + rest }
-  leg + rest + @pick(" Doesn't call at {chain(missed)}.", " Vynechá {stops_in_czech(missed)}.")
+  leg + rest + @pick(" Doesn't call at {@chain(missed)}.", " Vynechá {stops_in_czech(missed)}.")
 }
 
 // The part of a trip that's off the usual way, from the last of the `kept` stops.
@@ -129,7 +129,7 @@ fn Language.leg(self, kept: Size, via: [Text], to: Str, usual: [Text]) -> Text {
   }
 
   @pick(
-    "{from} goes via {chain(via)} to {to}",
+    "{from} goes via {@chain(via)} to {to}",
     "{from} jede přes {stops_in_czech(via)} do zastávky {to}",
   )
 }
@@ -142,9 +142,16 @@ fn Language.usual_stop(self, at: Int, usual: [Text]) -> Text {
   @pick("{name} (visit {visit})", "{name} ({visit}. průjezd)")
 }
 
-// Names may have commas in them, so dashes keep them apart.
-fn chain(stops: [Text]) -> Text { stops.join(" – ") }
+// Names may have commas in them, so dashes keep them apart, and a name with its own dash is quoted.
+fn Language.chain(self, stops: [Text]) -> Text {
+  names = stops.map(stop => {
+    has_dash = stop.words().any(word => word is "-" | "–" | "—")
+    if has_dash { @pick("“{stop}”", "„{stop}“") } else { stop }
+  })
+
+  names.join(" – ")
+}
 
 fn stops_in_czech(stops: [Text]) -> Text {
-  if stops.size == 1 { "zastávku {stops[0]}" } else { "zastávky {chain(stops)}" }
+  "{if stops.size == 1 { "zastávku" } else { "zastávky" }} {Language.czech.chain(stops)}"
 }

@@ -73,6 +73,23 @@ test "a passenger works out every way from its footnote, even on a route with lo
   }
 }
 
+test "a name with a dash in it isn't taken for two stops" {
+  language = each(Language.czech, Language.english)
+  (one, two) = (["P – Q", "Z"].map(it => "{it}"), stops("P Q Z"))
+  (way, usual) =
+    each((one, stops("Z")), (two, stops("Z")), (stops("Z"), one), (stops("P") + one, stops("X Y")))
+
+  reader = Passenger { is_czech: language == :czech }
+  expect reader.way_in(sentence(language, way, usual), usual) == (way, false)
+}
+
+test "a name with a dash or a spaced hyphen is quoted among other stops" {
+  way: List<Text> = ["P – Q", "R - S", "T-U", "Z"]
+  expect sentence(:english, way, stops("Z")) == "From here, goes via “P – Q” – “R - S” – T-U to Z."
+  expect sentence(:czech, way, stops("Z"))
+    == "Odtud jede přes zastávky „P – Q“ – „R - S“ – T-U do zastávky Z."
+}
+
 test "a passenger takes every column's title for just its own days" {
   (language, bits) = (each(Language.czech, Language.english), each(1..16))
   days = Day.all.filter(day => (bits >> Int(day)) % 2 == 1)
