@@ -50,10 +50,15 @@ pub fn small_line() -> Line {
   }
 }
 
+// An open page hears of this as it would of another tab's typing.
+pub fn store_line(tab: BrowserTab, line: Line) {
+  tab.store(:local, "lines", json.encode(Lines { by_id: Map.of([line], it => ("small", it)) }))
+}
+
 // Opens the page as someone finds it who has already entered this line.
 pub fn open_line(line: Line) -> BrowserTab {
   tab = open_blank_tab()
-  tab.store(:local, "lines", json.encode(Lines { by_id: Map.of([line], it => ("small", it)) }))
+  store_line(tab, line)
   tab.visit("/")
   tab
 }

@@ -183,6 +183,16 @@ test "the preview highlights what's new since the last batch, and the paper does
   expect tab.texts(css(".since p")) == ["It's the same as in the last batch."]
 }
 
+test "a minute that stands for several days and hours is highlighted if it's new in any" {
+  tab = open_small_line()
+  retype_trips(tab, "Saturday A 8:15 9:15 12:00\nSunday A 8:15 12:00")
+  tab.click("Print all")
+  tab.click("Yes, record the batch")
+  go_to(tab, "Timetable")
+  paste(tab, "Start times", "Weekend A 8:15 9:15 12:00")
+  expect tab.texts(css(".preview .hour:has(.fresh)")) == ["8–9 15"]
+}
+
 test "the example has changes to show, but its batch doesn't haunt a line that's pasted over it" {
   tab = open_tab("/")
   go_to(tab, "Print")
