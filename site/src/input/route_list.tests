@@ -46,3 +46,13 @@ test "a route with a mistake is explained, and left out" {
 test "a route needs a direction" {
   expect summary("A: P > Q") == ["line 1: Put a line such as “Direction: Lesná” above route A."]
 }
+
+test "dots follow their own direction, where the way back is different" {
+  routes = "Direction: North\nA: P > Q > S\nDirection: South\nB: S > R > P\nC: S ... P"
+  expect summary(routes)[2] == "South/C: S|R|P"
+}
+
+test "on a route with a loop, dots run from a stop's first visit to the other's next" {
+  looped = "Direction: North\nA: P > Q > R > S > Q > T > S > U\n"
+  expect summary(looped + "B: P ... Q\nC: Q ... S")[1..] == ["North/B: P|Q", "North/C: Q|R|S"]
+}

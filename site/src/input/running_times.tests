@@ -51,3 +51,9 @@ test "a mistake is explained once, and its word is pointed at" {
   expect table_of(text).mistakes.map(it => "{it.piece?.text else ""}|{it.message}")
     == ["{word}|{message}"]
 }
+
+test "the way back takes the time of its own day type" {
+  table = table_of("School days\nP > Q  2\nPrázdniny\nP > Q  3\nSo\nP > Q  4")
+  expect Day.all.map(day => minutes(table, "Q", "P", day, "6:00"))
+    == [some(2), some(3), some(4), none]
+}

@@ -93,3 +93,16 @@ test "a deleted line's batch goes with it" {
   tab.click("Delete")
   expect test_tabs.becomes_true(5s, () => tab.stored_file("batches/small") is none)
 }
+
+test "a new line's service day begins when the open one's does" {
+  tab = open_small_line()
+  day_start = css("dialog label:last-of-type select")
+  tab.click("Line details")
+  tab.type(day_start, "2:00")
+  tab.click("Save")
+  add_line(tab, "9")
+  paste(tab, "Routes", "Direction: Up\nA: P > Q")
+  paste(tab, "Running times", "P > Q  1")
+  paste(tab, "Start times", "Daily A 2:30 22:00")
+  expect poster_text(tab) == ["Every day", "2 30", "22 00"]
+}
