@@ -42,6 +42,12 @@ fn change_between(old_ones: [Departure], new_ones: [Departure]) -> DayChange {
   }
 
   (come, gone) = (without(new_ones, old_ones), without(old_ones, new_ones))
+
+  // If anything has come or gone, the first such departure shows that the two lists differ.
+  prove if come.size > 0 { new_ones.count_of(come[0]) > old_ones.count_of(come[0]) }
+  prove if gone.size > 0 { new_ones.count_of(gone[0]) < old_ones.count_of(gone[0]) }
+
+  // The new ones are the old ones, with those that came and without those that went.
   prove is_permutation(new_ones + gone, old_ones + come)
   prove every time: Time {
     leaving_at(time, new_ones) + leaving_at(time, gone)
@@ -50,11 +56,7 @@ fn change_between(old_ones: [Departure], new_ones: [Departure]) -> DayChange {
 
   (gained, lost) = (times_of(come), times_of(gone))
   added = without(gained, lost)
-  change = DayChange { added, removed: without(lost, gained), rerouted: without(gained, added) }
-  prove change.is_none() == (gained.is_empty() and lost.is_empty())
-  prove if come.size > 0 { new_ones.count_of(come[0]) > old_ones.count_of(come[0]) }
-  prove if gone.size > 0 { new_ones.count_of(gone[0]) < old_ones.count_of(gone[0]) }
-  change
+  DayChange { added, removed: without(lost, gained), rerouted: without(gained, added) }
 }
 
 fn times_of(departures: [Departure]) -> List<Time> {

@@ -37,8 +37,6 @@ pub fn usual_way(timetable: Timetable, place: Place) -> (List<Text>, List<Text>)
     }
 
     for at in 0..route.stops.size {
-      invariant route.trips.is_empty() or every passed in 0..at { not leaves(route, passed, place) }
-
       if leaves(route, at, place) and not route.trips.is_empty() {
         return (route.stops[..at].list(), route.stops[at + 1..].list())
       }

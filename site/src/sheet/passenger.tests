@@ -1,5 +1,5 @@
-// A passenger, who has nothing but the words on a sheet. This file shares no word and no helper with
-// the code that writes them, and it fails the test at anything that it can't make sense of.
+// A passenger, who has nothing but the words on a sheet. This file shares no word and no helper
+// with the code that writes them, and it fails the test at anything that it can't make sense of.
 import ../rules/timetable { Day }
 
 // A sheet as it reads. Each column is its title and then its lines, and each note is a letter and
@@ -67,8 +67,12 @@ pub fn Passenger.days_in(self, title: Str) -> List<Day> {
     (false, "Every day") | (true, "Denně") => Day.all.list()
     (false, "Workdays") | (true, "Pracovní dny") => [:school_day, :school_holiday]
     (false, "School days") | (true, "Školní dny") => [:school_day]
-    (false, "Workdays in school holidays") | (true, "Pracovní dny o prázdninách") => [:school_holiday]
-    (false, "Saturdays, Sundays and public holidays") | (true, "Soboty, neděle a svátky") => [:saturday, :sunday]
+    (false, "Workdays in school holidays") | (true, "Pracovní dny o prázdninách") => [
+      :school_holiday,
+    ]
+    (false, "Saturdays, Sundays and public holidays") | (true, "Soboty, neděle a svátky") => [
+      :saturday, :sunday,
+    ]
     (false, "Saturdays") | (true, "Soboty") => [:saturday]
     (false, "Sundays and public holidays") | (true, "Neděle a svátky") => [:sunday]
     else => panic("“{part}” isn't a day type")
@@ -82,7 +86,9 @@ fn Passenger.times_in(self, lines: [Text], key: Str) -> List<(Int, Text)> {
   var times = List<(Int, Text)>(), hours_gone = 0
   for line in lines {
     if line == @word("after midnight", "po půlnoci") {
-      expect key.contains(@word("is the night that follows the day", "je noc, která po daném dni následuje"))
+      expect key.contains(
+        @word("is the night that follows the day", "je noc, která po daném dni následuje")
+      )
       hours_gone += 24
       continue
     }
@@ -90,7 +96,8 @@ fn Passenger.times_in(self, lines: [Text], key: Str) -> List<(Int, Text)> {
     parts = line.words().list()
     (first, last) = span_in(parts[0])
     expect last < 24 and parts.size > 1
-    expect first == last or key.contains(@word("same minutes in each hour", "stejné minuty každou hodinu"))
+    expect first == last
+      or key.contains(@word("same minutes in each hour", "stejné minuty každou hodinu"))
     for hour in first..=last {
       for entry in parts[1..] {
         minute = number(entry.first_bytes(2))
@@ -124,14 +131,19 @@ fn Passenger.stops_in(self, note: Str, usual: [Text]) -> List<Text> {
   }
 
   (sentence, warning) = note.cut_text(@word(" Doesn't call at ", " Vynechá "))
-  (from, some(onward)) = sentence.cut_text(@word(", goes ", " jede ")) else panic("“{note}” says no way")
+  (from, some(onward)) =
+    sentence.cut_text(@word(", goes ", " jede ")) else panic("“{note}” says no way")
   var stops = List<Text>()
   if from != @word("From here", "Odtud") {
     stops.extend(usual[..@find(after(@word("After ", "Ze zastávky "), from), usual) + 1])
   }
 
-  (via, some(to)) = onward.cut_text(@word(" to ", " do zastávky ")) else panic("“{note}” has no end")
-  if via != @word("straight", "přímo") { stops.append(@names_in(after(@word("via ", "přes "), via))) }
+  (via, some(to)) =
+    onward.cut_text(@word(" to ", " do zastávky ")) else panic("“{note}” has no end")
+  if via != @word("straight", "přímo") {
+    stops.append(@names_in(after(@word("via ", "přes "), via)))
+  }
+
   if to.strip_suffix(@word(", and ends there.", ", kde končí.")) is some(end) {
     expect warning is none
     return stops + ["{end}"]
