@@ -24,11 +24,23 @@ fn compare(before: Poster, now: Poster, day: Day) -> DayChange {
     }
   }
 
+  // What's added is on the new paper, what's removed was on the old, and what's rerouted is both.
+  claim if before.is_legible() and now.is_legible() {
+    (every time in result.added + result.rerouted { has_gained(before, now, day, time) })
+      and (every time in result.removed + result.rerouted { has_gained(now, before, day, time) })
+  }
+
   change_between(before.read(day), now.read(day))
 }
 
 spec fn leaving_at(time: Time, departures: [Departure]) -> Int {
   departures.count(departure => departure.time == time)
+}
+
+spec fn has_more(these: [Departure], those: [Departure], time: Time) -> Bool {
+  any departure: Departure {
+    departure.time == time and these.count_of(departure) > those.count_of(departure)
+  }
 }
 
 fn change_between(old_ones: [Departure], new_ones: [Departure]) -> DayChange {
@@ -40,6 +52,9 @@ fn change_between(old_ones: [Departure], new_ones: [Departure]) -> DayChange {
     more = leaving_at(time, new_ones) - leaving_at(time, old_ones)
     result.added.count_of(time) == max(more, 0) and result.removed.count_of(time) == max(-more, 0)
   }
+
+  claim every time in result.added + result.rerouted { has_more(new_ones, old_ones, time) }
+  claim every time in result.removed + result.rerouted { has_more(old_ones, new_ones, time) }
 
   (come, gone) = (without(new_ones, old_ones), without(old_ones, new_ones))
 
@@ -55,12 +70,32 @@ fn change_between(old_ones: [Departure], new_ones: [Departure]) -> DayChange {
   }
 
   (gained, lost) = (times_of(come), times_of(gone))
+  prove every time in gained { has_more(new_ones, old_ones, time) }
+  prove every time in lost { has_more(old_ones, new_ones, time) }
+  pair_off(gained, lost)
+}
+
+// A time that's both gained and lost is the same trolleybus, going another way.
+fn pair_off(gained: [Time], lost: [Time]) -> DayChange {
+  claim result.is_none() == (gained.is_empty() and lost.is_empty())
+  claim every time in result.added + result.rerouted { gained.has(time) }
+  claim every time in result.removed + result.rerouted { lost.has(time) }
+  claim every time: Time {
+    result.rerouted.count_of(time) == min(gained.count_of(time), lost.count_of(time))
+      and result.added.count_of(time) == max(gained.count_of(time) - lost.count_of(time), 0)
+      and result.removed.count_of(time) == max(lost.count_of(time) - gained.count_of(time), 0)
+  }
+
   added = without(gained, lost)
   DayChange { added, removed: without(lost, gained), rerouted: without(gained, added) }
 }
 
 fn times_of(departures: [Departure]) -> List<Time> {
   claim result.size == departures.size
+  claim every time in result {
+    any departure in departures { departure.time == time }
+  }
+
   claim every time: Time { result.count_of(time) == leaving_at(time, departures) }
 
   departures.map(departure => departure.time)
