@@ -36,7 +36,9 @@ view TripsHelp() {
       "Day types that share their trips. Otherwise give each its own heading. Columns aren't read, so a tab, a semicolon or two spaces between a heading's day types is a mistake."
     </Tip>
     <Tip code="A 4:35 5:05">"A route, and when its trips leave their first stop."</Tip>
-    <Tip code="A 6:00-8:00 every 10">"A series, which includes 8:00."</Tip>
+    <Tip code="A 6:00-8:00 every 10">
+      "A series, which includes 8:00. Split one that runs through the start of the service day."
+    </Tip>
     <Tip code="A 7:25 school days">
       "Days for all of this line, and for it alone. A day type between two times is a mistake."
     </Tip>
