@@ -150,3 +150,15 @@ test "a first band that's headed within the day doesn't come back" {
   expect at_buk("4:00 7:00 19:00", "3:30 2:50") == "3:32 26:54"
   expect at_buk("3:00 7:00 19:00", "3:00 27:00") == "3:02 27:04"
 }
+
+test "a spreadsheet's broken cell isn't taken for a remark, which would hide the rest of its row" {
+  expect refused(pasted("So\nA\t5:00\t#REF!\t7:00\t8:00")) == ["Start times 2: #REF!"]
+  expect refused(pasted("So\n5:00\tA\n#####\tA")) == ["Start times 3: #####"]
+
+  times = "Daily;;4:00;6:30;9:00\nAkát;Buk;2;#HODNOTA!;4\nBuk;Dub;3"
+  expect refused(pasted("So A 9:00", running_times: times)) == ["Running times 2: #HODNOTA!"]
+
+  routes = "Směr\tDub\nA\tAkát\tBuk\t#N/A\tDub"
+  expect refused(Source { ..pasted("So A 9:00", running_times: "Akát > Buk  2"), routes })
+    == ["Routes 2: #N/A"]
+}
