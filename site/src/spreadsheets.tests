@@ -1,0 +1,64 @@
+// Each cell of a pasted spreadsheet counts, and no remark does. These tests draw a place in one of
+// the three texts, and put a broken cell or a remark there.
+import ./input/source { Part, Source }
+
+fn sheet(part: Part) -> List<List<Text>> {
+  text = match part {
+    :routes => "Vozovna|Javor\nSměr|Dub\nA|Akát|Buk|Dub|Javor\nS|Akát|Buk|Dub"
+    :running_times =>
+      "PD|4:00|6:30\nAkát|Buk|2|6\nBuk|Dub|3|4\nDub|Javor|1\nSo\nAkát|Buk|1\nBuk|Dub|2"
+    :trips => "PD\nA|5:00|6:00|7:00\n8:00|S\nS|9:00|prázdniny\nSo\nS|5:00-6:00|po|30|7:00"
+  }
+
+  text.lines().map(row => row.split('|').list().map(cell => "{cell}"))
+}
+
+table Gap   | text: Str {
+  tab       | "\t"
+  semicolon | ";"
+}
+
+fn pasted_with(changed: Part, rows: List<List<Text>>, gap: Gap) -> Source {
+  var source = Source {}
+  for part in Part.all {
+    cells = if part == changed { rows } else { sheet(part) }
+    source.text_of(part) = cells.map(row => row.join(gap.text)).join("\n")
+  }
+
+  source
+}
+
+// What English and Czech spreadsheets show for a failed formula, or in a column that's too narrow.
+const broken_cells: List<Text> = [
+  "#REF!", "#VALUE!", "#DIV/0!", "#NAME?", "#NUM!", "#NULL!", "#SPILL!", "#ERROR!", "#N/A",
+  "#ODKAZ!", "#HODNOTA!", "#DĚLENÍ_NULOU!", "#NÁZEV?", "#ČÍSLO!", "#NENÍ_K_DISPOZICI", "##",
+  "########",
+]
+
+const remarks: List<Text> = [
+  "#", "# 9:30", "#early", "#A 9:30", "#AV", "#Really?", "#?", "# POZOR!", "# was #REF!",
+  "#\tA\t9:30", "### Morning ###",
+]
+
+test "whichever cell is broken, the clerk is told of its row" (part: Part, gap: Gap, pick: u8) {
+  for at, row in sheet(part) {
+    for column in 0..row.size {
+      var rows = sheet(part)
+      rows[at][column] = broken_cells[Int(pick) % broken_cells.size]
+      mistakes = pasted_with(part, rows, gap).read().mistakes
+      expect mistakes.first().map(it => (it.0, Int(it.1.piece?.line else 0))) == (part, at + 1)
+    }
+  }
+}
+
+test "a remark changes nothing, whichever row it follows" (part: Part, gap: Gap, pick: u8) {
+  plain = pasted_with(part, sheet(part), gap).read()
+  remark = remarks[Int(pick) % remarks.size]
+  for at in 0..sheet(part).size {
+    var rows = sheet(part)
+    rows[at].push(remark)
+    rows.append([[remark], ["########", "", ""]])
+    reading = pasted_with(part, rows, gap).read()
+    expect reading.mistakes.is_empty() and reading.timetable == plain.timetable
+  }
+}
