@@ -41,10 +41,13 @@ const remarks: List<Text> = [
 ]
 
 test "whichever cell is broken, the clerk is told of its row" (part: Part, gap: Gap, pick: u8) {
+  cell = broken_cells[Int(pick) % broken_cells.size]
   for at, row in sheet(part) {
+    // Only a figure shows as ####, and none has a row to itself. Such a row is a divider.
+    if row.size == 1 and cell.starts_with("##") { continue }
     for column in 0..row.size {
       var rows = sheet(part)
-      rows[at][column] = broken_cells[Int(pick) % broken_cells.size]
+      rows[at][column] = cell
       mistakes = pasted_with(part, rows, gap).read().mistakes
       expect mistakes.first().map(it => (it.0, Int(it.1.piece?.line else 0))) == (part, at + 1)
     }

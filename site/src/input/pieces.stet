@@ -15,15 +15,38 @@ const column_separators: List<Text> = ["\t", ";", "  "]
 const cell_separators: List<Text> = column_separators + ["->", ">", "→"]
 const word_separators: List<Text> = ["\t", ";", ",", " ", no_break_space]
 
-// The lines that say something. A # begins a remark.
+// The lines that say something.
 pub fn lines_of(text: Str) -> List<Piece> {
   var lines = List<Piece>()
   for index, line in text.lines() {
-    piece = Piece { text: line.cut('#').0, line: index + 1, start: 0 }.trimmed()
+    piece = Piece { text: line, line: index + 1, start: 0 }.without_remark()
     if not piece.words().is_empty() { lines.push(piece) }
   }
 
   lines
+}
+
+// A # begins a remark, unless it's a spreadsheet's broken cell. That stays, for a reader to refuse.
+fn Piece.without_remark(self) -> Piece {
+  if @broken_cell() is none { @split(["#"])[0] } else { @trimmed() }
+}
+
+// The line's first word with a #, if a spreadsheet put it there in place of a value.
+pub fn Piece.broken_cell(self) -> Piece? {
+  word = try @words().first_where(it => it.text.has('#'))
+  if is_failed_formula(word.text) { return word }
+
+  // A figure that's too wide for its column shows as ####. Alone on a line, that's just a divider.
+  cells = @split(["\t", ";"]).filter(cell => not cell.text.is_empty())
+  is_all_hashes = word.text.size > 1 and word.text == "#".repeat(word.text.size)
+  if is_all_hashes and cells.size > 1 and cells.has(word) { word } else { none }
+}
+
+// Most are like #REF! and #NÁZEV?, in whatever language the spreadsheet has.
+fn is_failed_formula(word: Str) -> Bool {
+  if word is "#N/A" | "#NENÍ_K_DISPOZICI" { return true }
+  is_in_capitals = word == unicode.upper(word) and word != unicode.lower(word)
+  word.starts_with("#") and is_in_capitals and (word.ends_with("!") or word.ends_with("?"))
 }
 
 pub fn Piece.end(self) -> Size { @start + @text.size }

@@ -33,6 +33,10 @@ pub fn read(text: Str) -> RouteList {
 
   var list = RouteList {}, direction: Text? = none, depots = List<Piece>()
   for line in pieces.lines_of(text) {
+    if line.broken_cell() is some(cell) {
+      list.mistakes.push(cell.mistake("“{cell.text}” is a spreadsheet's error, and not a name."))
+    }
+
     label = line.split([":", "\t", ";"])[0]
     rest = after_label(line, label)
     match text_search.fold(label.text) {

@@ -12,7 +12,7 @@ pub view Help(part: Part, is_blank: Bool) {
       :running_times => <RunningTimesHelp/>
     }
     <p class="muted">
-      "Cells from a spreadsheet can be pasted as they are, but not with a column for each day type. A # begins a remark."
+      "Cells from a spreadsheet can be pasted as they are, but not with a column for each day type. A # begins a remark, but a broken cell such as #REF! is a mistake."
     </p>
   </details>
 }
