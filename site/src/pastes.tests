@@ -162,3 +162,22 @@ test "a spreadsheet's broken cell isn't taken for a remark, which would hide the
   expect refused(Source { ..pasted("So A 9:00", running_times: "Akát > Buk  2"), routes })
     == ["Routes 2: #N/A"]
 }
+
+// A short run from Buk, under a heading of its own.
+fn with_short_run(heading: Str, route: Str = "S: Buk > Dub") -> Source {
+  whole = pasted("So A 5:00\nSo S 6:00")
+  Source { ..whole, routes: "{whole.routes}\n{heading}\n{route}" }
+}
+
+test "the empty cells after a direction aren't part of its name" {
+  posters = stages.all_posters(with_short_run("Směr;Dub;;").read().timetable)
+  expect posters.map(it => "{it.place.stop} → {it.place.direction}") == ["Akát → Dub", "Buk → Dub"]
+}
+
+test "a direction or a stop that's spelled in two ways is refused" {
+  expect refused(with_short_run("Direction: DUB")) == ["Routes 3: DUB"]
+
+  var source = with_short_run("", route: "S: buk > Dub")
+  source.running_times += "\nbuk > Dub  3"
+  expect refused(source) == ["Routes 4: buk"]
+}
