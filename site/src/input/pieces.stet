@@ -37,7 +37,7 @@ pub fn Piece.broken_cell(self) -> Piece? {
   if is_failed_formula(word.text) { return word }
 
   // A figure that's too wide for its column shows as ####. Alone on a line, that's just a divider.
-  cells = @split(["\t", ";"]).filter(cell => not cell.text.is_empty())
+  cells = @spreadsheet_cells()
   is_all_hashes = word.text.size > 1 and word.text == "#".repeat(word.text.size)
   if is_all_hashes and cells.size > 1 and cells.has(word) { word } else { none }
 }
@@ -53,6 +53,16 @@ pub fn Piece.end(self) -> Size { @start + @text.size }
 
 pub fn Piece.cells(self) -> List<Piece> {
   @split(cell_separators).filter(cell => not cell.text.is_empty())
+}
+
+fn Piece.spreadsheet_cells(self) -> List<Piece> {
+  @split(["\t", ";"]).filter(cell => not cell.text.is_empty())
+}
+
+// From its first filled cell to its last.
+pub fn Piece.without_empty_cells(self) -> Piece {
+  cells = @spreadsheet_cells()
+  if cells.is_empty() { @part(0, 0) } else { @spanning(cells[0], cells[cells.size - 1]) }
 }
 
 pub fn Piece.words(self) -> List<Piece> {

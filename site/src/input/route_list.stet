@@ -7,6 +7,7 @@
 import text_search
 import ../rules/clock
 import ./day_words
+import ./names { Names }
 import ./pieces { Mistake, Piece }
 
 pub data Variant { code: Text, direction: Text, stops: List<Text> }
@@ -32,6 +33,7 @@ pub fn read(text: Str) -> RouteList {
   claim are_well_formed(result.variants)
 
   var list = RouteList {}, direction: Text? = none, depots = List<Piece>()
+  var direction_names = Names(), stop_names = Names()
   for line in pieces.lines_of(text) {
     if line.broken_cell() is some(cell) {
       list.mistakes.push(cell.mistake("“{cell.text}” is a spreadsheet's error, and not a name."))
@@ -41,8 +43,13 @@ pub fn read(text: Str) -> RouteList {
     rest = after_label(line, label)
     match text_search.fold(label.text) {
       "depot" | "vozovna" => depots.append(rest.cells())
-      "direction" | "smer" => direction = rest.name()
-      else => list.add(label, rest, direction) catch mistake { list.mistakes.push(mistake) }
+      "direction" | "smer" => {
+        direction = rest.name()
+        direction_names.add(rest) catch mistake { list.mistakes.push(mistake) }
+      }
+      else => list.add(label, rest, direction, edit stop_names) catch mistake {
+        list.mistakes.push(mistake)
+      }
     }
   }
 
@@ -57,8 +64,9 @@ pub fn read(text: Str) -> RouteList {
   list
 }
 
+// A spreadsheet pads a short row with empty cells, which are left out too.
 fn after_label(line: Piece, label: Piece) -> Piece {
-  rest = line.after(label)
+  rest = line.after(label).without_empty_cells()
   separators = rest.text.size - rest.text.trim_start_chars(ascii_set(":;\t ")).size
   rest.after(Piece { ..rest, text: rest.text.first_bytes(separators) })
 }
@@ -73,7 +81,7 @@ pub fn RouteList.unknown_stop(self, stop: Piece) -> Mistake {
   stop.mistake("No route calls at “{stop.name()}”.{hint}")
 }
 
-fn RouteList.add(edit self, code: Piece, stop_list: Piece, heading: Text?) {
+fn RouteList.add(edit self, code: Piece, stop_list: Piece, heading: Text?, edit stop_names: Names) {
   if code.words().size != 1 or code.words()[0] != code or stop_list.text.is_empty() {
     fail code.mistake(
       "Begin with a one-word code and a colon, as in “A: Nádraží > Divadlo” or “Direction: Lesná”."
@@ -95,7 +103,7 @@ fn RouteList.add(edit self, code: Piece, stop_list: Piece, heading: Text?) {
     fail code.mistake("Put a line such as “Direction: Lesná” above route {code.text}.")
   }
 
-  stops = @read_stops(stop_list, direction)
+  stops = @read_stops(stop_list, direction, edit stop_names)
   if stops.size < 2 {
     fail stop_list.mistake("A route needs at least two stops, with > between them.")
   }
@@ -103,12 +111,18 @@ fn RouteList.add(edit self, code: Piece, stop_list: Piece, heading: Text?) {
   @variants.push(Variant { code: code.text, direction, stops })
 }
 
-fn RouteList.read_stops(self, stop_list: Piece, direction: Str) -> List<Text> {
+fn RouteList.read_stops(
+  self,
+  stop_list: Piece,
+  direction: Str,
+  edit stop_names: Names,
+) -> List<Text> {
   var stops = List<Text>(), has_gap = false
   for cell in stop_list.cells() {
     for i, stop in cell.split(["...", "…"]) {
       if i > 0 { has_gap = true }
       if stop.text.is_empty() { continue }
+      stop_names.add(stop)
       if has_gap {
         from = stops.last() else fail cell.mistake("Name a stop before the dots.")
         between = @stops_between(from, stop.name(), direction) else fail stop.mistake(
