@@ -181,3 +181,10 @@ test "a direction or a stop that's spelled in two ways is refused" {
   source.running_times += "\nbuk > Dub  3"
   expect refused(source) == ["Routes 4: buk"]
 }
+
+test "bands with no day type are refused below a heading that has only some days" {
+  times = "Workdays\n4:00 6:30\nAkát > Buk  2 6\nBuk > Dub  3"
+  source = pasted("Daily A 7:00", running_times: times)
+  expect refused(source) == ["Running times 2: 4:00"]
+  expect shown_at("Buk", source) == ["", "", "", ""]
+}
