@@ -34,7 +34,7 @@ pub fn read(text: Str, routes: RouteList, day_start: DayStart) -> RunningTimes {
   var heading: Heading? = Heading { days: Day.all.list(), starts: [0] }
   for line in pieces.lines_of(text) {
     if is_heading(line, routes) {
-      heading = read_heading(line, day_start) catch mistake {
+      heading = read_heading(line, heading, day_start) catch mistake {
         table.mistakes.push(mistake)
         none
       }
@@ -54,9 +54,15 @@ fn is_heading(line: Piece, routes: RouteList) -> Bool {
 
 fn is_time(word: Piece) -> Bool { clock.parse(word.text) is not none }
 
-fn read_heading(line: Piece, day_start: DayStart) -> Heading {
+fn read_heading(line: Piece, above: Heading?, day_start: DayStart) -> Heading {
   (named, rest) = take_day_types(line)
   days = days_meant(named, rest.filter(is_time))
+  if days.is_empty() and above is some(earlier) and earlier.days.size < Day.all.size {
+    fail rest[0].mistake(
+      "These bands could be for the days above, or for every day. Put their day type on this line."
+    )
+  }
+
   var starts = List<Time>(), night: Time? = none
   for word in rest {
     written =

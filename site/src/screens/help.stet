@@ -61,7 +61,7 @@ view RoutesHelp() {
 view RunningTimesHelp() {
   <dl>
     <Tip code="Workdays 4:00 6:30">
-      "Day types, and when each band of the day begins. A day type between two times is a mistake."
+      "Day types, and on the same line, when each band of the day begins. A day type between two times is a mistake."
     </Tip>
     <Tip code="Nádraží > Divadlo; 2 3">
       "Minutes for each band, or one figure for all day. The band is the one in which the trolleybus leaves the first of the two stops."
