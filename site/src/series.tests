@@ -18,6 +18,10 @@ test "a series for the whole calendar day isn't cut down to its night runs" {
   expect trips_of("0:00-24:00 every 720", 0) == some([0, 720, 1440])
 }
 
+test "a series around the clock isn't cut down to one trip" {
+  expect trips_of(each("0:00-0:00 every 30", "3:00-3:00 every 30"), 3) is none
+}
+
 test "a series has each of its trips, unless it doesn't fit in one service day" (
   first: WrittenHour,
   last: WrittenHour,
