@@ -34,8 +34,10 @@ test "a series has each of its trips, unless it doesn't fit in one service day" 
   crosses_the_handover = first < day_start <= first + length
   begins = if first < day_start { first + 24 } else { first }
 
+  // Nobody writes a series for one trip, so equal ends mean a whole turn of the clock. That can't
+  // fit.
   trips = trips_of("{first}:00-{last}:00 every {interval}", day_start)
-  if length < 0 or crosses_the_handover {
+  if length <= 0 or crosses_the_handover {
     expect trips is none
   } else {
     minutes = List.filled_by(length * 60 + 1, minute => minute).filter(it => it % interval == 0)
