@@ -164,6 +164,10 @@ fn read_series(first: Piece, last: Piece, following: [Piece], day_start: DayStar
     )
   }
 
+  if to == from {
+    fail last.mistake("This series ends as it starts. End it with the time of its last trip.")
+  }
+
   interval = read_interval(following)
     else fail last.mistake("Say how often in minutes, as in “{first.text}-{last.text} every 10”.")
   series(from, to, interval)
