@@ -188,3 +188,9 @@ test "bands with no day type are refused below a heading that has only some days
   expect refused(source) == ["Running times 2: 4:00"]
   expect shown_at("Buk", source) == ["", "", "", ""]
 }
+
+test "a band headed 0:00 holds after midnight in a day that begins then too" {
+  times = "Daily 0:00 5:00 19:00\nAkát > Buk  2 6 4\nBuk > Dub  3"
+  source = Source { ..pasted("Ne A 0:25 23:50 24:25", running_times: times), day_start: 0 }
+  expect shown_at("Buk", source) == ["", "", "", "0:27 23:54 24:27"]
+}
