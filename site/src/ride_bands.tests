@@ -46,11 +46,14 @@ test "each ride takes the time of the band that the clock is in as it leaves" (
   trips = reading.timetable.routes[0].trips
   expect trips.size == 48
 
-  bands = bands_through(day, first, later)
+  var bands = bands_through(day, first, later)
+
+  // A trip that outlasts the day's 24 hours stays in the band that ended them, unless that's at
+  // midnight and a band is headed so.
+  bands.push(if day_start == 0 and first == 0 { 0 } else { bands[23] })
   for trip in trips {
     for stop in 0..2 {
-      // A trip that outlasts the day's 24 hours stays in the band that ended it.
-      hours_in = min(trip.times[stop] / 60 - day_start, 23)
+      hours_in = trip.times[stop] / 60 - day_start
       expect trip.times[stop + 1] - trip.times[stop] == bands[hours_in] + 1
     }
   }
