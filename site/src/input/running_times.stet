@@ -70,10 +70,10 @@ fn read_heading(line: Piece, above: Heading?, day_start: DayStart) -> Heading {
 
     start = clock.in_service_day(written, day_start)
 
-    // A first band that's headed before the day begins, as with 0:00, holds at both of its ends.
-    if starts.is_empty() and written < day_start * 60 {
+    // A first band that's headed 0:00, or before the day begins, holds at both of its ends.
+    if starts.is_empty() and (written == 0 or written < day_start * 60) {
       starts.push(0)
-      night = start
+      night = written + clock.minutes_a_day
       continue
     }
 

@@ -68,7 +68,7 @@ view RunningTimesHelp() {
     </Tip>
     <Tip code="Divadlo > Nádraží; 4">"Only needed if the way back takes a different time."</Tip>
     <Tip code="Daily 0:00 5:00 19:00">
-      "A first band that's headed before the service day begins holds in the morning until the second, and again from its own time in the night. It doesn't come back if another band begins at that time of the night or later."
+      "A first band that's headed 0:00, or before the service day begins, holds in the morning until the second, and again from its own time in the night. It doesn't come back if another band begins at that time of the night or later."
     </Tip>
     <OverlapTip/>
   </dl>
