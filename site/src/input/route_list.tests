@@ -56,3 +56,9 @@ test "on a route with a loop, dots run from a stop's first visit to the other's 
   looped = "Direction: North\nA: P > Q > R > S > Q > T > S > U\n"
   expect summary(looped + "B: P ... Q\nC: Q ... S")[1..] == ["North/B: P|Q", "North/C: Q|R|S"]
 }
+
+test "dots in a third direction are refused where the other two go different ways" {
+  routes = "Direction: North\nA: P > Q > S\nDirection: South\nB: S > R > P\nDirection: Depot\n"
+  expect summary(routes + "V: P ... S > Depot")[2]
+    == "line 6: The routes above go different ways between “P” and “S”, so write the stops out."
+}
