@@ -125,10 +125,7 @@ fn RouteList.read_stops(
       stop_names.add(stop)
       if has_gap {
         from = stops.last() else fail cell.mistake("Name a stop before the dots.")
-        between = @stops_between(from, stop.name(), direction) else fail stop.mistake(
-          "No route above links “{from}” with “{stop.name()}”, so the dots can't be filled in."
-        )
-        stops.append(between)
+        stops.append(@fill_dots(from, stop, direction))
       }
 
       if stops.last() == stop.name() { fail stop.mistake("“{stop.name()}” comes twice in a row.") }
@@ -143,14 +140,34 @@ fn RouteList.read_stops(
 
 // Dots follow the first earlier route of the same direction that links the two stops, or else the
 // first of another direction, backward.
-fn RouteList.stops_between(self, from: Str, to: Str, direction: Str) -> List<Text>? {
-  same_way = @variants.filter(it => it.direction == direction).map(it => it.stops)
-  other_way = @variants.filter(it => it.direction != direction).map(it => it.stops.reversed())
-  for stops in same_way + other_way {
-    start = stops.find_where(stop => stop == from) else continue
-    count = stops[start + 1..].find_where(stop => stop == to) else continue
-    return stops[start + 1..start + 1 + count].list()
+fn RouteList.fill_dots(self, from: Str, stop: Piece, direction: Str) -> List<Text> {
+  to = stop.name()
+  own = @variants.filter(it => it.direction == direction)
+  if ways_along(own.map(it => it.stops), from, to).first() is some(way) { return way }
+
+  others = @variants.filter(it => it.direction != direction)
+  backward = ways_along(others.map(it => it.stops.reversed()), from, to)
+  way = backward.first() else fail stop.mistake(
+    "No route above links “{from}” with “{to}”, so the dots can't be filled in."
+  )
+
+  // With two other directions, there's no telling which of them this one runs against.
+  if others.any(it => it.direction != others[0].direction)
+      and ways_along(others.map(it => it.stops), from, to).first() is some(forward)
+      and forward != way {
+    fail stop.mistake(
+      "The routes above go different ways between “{from}” and “{to}”, so write the stops out."
+    )
   }
 
-  none
+  way
+}
+
+// The stops between the two, on each of the routes that goes from one to the other.
+fn ways_along(routes: [List<Text>], from: Str, to: Str) -> List<List<Text>> {
+  routes.filter_map(stops => {
+    start = try stops.find_where(stop => stop == from)
+    count = try stops[start + 1..].find_where(stop => stop == to)
+    some(stops[start + 1..start + 1 + count].list())
+  })
 }
