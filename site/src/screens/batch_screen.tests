@@ -226,3 +226,12 @@ test "a printed sheet says all that its preview does, and the batch is dated tod
   expect tab.texts(css(".batch hgroup p"))
     == ["Line 4 has 6 posters. The last batch was printed on {today}."]
 }
+
+test "a last batch that can't be read isn't taken for none" {
+  tab = open_printed_line()
+  tab.store_file("batches/small", `{"printed":3}`.bytes)
+  tab.reload()
+  go_to(tab, "Print")
+  expect tab.texts(css(".batch hgroup p")) == ["Line 4 has 6 posters."]
+  expect tab.has_text(css(".bar .alert"), "last batch can't be read")
+}
