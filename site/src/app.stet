@@ -72,6 +72,10 @@ view Bar() {
       <p class="alert warning" role="alert">
         "The lines that were saved in this browser can't be read, so this is the example."
       </p>
+    } else if printing.is_unreadable {
+      <p class="alert warning" role="alert">
+        "This line's last batch can't be read, so every poster is listed as new, and none to take down."
+      </p>
     }
   </header>
 }

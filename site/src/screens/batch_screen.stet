@@ -33,7 +33,7 @@ view Summary() {
         "Line {desk.line.heading.number} has {desk.posters.size.with_noun("poster", "posters")}. "
         match printing.batch.last_printed_on {
           some(day) => "The last batch was printed on {Language.english.date(day)}."
-          none => "None has been printed yet."
+          none => if not printing.is_unreadable { "None has been printed yet." }
         }
       </p>
     </hgroup>

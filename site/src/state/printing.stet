@@ -12,6 +12,7 @@ live batches = storage.records<Batch>("batches")
 live example_batch = example.last_batch()
 
 pub live is_loading = @batches.is_loading
+pub live is_unreadable = @batches.is_unavailable or @batches.unreadable.has(desk.line_id)
 pub live batch = batch_of(desk.line_id)
 
 // With a mistake in the text, the posters lack some trips, and can't be compared or printed.
