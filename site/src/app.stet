@@ -17,8 +17,9 @@ import ./state/printing
 
 const config = site.Config { base: "./" }
 
-// No line is deleted without a yes.
+// No line is deleted without a yes, and nor is its batch.
 claim before desk.delete_line(_) { dialog.confirm returned true }
+claim before printing.forget(_) { dialog.confirm returned true }
 
 // No batch is recorded until the print dialog has been opened, and the clerk has said yes.
 claim before printing.record(_, _) { Window.print called and dialog.confirm returned true }

@@ -24,10 +24,19 @@ pub spec fn has_true_stops(poster: Poster, timetable: Timetable) -> Bool {
     and are_true_rides(poster.rides, poster.usual, timetable, poster.place)
 }
 
+// Of the stops that a passenger can ride to, it takes just the depots for depots.
+pub spec fn has_true_depots(poster: Poster, timetable: Timetable) -> Bool {
+  (every stop in poster.usual { poster.depots.has(stop) == timetable.depots.has(stop) })
+    and every footnote in poster.footnotes {
+      every stop in footnote.instead { poster.depots.has(stop) == timetable.depots.has(stop) }
+    }
+}
+
 pub fn all_posters(timetable: Timetable) -> List<Poster> {
   claim every poster in result { is_true_to(poster, timetable) and poster.is_unambiguous() }
   claim every poster in result { poster.always_leads_somewhere() }
   claim every poster in result { has_true_stops(poster, timetable) }
+  claim every poster in result { has_true_depots(poster, timetable) }
 
   // There's one poster for each place that a trip leaves, and none where trips only end.
   claim every place: Place {
@@ -55,6 +64,7 @@ fn make_poster(timetable: Timetable, place: Place) -> Poster {
   claim result.is_unambiguous()
   claim result.always_leads_somewhere()
   claim has_true_stops(result, timetable)
+  claim has_true_depots(result, timetable)
 
   (earlier, usual) = usual_way(timetable, place)
   groups = combine(Day.all.map(day => departures_from(timetable, place, day)))
