@@ -1,5 +1,5 @@
-// A second spelling of a stop or a direction would get posters of its own, and each of the two would
-// have only some of the departures.
+// A second spelling of a stop or a direction would get posters of its own, and each of the two
+// would have only some of the departures.
 import text_search
 import ./pieces { Piece }
 
