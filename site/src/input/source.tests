@@ -26,8 +26,12 @@ test "a trip that can't be timed is never dropped in silence" {
     == ["Running times: There's no running time for “Q > R” on Sundays."]
   expect messages(Source { ..small(), running_times: "" })
     == ["Running times: There's no running time for “P > Q”."]
-  expect messages(Source { ..small(), trips: "Workdays A 47:58" })
-    == ["Start times: This trip would run past a second midnight."]
+  expect messages(Source {
+    ..small(),
+    trips: "Workdays A 22:58",
+    day_start: 23,
+    running_times: "P > Q  2\nQ > R  60",
+  }) == ["Start times: This trip would run past a second midnight."]
 }
 
 test "a broken route is reported without the mistakes that follow from it" {

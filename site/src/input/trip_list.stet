@@ -80,7 +80,9 @@ fn TripList.add_line(
   days = if named.is_empty() { heading } else { days_meant(named, rest.filter(is_time)) }
   days_run =
     days else fail words[0].mistake("Put a day type, such as “Workdays”, on or above this line.")
-  for (time, word) in read_times(rest, day_start) {
+  times = read_times(rest, day_start)
+  check_night_runs(rest.filter(is_time).flat_map(ends_of), day_start)
+  for (time, word) in times {
     for day in days_run {
       start = Start { code, day, time }
       if @starts.get(start) is some(earlier) {
@@ -148,6 +150,35 @@ fn read_time(word: Piece, day_start: DayStart) -> Time {
   written = clock.parse(word.text)
     else fail word.mistake("“{word.text}” isn't a time, such as 6:05 or “6:00-8:00 every 10”.")
   clock.in_service_day(written, day_start)
+}
+
+// From here on, a time is more likely a slip than a night run.
+const too_late_to_write = 30 * 60
+const longest_step_back = 12 * 60
+
+// It fails at a time that may not be in the night or the morning that was meant. `times` has a
+// line's times as they're written, with a series as its two ends.
+fn check_night_runs(times: [Piece], day_start: DayStart) {
+  for at, word in times {
+    if clock.parse(word.text) is some(written) and written >= too_late_to_write {
+      fail word.mistake(
+        "“{word.text}” is too late for a start. Write it as the clock shows it, or as 24:00 to 29:59 for a night run."
+      )
+    }
+
+    time = read_time(word, day_start)
+    if at > 0 and read_time(times[at - 1], day_start) - time > longest_step_back {
+      advice = if time + clock.minutes_a_day < too_late_to_write {
+        "Write {time / 60 + 24}:{(time % 60).zero_pad(2)} for the night, or give it a separate line for the morning."
+      } else {
+        "Give it a separate line, or begin the service day later if it's a night run."
+      }
+
+      fail word.mistake(
+        "“{word.text}” is over 12 hours earlier than “{times[at - 1].text}”, in a day that begins at {day_start}:00. {advice}"
+      )
+    }
+  }
 }
 
 fn read_series(first: Piece, last: Piece, following: [Piece], day_start: DayStart) -> List<Time> {

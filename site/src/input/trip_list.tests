@@ -20,13 +20,13 @@ test "rows from a spreadsheet have one trip each" {
 }
 
 test "a series runs through midnight, and stops at its end" {
-  expect starts_on(:sunday, "Daily A 23:30–0:30 every 30 6:00-6:45 po 20") == [
-    "A 23:30",
-    "A 0:00 (after midnight)",
-    "A 0:30 (after midnight)",
+  expect starts_on(:sunday, "Daily A 6:00-6:45 po 20 23:30–0:30 every 30") == [
     "A 6:00",
     "A 6:20",
     "A 6:40",
+    "A 23:30",
+    "A 0:00 (after midnight)",
+    "A 0:30 (after midnight)",
   ]
 }
 
@@ -60,6 +60,18 @@ test "a mistake is explained, and its word is pointed at" {
     (
       "PD prázdniny:\nA 7:20",
       "prázdniny:|“PD” includes “prázdniny”. Keep just the one that's meant.",
+    ),
+    (
+      "So A 3:30 23:30 2:30 3:30",
+      "3:30|“3:30” is over 12 hours earlier than “2:30”, in a day that begins at 3:00. Write 27:30 for the night, or give it a separate line for the morning.",
+    ),
+    (
+      "So A 18:01 6:00-7:00 every 30",
+      "6:00|“6:00” is over 12 hours earlier than “18:01”, in a day that begins at 3:00. Give it a separate line, or begin the service day later if it's a night run.",
+    ),
+    (
+      "So A 35:10",
+      "35:10|“35:10” is too late for a start. Write it as the clock shows it, or as 24:00 to 29:59 for a night run.",
     ),
     ("Sunday\nA 0:10\nA 24:10", "24:10|Line 2 already has the 0:10 trip of route A on Sundays."),
   )
