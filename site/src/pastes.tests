@@ -236,3 +236,31 @@ test "night runs may be written up to 29:59, and a list may step back by 12 hour
   expect shown_at("Akát", source)
     == [nightly, nightly, "3:30 23:30 24:30 26:30 27:30", "6:00 18:00 29:59"]
 }
+
+test "different day types with only spaces, a route or a time between them are refused" {
+  (trips, word) = each(
+    ("Workdays Saturday Sunday\nA 5:00 6:10 7:20", "Saturday"),
+    ("A 7:05 ne prázdniny", "prázdniny"),
+    ("Prázdniny Weekend\nA 7:00", "Weekend"),
+    ("So:\u{a0}Ne:\nA 7:00", "Ne:"),
+    ("Workdays A 5:00 6:10 Saturday", "Saturday"),
+    ("Workdays A Saturday 5:00", "Saturday"),
+    ("So, Ne;A;5:00;Ne", "Ne"),
+  )
+
+  expect refused(pasted(trips)) == ["Start times 1: {word}"]
+  expect shown_at("Akát", pasted(trips)) == ["", "", "", ""]
+}
+
+test "so are they in the running times, with the rows below them" {
+  heading = each("So Ne 4:00", "So  Ne  4:00", "So 4:00 Ne", "So;4:00;Ne")
+  source = pasted("So A 5:00", running_times: "{heading}\nAkát > Buk  2\nBuk > Dub  3")
+  expect refused(source) == ["Running times 1: Ne"]
+  expect shown_at("Akát", source) == ["", "", "", ""]
+}
+
+test "day types that are joined by a comma or are in neighboring cells still add up" {
+  source = pasted("Prázdniny, Weekend\nA 7:00\nA;9:00;So;Ne\nSo A 10:00 Saturday")
+  expect refused(source).is_empty()
+  expect shown_at("Akát", source) == ["", "7:00", "7:00 9:00 10:00", "7:00 9:00"]
+}
