@@ -32,6 +32,7 @@ fn written(name: Name) -> Text {
 }
 
 table Gap     | text: Str {
+  one_space   | " "
   tab         | "\t"
   semicolon   | ";"
   two_spaces  | "  "
@@ -97,39 +98,62 @@ test "running times that give each day type its own band on one line are never m
   expect shown(source).is_empty()
 }
 
-type Spot = heading | before_times | after_times | around_times | running_times
+// Where a line's day types stand. They're joined if commas or cell borders alone part them.
+table Spot            | part: Part     | are_joined: Bool {
+  heading             | :trips         | true
+  before_times        | :trips         | true
+  after_times         | :trips         | true
+  before_bands        | :running_times | true
+  spaced_heading      | :trips         | false
+  spaced_after_times  | :trips         | false
+  around_route        | :trips         | false
+  around_time         | :trips         | false
+  around_trip         | :trips         | false
+  spaced_before_bands | :running_times | false
+  around_band         | :running_times | false
+}
 
 // A trip at 5:00, with all of these day types on the first line of one of the texts.
 fn named_at(spot: Spot, names: Names) -> Source {
   words = names.map(written)
-  match spot {
-    :heading => pasted("{words.join(", ")}\nA 5:00")
-    :before_times => pasted("{words.join(", ")} A 5:00")
-    :after_times => pasted("A;5:00;{words.join(";")}")
-    :around_times => pasted("{words[0]} A 5:00 {words[1..].join(" ")}")
-    :running_times => {
-      kinds = Kind.all.filter(kind => names.any(name => name.kind == kind))
-      trips = kinds.map(kind => "{kind.english} A 5:00").join("\n")
-      pasted(trips, running_times: "{words.join(" ")} 4:00\nAkát > Buk  2\nBuk > Dub  3")
-    }
+  (first, others) = (words[0], words[1..].join(", "))
+  text = match spot {
+    :heading => "{words.join(", ")}\nA 5:00"
+    :before_times => "{words.join(", ")} A 5:00"
+    :after_times => "A;5:00;{words.join(";")}"
+    :before_bands => "{words.join("\t")} 4:00"
+    :spaced_heading => "{words.join(" ")}\nA 5:00"
+    :spaced_after_times => "A 5:00 {words.join("  ")}"
+    :around_route => "{first};A;{others};5:00"
+    :around_time => "A, {first}, 5:00, {others}"
+    :around_trip => "{first} A 5:00 {others}"
+    :spaced_before_bands => "{words.join(" ")} 4:00"
+    :around_band => "{first}\t4:00\t{others}"
   }
+
+  if spot.part == :trips { return pasted(text) }
+  kinds = Kind.all.filter(kind => names.any(name => name.kind == kind))
+  trips = kinds.map(kind => "{kind.english} A 5:00").join("\n")
+  pasted(trips, running_times: "{text}\nAkát > Buk  2\nBuk > Dub  3")
 }
 
 // Day types that share a day may be meant to add up, or one may be meant to narrow the other.
+// Those that aren't joined may each be meant for some of the times.
 test "day types that are named together add up, unless that's in doubt and the clerk is told" (
   names: Names,
   spot: Spot,
 ) {
-  in_doubt = names.filter(name => {
+  overlapping = names.filter(name => {
     names.any(other => {
       other.kind != name.kind
         and Day.all.any(day => has_day(name.kind, day) and has_day(other.kind, day))
     })
   })
 
+  are_apart = not spot.are_joined and names.any(name => name.kind != names[0].kind)
+  in_doubt = if overlapping.is_empty() and are_apart { names.list() } else { overlapping }
   source = named_at(spot, names)
-  part = if spot is :running_times { Part.running_times } else { Part.trips }
-  mistakes = source.read().mistakes.filter(it => it.0 == part).map(it => it.1)
+  mistakes = source.read().mistakes.filter(it => it.0 == spot.part).map(it => it.1)
   if in_doubt.is_empty() {
     days = Day.all.filter(day => names.any(name => has_day(name.kind, day)))
     expect mistakes.is_empty()
