@@ -62,7 +62,7 @@ test "day types that share their trips are read together" {
   source = pasted("""
     So, Ne
     A 6:10
-    Prázdniny Weekend
+    Prázdniny, Weekend
     A 7:00
     Workdays
     A 5:00

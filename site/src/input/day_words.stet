@@ -1,7 +1,7 @@
 // The words for day types that the running times and the trip list understand.
 import text_search
 import ../rules/timetable { Day }
-import ./pieces { Piece }
+import ./pieces { Mistake, Piece }
 
 // A bare "holidays" is left out, since it could mean the school's or the public ones.
 fn days_called(phrase: Str) -> List<Day>? {
@@ -71,6 +71,31 @@ pub fn days_meant(named: [DayType], times: [Piece]) -> List<Day> {
   }
 
   Day.all.filter(day => named.any(day_type => day_type.days.has(day)))
+}
+
+// Different day types only add up if a comma or a cell's border joins them. Otherwise they may
+// each be for some of the times, and "ne prázdniny" is Czech for "not in the holidays". This is
+// checked last on a line, since any other mistake there has a more exact message.
+pub fn check_joined(line: Piece, named: [DayType], rest: [Piece]) {
+  for at in 1..named.size {
+    (left, right) = (named[at - 1], named[at])
+    if left.days != right.days and line.has_only_spaces(left.piece, right.piece) {
+      fail unjoined(left, right)
+    }
+
+    if named.first_where(it => it.days != right.days) is some(other)
+        and rest.any(word => left.piece.start < word.start < right.piece.start) {
+      fail unjoined(other, right)
+    }
+  }
+}
+
+fn unjoined(other: DayType, day_type: DayType) -> Mistake {
+  days = Day.all.filter(day => other.days.has(day) or day_type.days.has(day)).map(plural)
+  sum = "{days[..days.size - 1].join(", ")} and {days[days.size - 1]}"
+  day_type.piece.mistake(
+    "“{other.name()}” and “{day_type.name()}” would add up to {sum}. If that's meant, put them side by side with a comma. Otherwise give each line just its own day type."
+  )
 }
 
 pub table plural(day: Day) -> Str {

@@ -96,8 +96,14 @@ pub fn Piece.spanning(self, first: Piece, last: Piece) -> Piece {
 
 // Whether a tab, a semicolon or a run of spaces stands between one of its parts and a later one.
 pub fn Piece.has_column_gap(self, left: Piece, right: Piece) -> Bool {
-  gap = @part(left.end() - @start, right.start - @start).name()
+  gap = @between(left, right).name()
   column_separators.any(separator => gap.contains(separator))
+}
+
+// Whether nothing but spaces stands between one of its parts and a later one.
+pub fn Piece.has_only_spaces(self, left: Piece, right: Piece) -> Bool {
+  gap = @between(left, right)
+  gap.trimmed().text.is_empty() and not gap.text.has('\t')
 }
 
 // Word processors put a no-break space in a name such as "U Pošty", where nobody can see it.
@@ -108,6 +114,10 @@ pub fn Piece.mistake(self, message: Str) -> Mistake { Mistake { piece: self, mes
 fn Piece.part(self, from: Int, to: Int) -> Piece {
   text = @text.slice(from, to) else panic("a piece is only cut between characters")
   Piece { text, line: @line, start: @start + from }
+}
+
+fn Piece.between(self, left: Piece, right: Piece) -> Piece {
+  @part(left.end() - @start, right.start - @start)
 }
 
 fn Piece.trimmed(self) -> Piece {

@@ -5,7 +5,7 @@
 //     Nádraží > Divadlo   2     3     2
 import ../rules/clock { DayStart, Time }
 import ../rules/timetable { Band, Day, Leg }
-import ./day_words { days_meant, plural, take_day_types }
+import ./day_words { check_joined, days_meant, plural, take_day_types }
 import ./pieces { Mistake, Piece }
 import ./route_list { RouteList }
 
@@ -86,6 +86,7 @@ fn read_heading(line: Piece, above: Heading?, day_start: DayStart) -> Heading {
     starts.push(start)
   }
 
+  check_joined(line, named, rest)
   if starts.is_empty() { starts.push(0) }
   Heading { days: if days.is_empty() { Day.all.list() } else { days }, starts, night }
 }

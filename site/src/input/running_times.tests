@@ -32,6 +32,7 @@ test "a mistake is explained once, and its word is pointed at" {
       "So",
       "“So” stands between two times, so it isn't clear which it's for. Give each day type its own line.",
     ),
+    ("So Ne 9:00 6:00", "6:00", "The bands have to be in order, in a day that begins at 3:00."),
     ("P > q  2", "q", "No route calls at “q”. Did you mean “Q”?"),
     ("4:00 6:00\nP > Q  1,5", "1,5", "“1,5” isn't a running time in whole minutes."),
     ("P > Q  -1", "-1", "“-1” isn't a running time in whole minutes."),

@@ -7,7 +7,7 @@
 import text_search
 import ../rules/clock { DayStart, Time }
 import ../rules/timetable { Day }
-import ./day_words { DayType, days_meant, plural, take_day_types }
+import ./day_words { DayType, check_joined, days_meant, plural, take_day_types }
 import ./pieces { Mistake, Piece }
 
 pub data Start { code: Text, day: Day, time: Time }
@@ -33,7 +33,7 @@ pub fn read(text: Str, codes: [Text], day_start: DayStart) -> TripList {
         List<Day>()
       }
     } else {
-      list.add_line(rest, named, heading, codes, day_start) catch mistake {
+      list.add_line(line, rest, named, heading, codes, day_start) catch mistake {
         list.mistakes.push(mistake)
       }
     }
@@ -57,7 +57,9 @@ fn read_heading(line: Piece, named: [DayType], rest: [Piece]) -> List<Day> {
     }
   }
 
-  days_meant(named, [])
+  days = days_meant(named, [])
+  check_joined(line, named, rest)
+  days
 }
 
 fn code_in(word: Piece, codes: [Text]) -> read Text? {
@@ -68,6 +70,7 @@ fn is_numeric(word: Piece) -> Bool { word.text.bytes.first() is some(first) and 
 
 fn TripList.add_line(
   edit self,
+  line: Piece,
   words: [Piece],
   named: [DayType],
   heading: List<Day>?,
@@ -93,6 +96,11 @@ fn TripList.add_line(
 
       @starts[start] = word
     }
+  }
+
+  check_joined(line, named, words) catch mistake {
+    @starts.retain((_, word) => word.line != line.line)
+    fail mistake
   }
 }
 

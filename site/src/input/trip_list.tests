@@ -62,6 +62,16 @@ test "a mistake is explained, and its word is pointed at" {
       "prázdniny:|“PD” includes “prázdniny”. Keep just the one that's meant.",
     ),
     (
+      "A 7:05 ne prázdniny",
+      "prázdniny|“ne” and “prázdniny” would add up to school holidays and Sundays. If that's meant, put them side by side with a comma. Otherwise give each line just its own day type.",
+    ),
+    (
+      "Workdays A 5:00 Saturday",
+      "Saturday|“Workdays” and “Saturday” would add up to school days, school holidays and Saturdays. If that's meant, put them side by side with a comma. Otherwise give each line just its own day type.",
+    ),
+    ("So Ne A 6:75", "6:75|“6:75” isn't a time, such as 6:05 or “6:00-8:00 every 10”."),
+    ("PD A 6:00\nPD So A 6:00", "6:00|Line 1 already has the 6:00 trip of route A on school days."),
+    (
       "So A 3:30 23:30 2:30 3:30",
       "3:30|“3:30” is over 12 hours earlier than “2:30”, in a day that begins at 3:00. Write 27:30 for the night, or give it a separate line for the morning.",
     ),

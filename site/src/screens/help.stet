@@ -27,6 +27,12 @@ view OverlapTip() {
   </Tip>
 }
 
+view CommaTip() {
+  <Tip code="So, Ne">
+    "Different day types on a line need a comma. It's a mistake if only spaces stand between them, or if a route or a time does. “Ne” is always Sunday, and never “not”."
+  </Tip>
+}
+
 view TripsHelp() {
   <dl>
     <Tip code="Workdays">
@@ -46,6 +52,7 @@ view TripsHelp() {
     <Tip code="A 23:30 27:30">
       "A night run after the next service day has begun, up to 29:59. A start that's over 12 hours earlier in the service day than the time before it is a mistake, so give a morning run a separate line."
     </Tip>
+    <CommaTip/>
     <OverlapTip/>
   </dl>
 }
@@ -73,6 +80,7 @@ view RunningTimesHelp() {
     <Tip code="Daily 0:00 5:00 19:00">
       "A first band that's headed 0:00, or before the service day begins, holds in the morning until the second, and again from its own time in the night. It doesn't come back if another band begins at that time of the night or later."
     </Tip>
+    <CommaTip/>
     <OverlapTip/>
   </dl>
 }
