@@ -264,3 +264,24 @@ test "day types that are joined by a comma or are in neighboring cells still add
   expect refused(source).is_empty()
   expect shown_at("Akát", source) == ["", "7:00", "7:00 9:00 10:00", "7:00 9:00"]
 }
+
+test "a heading that's followed by another heading is refused" {
+  (trips, mistakes) = each(
+    ("Saturday\n# and\nSunday\nA 6:10", "1: Saturday"),
+    ("So, Ne\n\nPD\nPrázdniny\nA 6:10", "1: So, Ne|3: PD"),
+    ("Saturday\nPrázdniny 2027\nA 6:10", "1: Saturday|2: 2027"),
+    ("Prázdniny 2027\nSaturday\nA 6:10", "1: 2027"),
+  )
+
+  expect refused(pasted(trips)).join("|").replace("Start times ", "") == mistakes
+}
+
+test "a heading may end the text, or stand above a line that has its own day type" {
+  expect refused(pasted(each("Workdays\nA 5:00\nSaturday", "Saturday\nSunday A 5:00"))).is_empty()
+}
+
+test "the trips below a heading with a number in it aren't taken for the heading before" {
+  source = pasted("Workdays\nA 5:00\nPrázdniny 2027\nA 7:20")
+  expect refused(source) == ["Start times 3: 2027"]
+  expect shown_at("Akát", source) == ["5:00", "5:00", "", ""]
+}
