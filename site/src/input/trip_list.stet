@@ -25,24 +25,39 @@ pub fn read(text: Str, codes: [Text], day_start: DayStart) -> TripList {
 
   // A refused heading has no days, so the trips below it aren't taken for the heading before it.
   var list = TripList {}, heading: List<Day>? = none
-  for line in pieces.lines_of(text) {
-    (named, rest) = take_day_types(line)
-    if rest.all(word => code_in(word, codes) is none and not is_numeric(word)) {
-      heading = read_heading(line, named, rest) catch mistake {
+  rows = rows_of(text)
+  for at, row in rows {
+    if row.is_heading(codes) {
+      heading = read_heading(row, rows.get(at + 1), codes) catch mistake {
         list.mistakes.push(mistake)
         List<Day>()
       }
     } else {
-      list.add_line(line, rest, named, heading, codes, day_start) catch mistake {
-        list.mistakes.push(mistake)
-      }
+      list.add_row(row, heading, codes, day_start) catch mistake { list.mistakes.push(mistake) }
     }
   }
 
   list
 }
 
-fn read_heading(line: Piece, named: [DayType], rest: [Piece]) -> List<Day> {
+// A line that says something, as its day types and the rest of its words.
+data Row { line: Piece, named: List<DayType>, rest: List<Piece> }
+
+fn rows_of(text: Str) -> List<Row> {
+  pieces.lines_of(text).map(line => {
+    (named, rest) = take_day_types(line)
+    Row { line, named, rest }
+  })
+}
+
+// A heading has no route and no time. With no day type either, a number is a mistyped time.
+fn Row.is_heading(self, codes: [Text]) -> Bool {
+  if @rest.any(word => code_in(word, codes) is not none or is_time(word)) { return false }
+  not @named.is_empty() or not @rest.any(is_numeric)
+}
+
+fn read_heading(row: Row, below: read Row?, codes: [Text]) -> List<Day> {
+  Row { line, named, rest } = row
   if rest.first() is some(word) {
     fail word.mistake("“{word.text}” isn't a day type or a route.")
   }
@@ -59,6 +74,12 @@ fn read_heading(line: Piece, named: [DayType], rest: [Piece]) -> List<Day> {
 
   days = days_meant(named, [])
   check_joined(line, named, rest)
+  if below is some(next) and next.is_heading(codes) and not next.named.is_empty() {
+    fail line.spanning(named[0].piece, named[named.size - 1].piece).mistake(
+      "This heading has no trips, since another follows it. If they share their trips, join them on one line with a comma. Otherwise give this one its trips, or remove it."
+    )
+  }
+
   days
 }
 
@@ -68,17 +89,10 @@ fn code_in(word: Piece, codes: [Text]) -> read Text? {
 
 fn is_numeric(word: Piece) -> Bool { word.text.bytes.first() is some(first) and first.is_digit() }
 
-fn TripList.add_line(
-  edit self,
-  line: Piece,
-  words: [Piece],
-  named: [DayType],
-  heading: List<Day>?,
-  codes: [Text],
-  day_start: DayStart,
-) {
+fn TripList.add_row(edit self, row: Row, heading: List<Day>?, codes: [Text], day_start: DayStart) {
   claim if (old self).fits(codes, day_start) { @fits(codes, day_start) }
 
+  Row { line, named, rest: words } = row
   (code, rest) = take_code(words, codes)
   days = if named.is_empty() { heading } else { days_meant(named, rest.filter(is_time)) }
   days_run =

@@ -69,6 +69,10 @@ test "a mistake is explained, and its word is pointed at" {
       "Workdays A 5:00 Saturday",
       "Saturday|“Workdays” and “Saturday” would add up to school days, school holidays and Saturdays. If that's meant, put them side by side with a comma. Otherwise give each line just its own day type.",
     ),
+    (
+      "So\nNe\nA 6:10",
+      "So|This heading has no trips, since another follows it. If they share their trips, join them on one line with a comma. Otherwise give this one its trips, or remove it.",
+    ),
     ("So Ne A 6:75", "6:75|“6:75” isn't a time, such as 6:05 or “6:00-8:00 every 10”."),
     ("PD A 6:00\nPD So A 6:00", "6:00|Line 1 already has the 6:00 trip of route A on school days."),
     (

@@ -36,7 +36,7 @@ view CommaTip() {
 view TripsHelp() {
   <dl>
     <Tip code="Workdays">
-      "A heading for the trips below: Workdays, School days, School holidays, Saturday, Sunday, Weekend or Daily. PD, So and Ne work too."
+      "A heading for the trips below: Workdays, School days, School holidays, Saturday, Sunday, Weekend or Daily. PD, So and Ne work too. It's a mistake if the next line is a heading too, or if it has other words, so put a # before a remark such as a year."
     </Tip>
     <Tip code="Saturday, Sunday">
       "Day types that share their trips. Otherwise give each its own heading. Columns aren't read, so a tab, a semicolon or two spaces between a heading's day types is a mistake."
