@@ -285,3 +285,27 @@ test "the trips below a heading with a number in it aren't taken for the heading
   expect refused(source) == ["Start times 3: 2027"]
   expect shown_at("Akát", source) == ["5:00", "5:00", "", ""]
 }
+
+// Trips at 5:00 and 7:00, with this row for the ride from Akát under three bands.
+fn with_first_ride(row: Str, gap: Str) -> Source {
+  times = "Daily;4:00;7:00;8:00\n{row}\nBuk > Dub;3"
+  pasted("Daily A 5:00 7:00", running_times: times.replace(";", gap))
+}
+
+test "a lone running time in a later band's column is refused" {
+  source = with_first_ride("Akát > Buk;;5;", each(";", "\t"))
+  expect refused(source) == ["Running times 2: 5"]
+  expect shown_at("Buk", source) == ["", "", "", ""]
+}
+
+test "a lone running time holds all day in the first band's column, or if there's one band" {
+  source = each(
+    with_first_ride("Akát > Buk;5;;", ";"),
+    with_first_ride("Akát;;Buk;5;;", "\t"),
+    pasted("Daily A 5:00 7:00", running_times: "Akát > Buk;;5\nBuk > Dub;3"),
+    pasted("Daily A 5:00 7:00", running_times: "Daily;0:00\nAkát > Buk;;5\nBuk > Dub;3"),
+  )
+
+  expect refused(source).is_empty()
+  expect shown_at("Buk", source) == List.filled(4, "5:05 7:05")
+}
