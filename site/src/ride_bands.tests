@@ -58,3 +58,37 @@ test "each ride takes the time of the band that the clock is in as it leaves" (
     }
   }
 }
+
+// Whether each band's cell has a figure.
+type Cells = List<Bool> where 1 <= it.size <= 4
+
+table Border | text: Str {
+  tab        | "\t"
+  semicolon  | ";"
+  padded     | " ; "
+  aligned    | "  \t"
+}
+
+test "a figure only holds in its own band, unless it's alone in the first band's cell" (
+  cells: Cells,
+  border: Border,
+  has_stop_cells: Bool,
+) {
+  // Band 0 begins at 4:00 and takes one minute, band 1 begins at 5:00 and takes two, and so on.
+  hours = List.filled_by(cells.size, band => "{4 + band}:00")
+  figures = List.filled_by(cells.size, band => if cells[band] { "{band + 1}" } else { "" })
+  stops = if has_stop_cells { "Akát;Buk" } else { "Akát > Buk" }
+  times = "Daily;{hours.join(";")}\n{stops};{figures.join(";")};\nBuk > Dub;3"
+  reading =
+    pasted("Sunday A {hours.join(" ")}", running_times: times.replace(";", border.text)).read()
+
+  rides = reading.timetable.routes[0].trips.map(trip => trip.times[1] - trip.times[0])
+  lines = reading.mistakes.map(it => Int(it.1.piece?.line else 0))
+  if not cells.has(false) {
+    expect lines.is_empty() and rides == List.filled_by(cells.size, band => band + 1)
+  } else if cells[0] and not cells[1..].has(true) {
+    expect lines.is_empty() and rides == List.filled(cells.size, 1)
+  } else {
+    expect lines == [2] and rides.is_empty()
+  }
+}
