@@ -11,7 +11,8 @@ pub data Mistake { piece: Piece?, message: Text }
 const no_break_space = "\u{a0}"
 
 // Commas aren't here, since many Czech stops have one in their name.
-const column_separators: List<Text> = ["\t", ";", "  "]
+const cell_borders: List<Text> = ["\t", ";"]
+const column_separators: List<Text> = cell_borders + ["  "]
 const cell_separators: List<Text> = column_separators + ["->", ">", "→"]
 const word_separators: List<Text> = ["\t", ";", ",", " ", no_break_space]
 
@@ -56,7 +57,7 @@ pub fn Piece.cells(self) -> List<Piece> {
 }
 
 fn Piece.spreadsheet_cells(self) -> List<Piece> {
-  @split(["\t", ";"]).filter(cell => not cell.text.is_empty())
+  @split(cell_borders).filter(cell => not cell.text.is_empty())
 }
 
 // From its first filled cell to its last.
@@ -104,6 +105,11 @@ pub fn Piece.has_column_gap(self, left: Piece, right: Piece) -> Bool {
 pub fn Piece.has_only_spaces(self, left: Piece, right: Piece) -> Bool {
   gap = @between(left, right)
   gap.trimmed().text.is_empty() and not gap.text.has('\t')
+}
+
+// Whether a spreadsheet's empty cell stands between one of its parts and the next.
+pub fn Piece.has_empty_cell(self, left: Piece, right: Piece) -> Bool {
+  @between(left, right).split(cell_borders).size > 2
 }
 
 // Word processors put a no-break space in a name such as "U Pošty", where nobody can see it.

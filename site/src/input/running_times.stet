@@ -100,7 +100,7 @@ fn RunningTimes.add_row(edit self, line: Piece, heading: Heading, routes: RouteL
     if not routes.calls_at(stop.name()) { fail routes.unknown_stop(stop) }
   }
 
-  leg = read_leg(line.after(to), heading)
+  leg = read_leg(line, to, heading)
   for day in heading.days {
     key = (from.name(), to.name(), day)
     if @legs.has(key) {
@@ -111,8 +111,8 @@ fn RunningTimes.add_row(edit self, line: Piece, heading: Heading, routes: RouteL
   }
 }
 
-fn read_leg(figures: Piece, heading: Heading) -> Leg {
-  starts = heading.starts
+fn read_leg(line: Piece, second_stop: Piece, heading: Heading) -> Leg {
+  (figures, starts) = (line.after(second_stop), heading.starts)
 
   // A comma doesn't separate these, or the Czech 1,5 would pass for two bands.
   words = figures.split(["\t", ";", " "]).filter(word => not word.text.is_empty())
@@ -127,6 +127,12 @@ fn read_leg(figures: Piece, heading: Heading) -> Leg {
     minutes = read_minutes(word.text)
       else fail word.mistake("“{word.text}” isn't a running time in whole minutes.")
     bands.push(Band { from: starts[i], minutes })
+  }
+
+  if words is [only] and starts.size > 1 and line.has_empty_cell(second_stop, only) {
+    fail only.mistake(
+      "“{only.text}” follows an empty cell, so it could be for just one band. Give a figure for each band, or put it right after the stops for the whole day."
+    )
   }
 
   if heading.night is some(from) { bands.push(Band { from, minutes: bands[0].minutes }) }

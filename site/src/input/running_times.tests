@@ -35,6 +35,11 @@ test "a mistake is explained once, and its word is pointed at" {
     ("So Ne 9:00 6:00", "6:00", "The bands have to be in order, in a day that begins at 3:00."),
     ("P > q  2", "q", "No route calls at “q”. Did you mean “Q”?"),
     ("4:00 6:00\nP > Q  1,5", "1,5", "“1,5” isn't a running time in whole minutes."),
+    (
+      "4:00 6:00\nP > Q;;5",
+      "5",
+      "“5” follows an empty cell, so it could be for just one band. Give a figure for each band, or put it right after the stops for the whole day.",
+    ),
     ("P > Q  -1", "-1", "“-1” isn't a running time in whole minutes."),
     ("P > Q  2\nSunday\nP > Q  3", "P > Q  3", "This ride already has running times for Sundays."),
     (

@@ -74,7 +74,7 @@ view RunningTimesHelp() {
       "Day types, and on the same line, when each band of the day begins. A day type between two times is a mistake."
     </Tip>
     <Tip code="Nádraží > Divadlo; 2 3">
-      "Minutes for each band, or one figure for all day. The band is the one in which the trolleybus leaves the first of the two stops."
+      "Minutes for each band, or one figure for all day. The band is the one in which the trolleybus leaves the first of the two stops. Under several bands, a lone figure after an empty cell is a mistake."
     </Tip>
     <Tip code="Divadlo > Nádraží; 4">"Only needed if the way back takes a different time."</Tip>
     <Tip code="Daily 0:00 5:00 19:00">
