@@ -309,3 +309,16 @@ test "a lone running time holds all day in the first band's column, or if there'
   expect refused(source).is_empty()
   expect shown_at("Buk", source) == List.filled(4, "5:05 7:05")
 }
+
+test "a row below a merged day cell isn't taken for the heading's days" {
+  gap = each(";", "\t")
+  source = pasted("Workdays\nA 5:00\nSaturday;A;6:10\n;A;7:20".replace(";", gap))
+  expect refused(source) == ["Start times 4: A"]
+  expect shown_at("Akát", source) == ["5:00", "5:00", "6:10", ""]
+}
+
+test "other empty cells leave a row with the heading's days" {
+  source = pasted("Workdays\n;A;5:00\nA;6:10;Saturday\nA;7:20;")
+  expect refused(source).is_empty()
+  expect shown_at("Akát", source) == ["5:00 7:20", "5:00 7:20", "6:10", ""]
+}
