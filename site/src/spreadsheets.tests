@@ -1,6 +1,8 @@
 // Each cell of a pasted spreadsheet counts, and no remark does. These tests draw a place in one of
-// the three texts, and put a broken cell or a remark there.
+// the three texts, and put a broken cell or a remark there. The last draws merged day cells.
 import ./input/source { Part, Source }
+import ./pastes { pasted }
+import ./rules/timetable { Day }
 
 fn sheet(part: Part) -> List<List<Text>> {
   text = match part {
@@ -64,4 +66,43 @@ test "a remark changes nothing, whichever row it follows" (part: Part, gap: Gap,
     reading = pasted_with(part, rows, gap).read()
     expect reading.mistakes.is_empty() and reading.timetable == plain.timetable
   }
+}
+
+// Some rows of start times. A merged day cell is only pasted in the first of its rows.
+type Height = Int where 1 <= it <= 3
+type Block = merged_saturday(Height) | no_day | sunday_last | indented_under_heading
+type Blocks = List<Block> where it.size <= 6
+
+fn rows_of(block: Block) -> List<(Text, Day)> {
+  match block {
+    :merged_saturday(height) =>
+      List.filled_by(height, at => (if at == 0 { "So|A|TIME" } else { "|A|TIME" }, Day.saturday))
+    :no_day => [("A|TIME|", :school_day)]
+    :sunday_last => [("|A|TIME|Ne", :sunday)]
+    :indented_under_heading => [("Školní dny\n|A|TIME", :school_day)]
+  }
+}
+
+test "no trip beside a merged day cell is shown on other days, and the clerk is told of each cell" (
+  blocks: Blocks,
+  gap: Gap,
+  has_margin: Bool,
+  has_remarks: Bool,
+) {
+  var text = "Školní dny\nA 4:00", meant: List<(Int, Day)> = [(4, :school_day)]
+  var doubtful = List<Int>(), hour = 4
+  for block in blocks {
+    for at, (row, day) in rows_of(block) {
+      hour += 1
+      if has_remarks { text.add("\n||\n# early") }
+      text.add("\n{if has_margin { "|" } else { "" }}{row.replace("TIME", "{hour}:00")}")
+      if at == 0 { meant.push((hour, day)) }
+      if at == 1 { doubtful.push(text.lines().size) }
+    }
+  }
+
+  reading = pasted(text.replace("|", gap.text)).read()
+  trips = reading.timetable.routes[0].trips.map(trip => (trip.times[0] / 60, trip.day))
+  expect trips.sorted_by(it => it.0) == meant
+  expect reading.mistakes.map(it => Int(it.1.piece?.line else 0)) == doubtful
 }
