@@ -27,6 +27,12 @@ pub fn lines_of(text: Str) -> List<Piece> {
   lines
 }
 
+// How many empty cells a row of the pasted text begins with. `lines_of` trims some of them away.
+pub fn leading_empty_cells(row: Str) -> Int {
+  cells = Piece { text: row, line: 1, start: 0 }.split(cell_borders)
+  cells.find_where(cell => not cell.text.is_empty()) else cells.size
+}
+
 // A # begins a remark, unless it's a spreadsheet's broken cell. That stays, for a reader to refuse.
 fn Piece.without_remark(self) -> Piece {
   if @broken_cell() is none { @split(["#"])[0] } else { @trimmed() }

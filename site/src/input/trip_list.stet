@@ -25,10 +25,10 @@ pub fn read(text: Str, codes: [Text], day_start: DayStart) -> TripList {
 
   // A refused heading has no days, so the trips below it aren't taken for the heading before it.
   var list = TripList {}, heading: List<Day>? = none
-  rows = rows_of(text)
+  rows = rows_of(text, codes)
   for at, row in rows {
-    if row.is_heading(codes) {
-      heading = read_heading(row, rows.get(at + 1), codes) catch mistake {
+    if row.is_heading {
+      heading = read_heading(row, rows.get(at + 1)) catch mistake {
         list.mistakes.push(mistake)
         List<Day>()
       }
@@ -41,23 +41,45 @@ pub fn read(text: Str, codes: [Text], day_start: DayStart) -> TripList {
 }
 
 // A line that says something, as its day types and the rest of its words.
-data Row { line: Piece, named: List<DayType>, rest: List<Piece> }
+data Row {
+  line: Piece,
+  named: List<DayType>,
+  rest: List<Piece>,
+  is_heading: Bool,
+  // How many rows up there's a day cell that may be merged down to this one, or else 0.
+  below_day_cell: Int,
+}
 
-fn rows_of(text: Str) -> List<Row> {
-  pieces.lines_of(text).map(line => {
+fn rows_of(text: Str, codes: [Text]) -> List<Row> {
+  empty_cells = text.lines().map(pieces.leading_empty_cells)
+  var rows = List<Row>(), day_column: Int? = none, below_day_cell = 0
+  for line in pieces.lines_of(text) {
     (named, rest) = take_day_types(line)
-    Row { line, named, rest }
-  })
+    is_heading = reads_as_heading(named, rest, codes)
+    column = empty_cells[line.line - 1]
+    if not is_heading and named.is_empty() and day_column is some(above) and column > above {
+      below_day_cell += 1
+    } else {
+      has_day_cell =
+        not is_heading and not named.is_empty() and named[0].piece.start < rest[0].start
+      day_column = if has_day_cell { column } else { none }
+      below_day_cell = 0
+    }
+
+    rows.push(Row { line, named, rest, is_heading, below_day_cell })
+  }
+
+  rows
 }
 
 // A heading has no route and no time. With no day type either, a number is a mistyped time.
-fn Row.is_heading(self, codes: [Text]) -> Bool {
-  if @rest.any(word => code_in(word, codes) is not none or is_time(word)) { return false }
-  not @named.is_empty() or not @rest.any(is_numeric)
+fn reads_as_heading(named: [DayType], rest: [Piece], codes: [Text]) -> Bool {
+  if rest.any(word => code_in(word, codes) is not none or is_time(word)) { return false }
+  not named.is_empty() or not rest.any(is_numeric)
 }
 
-fn read_heading(row: Row, below: read Row?, codes: [Text]) -> List<Day> {
-  Row { line, named, rest } = row
+fn read_heading(row: Row, below: read Row?) -> List<Day> {
+  Row { line, named, rest, .. } = row
   if rest.first() is some(word) {
     fail word.mistake("“{word.text}” isn't a day type or a route.")
   }
@@ -74,7 +96,7 @@ fn read_heading(row: Row, below: read Row?, codes: [Text]) -> List<Day> {
 
   days = days_meant(named, [])
   check_joined(line, named, rest)
-  if below is some(next) and next.is_heading(codes) and not next.named.is_empty() {
+  if below is some(next) and next.is_heading and not next.named.is_empty() {
     fail line.spanning(named[0].piece, named[named.size - 1].piece).mistake(
       "This heading has no trips, since another follows it. If they share their trips, join them on one line with a comma. Otherwise give this one its trips, or remove it."
     )
@@ -92,13 +114,22 @@ fn is_numeric(word: Piece) -> Bool { word.text.bytes.first() is some(first) and 
 fn TripList.add_row(edit self, row: Row, heading: List<Day>?, codes: [Text], day_start: DayStart) {
   claim if (old self).fits(codes, day_start) { @fits(codes, day_start) }
 
-  Row { line, named, rest: words } = row
+  Row { line, named, rest: words, .. } = row
   (code, rest) = take_code(words, codes)
   days = if named.is_empty() { heading } else { days_meant(named, rest.filter(is_time)) }
   days_run =
     days else fail words[0].mistake("Put a day type, such as “Workdays”, on or above this line.")
   times = read_times(rest, day_start)
   check_night_runs(rest.filter(is_time).flat_map(ends_of), day_start)
+
+  // The first row that a merged cell leaves empty has the mistake, and the others are left out.
+  if row.below_day_cell > 1 { return }
+  if row.below_day_cell == 1 {
+    fail words[0].mistake(
+      "This row's day cell is empty, so it could be for the days of the row above, or of the heading. Write the day type in each row."
+    )
+  }
+
   for (time, word) in times {
     for day in days_run {
       start = Start { code, day, time }

@@ -73,6 +73,11 @@ test "a mistake is explained, and its word is pointed at" {
       "So\nNe\nA 6:10",
       "So|This heading has no trips, since another follows it. If they share their trips, join them on one line with a comma. Otherwise give this one its trips, or remove it.",
     ),
+    (
+      "PD\nNe;A;6:10\n;A;7:20",
+      "A|This row's day cell is empty, so it could be for the days of the row above, or of the heading. Write the day type in each row.",
+    ),
+    ("Ne;A;6:10\n;A;7:20", "A|Put a day type, such as “Workdays”, on or above this line."),
     ("So Ne A 6:75", "6:75|“6:75” isn't a time, such as 6:05 or “6:00-8:00 every 10”."),
     ("PD A 6:00\nPD So A 6:00", "6:00|Line 1 already has the 6:00 trip of route A on school days."),
     (

@@ -48,6 +48,9 @@ view TripsHelp() {
     <Tip code="A 7:25 school days">
       "Days for all of this line, and for it alone. A day type between two times is a mistake."
     </Tip>
+    <Tip code="Saturday;A;6:10">
+      "A spreadsheet's row. Merged cells aren't read, so it's a mistake if the next row begins with an empty cell and has no day type."
+    </Tip>
     <Tip code="A 0:25">"A night run at the end of its day, just as 24:25 is."</Tip>
     <Tip code="A 23:30 27:30">
       "A night run after the next service day has begun, up to 29:59. A start that's over 12 hours earlier in the service day than the time before it is a mistake, so give a morning run a separate line."
