@@ -12,14 +12,20 @@ import ./screens/paper { Paper }
 import ./screens/screen { Screen }
 import ./screens/stages_screen { StagesScreen }
 import ./screens/timetable_screen { TimetableScreen }
+import ./screens/warnings { Warnings }
 import ./state/desk
 import ./state/printing
+import ./state/unread
 
 const config = site.Config { base: "./" }
 
 // No line is deleted without a yes, and nor is its batch.
 claim before desk.delete_line(_) { dialog.confirm returned true }
 claim before printing.forget(_) { dialog.confirm returned true }
+
+// Nor is a saved text that can't be read.
+claim before unread.discard(_) { dialog.confirm returned true }
+claim never uses desk.save_all except [unread.discard]
 
 // No batch is recorded until the print dialog has been opened, and the clerk has said yes.
 claim before printing.record(_, _) { Window.print called and dialog.confirm returned true }
@@ -69,14 +75,6 @@ view Bar() {
       }
     </tabs.Tabs>
     <LineMenu/>
-    if desk.is_unreadable {
-      <p class="alert warning" role="alert">
-        "The lines that were saved in this browser can't be read, so this is the example."
-      </p>
-    } else if printing.is_unreadable {
-      <p class="alert warning" role="alert">
-        "This line's last batch can't be read, so every poster is listed as new, and none to take down."
-      </p>
-    }
+    <Warnings/>
   </header>
 }

@@ -6,7 +6,9 @@ import ../input/source { Part }
 import ../rules/departures { Place }
 import ./line { Line, Lines }
 
-live store = storage.slot("lines", only_the_example())
+pub const storage_key = "lines"
+
+live store = storage.slot(storage_key, only_the_example())
 live chosen_id = storage.slot<Text>("open-line", "", area: :session)
 
 pub live is_unreadable = @store.is_unreadable
@@ -57,6 +59,8 @@ pub fn save_line(id: Str, line: Line) {
   @store.change(saved => saved.by_id[id] = copy line)
   if id != @line_id { open_line(id) }
 }
+
+pub fn save_all(lines: Lines) { @store.set(lines) }
 
 pub fn delete_line(id: Str) {
   @store.change(saved => {

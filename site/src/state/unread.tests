@@ -1,6 +1,6 @@
 // Nothing that was saved is lost without a yes. The saved lines are damaged, edited and discarded
 // in any order, and after each step the page has to offer just the texts that weren't discarded.
-import test_tabs { BrowserTab, css }
+import test_tabs { BrowserTab, becomes_true, css, open_tab, wait }
 import ../steps { open_small_line }
 
 with test_tabs
@@ -17,9 +17,11 @@ type Steps = List<Step> where it.size <= 6
 fn offered(tab: BrowserTab) -> List<Text> {
   earlier = tab.downloads().size
   for at in 0..tab.count(css(".unread")) {
-    tab.click(css(".unread:nth-of-type({at + 1}) button", text: "Download the text"))
+    tab.click(css(":nth-child({at + 1} of .unread) button", text: "Download the text"))
   }
 
+  // A browser only begins ten downloads at a time, and the rest wait their turn.
+  wait(2s)
   tab.downloads()[earlier..].map(file => file.text())
 }
 
@@ -38,7 +40,7 @@ fn walk(steps: [Step]) {
         if in_place.take() is some(text) { kept.push_unique(text) }
       }
       :discard_first(is_sure) => if offered(tab).first() is some(text) {
-        tab.click(css(".unread:nth-of-type(1) button", text: "Discard the text…"))
+        tab.click(css(":nth-child(1 of .unread) button", text: "Discard the text…"))
         tab.click(if is_sure { "Yes, discard it" } else { "No" })
         if is_sure { kept.retain(other => other != text) }
         if is_sure and in_place == text { in_place = none }
@@ -55,4 +57,51 @@ fn walk(steps: [Step]) {
 test "each unreadable text is offered until it's discarded" (steps: Steps) {
   set_time_limit(120s)
   walk(steps)
+}
+
+test "it is through a second damage, a no and a yes" {
+  set_time_limit(120s)
+  walk([
+    :damage(:cut_off), :type_a_time, :damage(:odd_bytes), :reload, :type_a_time, :damage(:cut_off),
+    :discard_first(false), :discard_first(true), :reload, :discard_first(true), :type_a_time,
+  ])
+}
+
+fn discard_in(tab: BrowserTab) {
+  tab.click("Discard the text…")
+  tab.click("Yes, discard it")
+}
+
+test "a text that this tab only comes across as it saves is offered too" {
+  tab = open_small_line()
+  tab.store(:local, "lines", "cut off", is_heard: false)
+  tab.type(css("#part-text"), "Daily A 5:00")
+  expect offered(tab) == ["cut off"]
+}
+
+test "a yes is only for the text that was asked about, and other tabs follow it" {
+  set_time_limit(120s)
+  (one, other) = (open_small_line(), open_tab("/"))
+  one.store(:local, "lines", "first")
+  one.click("Discard the text…")
+  other.type(css("#part-text"), "Daily A 5:00")
+  other.store(:local, "lines", "second")
+  one.click("Yes, discard it")
+  expect offered(one) == ["second"] and offered(other) == ["second"]
+  discard_in(other)
+  expect becomes_true(5s, () => offered(one).is_empty())
+}
+
+test "with no room for a copy, the text stays, and discarding it saves the change" {
+  set_time_limit(120s)
+  tab = open_small_line()
+  large = "x".repeat(3_000_000)
+  tab.store(:local, "lines", large)
+  tab.reload()
+  tab.type(css("#part-text"), "Daily A 5:00")
+  expect tab.stored(:local, "lines")?.size == large.size
+  expect offered(tab).map(text => text == large) == [true]
+  discard_in(tab)
+  tab.reload()
+  expect offered(tab).is_empty() and tab.value(css("#part-text")) == "Daily A 5:00"
 }
