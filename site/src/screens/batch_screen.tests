@@ -235,3 +235,26 @@ test "a last batch that can't be read isn't taken for none" {
   expect tab.texts(css(".batch hgroup p")) == ["Line 4 has 6 posters."]
   expect tab.has_text(css(".bar .alert"), "last batch can't be read")
 }
+
+test "only the example's posters that were recorded are to be taken down after a paste over it" {
+  set_time_limit(120s)
+  tab = open_tab("/")
+  go_to(tab, "Print")
+  recorded = listed(tab).map(row => row.split_text(" | ").list()[..2].join(" | "))
+  tab.click("Print 12 posters")
+  tab.click("Yes, record the batch")
+  expect summary(tab) == "Every poster is up to date"
+
+  go_to(tab, "Timetable")
+  paste(tab, "Routes", "Direction: Dub\nA: Akát > Buk > Dub")
+  paste(tab, "Running times", "Akát > Buk  2\nBuk > Dub  3")
+  retype_trips(tab, "Daily A 5:00")
+  expected = recorded.map(place => "{place} | Take down | Nothing leaves here any more.")
+    + ["Akát", "Buk"].map(stop => "{stop} | Dub | New | It hasn't been printed before.")
+  for _ in 0..2 {
+    expect summary(tab) == "2 posters to print, and 12 to take down"
+    expect listed(tab).sorted() == expected.sorted()
+    tab.reload()
+    go_to(tab, "Print")
+  }
+}
