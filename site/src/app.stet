@@ -5,7 +5,6 @@ import widgets/tabs
 import widgets/toasts
 import ./batch/batch { Batch }
 import ./batch/job { Job }
-import ./example/example
 import ./screens/batch_screen { BatchScreen }
 import ./screens/line_menu { LineMenu }
 import ./screens/paper { Paper }
@@ -31,7 +30,7 @@ claim never uses desk.save_all except [unread.discard]
 claim before printing.record(_, _) { Window.print called and dialog.confirm returned true }
 
 // A poster is only recorded as part of a Job, whose text had no mistake.
-claim never uses Batch.record except [Job.record_in, example.last_batch]
+claim never uses Batch.record except [Job.record_in]
 claim never uses Job.record_in except [printing.record]
 
 view Page() {
