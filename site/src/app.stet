@@ -5,6 +5,7 @@ import widgets/tabs
 import widgets/toasts
 import ./batch/batch { Batch }
 import ./batch/job { Job }
+import ./example/example
 import ./screens/batch_screen { BatchScreen }
 import ./screens/line_menu { LineMenu }
 import ./screens/paper { Paper }
@@ -32,6 +33,7 @@ claim before printing.record(_, _) { Window.print called and dialog.confirm retu
 // A poster is only recorded as part of a Job, whose text had no mistake.
 claim never uses Batch.record except [Job.record_in]
 claim never uses Job.record_in except [printing.record]
+claim never uses Batch.invent except [example.last_batch]
 
 view Page() {
   live prints_the_list = screen.current == :batch and printing.at_printer is none

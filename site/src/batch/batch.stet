@@ -14,26 +14,48 @@ pub data Printed { heading: Heading, poster: Poster }
 pub type Batch {
   pub readonly printed: Map<Place, Printed> = Map(),
   pub last_printed_on: time.Date? = none,
+  // What the example only pretends was printed. It's compared with, but it hangs at no stop.
+  invented: Map<Place, Printed> = Map(),
 }
 
 pub Batch is Json
 
 pub fn Batch.new() -> Batch { Batch {} }
 
+// What a place's poster is compared with.
+pub fn Batch.latest(self, place: Place) -> read Printed? {
+  claim result == if @printed.has(place) { @printed.get(place) } else { @invented.get(place) }
+
+  if @printed.get(place) is some(paper) { return paper }
+  @invented.get(place)
+}
+
+pub fn Batch.invent(edit self, heading: Heading, poster: Poster) {
+  claim identical(@printed, old @printed)
+
+  @invented[poster.place] = Printed { heading, poster }
+}
+
+pub fn Batch.without_invented(self) -> Batch {
+  claim identical(result.printed, @printed) and result.last_printed_on == @last_printed_on
+  claim every place: Place { result.latest(place) == @printed.get(place) }
+
+  Batch { ..self, invented: Map() }
+}
+
 pub type Status = new | changed | unchanged
 
 pub fn Batch.status(self, heading: Heading, poster: Poster) -> Status {
-  claim (result == :new) == not @printed.has(poster.place)
-  claim (result == :unchanged) == (@printed.get(poster.place) == Printed { heading, poster })
+  claim (result == :new) == (@latest(poster.place) is none)
+  claim (result == :unchanged) == (@latest(poster.place) == Printed { heading, poster })
 
-  before = @printed.get(poster.place) else return :new
+  before = @latest(poster.place) else return :new
   if before.heading == heading and before.poster == poster { :unchanged } else { :changed }
 }
 
 // The posters that are new or have changed.
 pub fn Batch.due(self, heading: Heading, posters: [Poster]) -> List<Poster> {
-  claim result
-    == posters.filter(poster => @printed.get(poster.place) != Printed { heading, poster })
+  claim result == posters.filter(poster => @latest(poster.place) != Printed { heading, poster })
 
   posters.filter(poster => @status(heading, poster) != :unchanged)
 }
@@ -43,7 +65,7 @@ pub proof fn no_stale_poster_stays_up(batch: Batch, heading: Heading, timetable:
   claim if stages.all_posters(timetable) returns posters {
     every poster in posters {
       batch.due(heading, posters).has(poster)
-        or (batch.printed.get(poster.place) is some(paper) and is_true_to(paper.poster, timetable))
+        or (batch.latest(poster.place) is some(paper) and is_true_to(paper.poster, timetable))
     }
   }
 }
@@ -67,7 +89,7 @@ pub fn Batch.record(edit self, heading: Heading, poster: Poster) {
 }
 
 pub fn Batch.take_down(edit self, place: Place) {
-  claim not @printed.has(place)
+  claim not @printed.has(place) and @latest(place) is none
   claim every other: Place {
     other == place or @printed.get(other) == (old @printed).get(other)
   }
@@ -75,4 +97,5 @@ pub fn Batch.take_down(edit self, place: Place) {
   claim @last_printed_on == old @last_printed_on
 
   @printed.retain((other, _) => other != place)
+  @invented.retain((other, _) => other != place)
 }

@@ -38,6 +38,18 @@ test "a stop that has lost its departures is listed until its poster is taken do
   expect batch.withdrawn(shortened).is_empty() and batch.printed.size == 2
 }
 
+test "an invented poster is compared with, but only a recorded one is to be taken down" {
+  posters = posters_of([whole()])
+  var batch = Batch {}
+  for poster in posters { batch.invent(line_4, poster) }
+  batch.record(line_4, posters[1])
+  expect json.try_decode<Batch>(json.encode(batch)) == batch
+  expect batch.due(line_4, posters).is_empty() and batch.withdrawn([]) == [north("B")]
+  expect batch.without_invented().due(line_4, posters) == [posters[0], posters[2]]
+  batch.take_down(north("B"))
+  expect posters.map(it => batch.status(line_4, it)) == [:unchanged, :new, :unchanged]
+}
+
 test "a batch is the same after it has been saved" {
   batch = printed([whole(), route("A B Depot", on([:sunday], "24:10"))])
   expect json.try_decode<Batch>(json.encode(batch)) == batch

@@ -26,9 +26,9 @@ pub fn last_batch() -> Batch {
   timetable = Source { routes, running_times, trips: earlier_trips }.read().timetable
   var batch = Batch()
   batch.last_printed_on = time.Date.of(2026, 12, 7)
-  for poster in stages.all_posters(timetable) { batch.record(line().heading, poster) }
+  for poster in stages.all_posters(timetable) { batch.invent(line().heading, poster) }
   batch
 }
 
-// A clerk who pastes a real line over the example has none of its posters to take down.
+// A clerk who pastes a real line over the example has no use for its invented batch.
 pub fn resembles(other: Line) -> Bool { other.source.routes.contains("Sídliště Lesná") }

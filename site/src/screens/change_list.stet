@@ -30,11 +30,10 @@ fn errand_for(poster: Poster, heading: Heading, batch: Batch) -> Errand {
   match batch.status(heading, poster) {
     :new => errand_at(poster.place, :new, ["It hasn't been printed before."])
     :unchanged => errand_at(poster.place, :unchanged, [])
-    :changed => errand_at(
-      poster.place,
-      :changed,
-      differences.describe(batch.printed[poster.place], Printed { heading, poster }),
-    )
+    :changed => {
+      before = batch.latest(poster.place) else panic("a changed poster has an earlier one")
+      errand_at(poster.place, :changed, differences.describe(before, Printed { heading, poster }))
+    }
   }
 }
 

@@ -68,7 +68,7 @@ pub view Framed(children: view()) {
 
 fn last_printed(poster: Poster) -> Printed? {
   if not printing.is_ready { return none }
-  printing.batch.printed.get(poster.place)
+  printing.batch.latest(poster.place)
 }
 
 pub view SinceLastBatch(poster: Poster) {

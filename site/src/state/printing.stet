@@ -34,10 +34,12 @@ fn job_for(places: [Place]) -> Job? {
 }
 
 fn batch_of(line_id: Text) -> Batch {
-  if @batches.all.get(line_id) is some(saved) { return saved }
-  is_example =
-    line_id == example.id and desk.lines.get(line_id) is some(line) and example.resembles(line)
-  if is_example { @example_batch } else { Batch() }
+  is_like_example = desk.lines.get(line_id) is some(line) and example.resembles(line)
+  if @batches.all.get(line_id) is some(saved) {
+    return if is_like_example { saved } else { saved.without_invented() }
+  }
+
+  if line_id == example.id and is_like_example { @example_batch } else { Batch() }
 }
 
 // A page can't tell whether the print dialog was canceled, so it has to ask.
