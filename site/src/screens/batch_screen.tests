@@ -151,6 +151,18 @@ test "day types pasted as columns are pointed at, and stop the printing" {
   expect steps.poster_text(tab) == ["Every day", "4 00"]
 }
 
+test "each kind of doubtful paste is listed at its line, and stops the printing" {
+  set_time_limit(120s)
+  tab = open_small_line()
+  paste(tab, "Running times", steps.small_running_times.replace("  2 5 2", "\t\t5\t"))
+  retype_trips(tab, "So\nNe\nA 23:30 3:30\nA 35:10\nA 7:05 ne prázdniny\nSo\tA\t6:10\n\tA\t7:20")
+  expect summary(tab) == "The timetable has 6 mistakes" and not tab.is_visible("Print all")
+  tab.click("Go to the timetable")
+  expect tab.texts(css(".mistakes .link"))
+    == [1, 3, 4, 5, 7].map(line => "Start times, line {line}") + ["Running times, line 2"]
+  expect on_paper(tab) == ["There are no posters to print until the timetable is complete."]
+}
+
 test "what's recorded is what was printed, even if another tab has changed the line since" {
   tab = open_small_line()
   other = open_tab("/")

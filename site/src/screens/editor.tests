@@ -137,14 +137,16 @@ test "on a short screen, the open help leaves the three texts' tabs in sight" {
   expect tab.bounding_box(tabs).height == height
 }
 
-test "the help gives the rules for day types and for the night's band" {
+test "the help gives the rules for day types, empty cells and the night" {
   tab = open_small_line()
   for (part, rules) in [
-    ("Start times", ["Columns aren't read", "between two times", "includes another"]),
-    ("Running times", ["in the night", "between two times", "includes another"]),
+    ("Start times", "Columns aren't read|12 hours earlier|29:59|a heading too|Merged cells"),
+    ("Running times", "in the night|after an empty cell"),
   ] {
     tab.click(part)
     tab.click(css(".help summary"))
-    for rule in rules { expect tab.has_text(css(".help"), rule) }
+    for rule in "{rules}|between two times|includes another|need a comma".split('|') {
+      expect tab.has_text(css(".help"), rule)
+    }
   }
 }
