@@ -33,7 +33,7 @@ pub fn read(text: Str, codes: [Text], day_start: DayStart) -> TripList {
         List<Day>()
       }
     } else {
-      list.add_row(row, heading, codes, day_start) catch mistake { list.mistakes.push(mistake) }
+      list.add_line(row, heading, codes, day_start) catch mistake { list.mistakes.push(mistake) }
     }
   }
 
@@ -111,7 +111,7 @@ fn code_in(word: Piece, codes: [Text]) -> read Text? {
 
 fn is_numeric(word: Piece) -> Bool { word.text.bytes.first() is some(first) and first.is_digit() }
 
-fn TripList.add_row(edit self, row: Row, heading: List<Day>?, codes: [Text], day_start: DayStart) {
+fn TripList.add_line(edit self, row: Row, heading: List<Day>?, codes: [Text], day_start: DayStart) {
   claim if (old self).fits(codes, day_start) { @fits(codes, day_start) }
 
   Row { line, named, rest: words, .. } = row
