@@ -105,3 +105,5 @@ test "with no room for a copy, the text stays, and discarding it saves the chang
   tab.reload()
   expect offered(tab).is_empty() and tab.value(css("#part-text")) == "Daily A 5:00"
 }
+
+test "an emptied text is offered like any other" { walk([:damage(:emptied), :type_a_time]) }
