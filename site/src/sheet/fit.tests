@@ -43,3 +43,12 @@ test "a poster that can't fit grows, and loses no departure" with test_tabs {
   last_row = tab.bounding_boxes(css(".preview .hour")).max_by(box => box.y) else panic("no rows")
   expect last_row.y + last_row.height <= tab.bounding_box(css(".preview .notes")).y + 1.0
 }
+
+test "a column's few rows sit together under its title" with test_tabs {
+  tab = steps.open_small_line()
+  steps.paste(tab, "Start times", "Daily A 6:00 8:30 12:00")
+  (title, paper) = (tab.bounding_box(css(".preview h3")), tab.bounding_box(css(".preview .paper")))
+  rows = tab.bounding_boxes(css(".preview .hour"))
+  expect rows.size == 3 and (rows[0].y - title.y - title.height).abs() < 1.0
+  expect rows[2].y + rows[2].height - rows[0].y < paper.height / 5.0
+}

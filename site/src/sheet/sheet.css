@@ -107,7 +107,7 @@ header {
 .hours { flex: 1; display: flex; flex-direction: column; font-size: calc(var(--size) * var(--mm)); line-height: 1.32 }
 
 /* The rule under a row is a shadow, since a border can't be thinner than a pixel on a small sheet. */
-.hour { flex: 1 0 auto; display: flex; box-shadow: inset 0 -0.5px #aeb8b3; break-inside: avoid }
+.hour { flex: none; display: flex; box-shadow: inset 0 -0.5px #aeb8b3; break-inside: avoid }
 
 .hour b {
   flex: none;
