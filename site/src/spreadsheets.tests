@@ -1,5 +1,5 @@
 // Each cell of a pasted spreadsheet counts, and no remark does. These tests draw a place in one of
-// the three texts, and put a broken cell or a remark there. The last draws merged day cells.
+// the four texts, and put a broken cell or a remark there. The last draws merged day cells.
 import ./input/source { Part, Source }
 import ./pastes { pasted }
 import ./rules/timetable { Day }
@@ -10,6 +10,7 @@ fn sheet(part: Part) -> List<List<Text>> {
     :running_times =>
       "PD|4:00|6:30\nAkát|Buk|2|6\nBuk|Dub|3|4\nDub|Javor|1\nSo\nAkát|Buk|1\nBuk|Dub|2"
     :trips => "PD\nA|5:00|6:00|7:00\n8:00|S\nS|9:00|prázdniny\nSo\nS|5:00-6:00|po|30|7:00"
+    :notes => "P|Jede jen v pátek.\nN před Buk|Čeká na vlak.\nVše|Zóna 100"
   }
 
   text.lines().map(row => row.split('|').list().map(cell => "{cell}"))
@@ -61,7 +62,9 @@ test "a remark changes nothing, whichever row it follows" (part: Part, gap: Gap,
   remark = remarks[Int(pick) % remarks.size]
   for at in 0..sheet(part).size {
     var rows = sheet(part)
-    rows[at].push(remark)
+
+    // In the notes, only a # that begins a line is a remark.
+    if part != :notes { rows[at].push(remark) }
     rows.append([[remark], ["########", "", ""]])
     reading = pasted_with(part, rows, gap).read()
     expect reading.mistakes.is_empty() and reading.timetable == plain.timetable

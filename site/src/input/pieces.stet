@@ -8,7 +8,7 @@ pub data Piece { text: Text, line: Size, start: Size }
 // A mistake of omission has no piece to point at.
 pub data Mistake { piece: Piece?, message: Text }
 
-const no_break_space = "\u{a0}"
+pub const no_break_space = "\u{a0}"
 
 // Commas aren't here, since many Czech stops have one in their name.
 const cell_borders: List<Text> = ["\t", ";"]
@@ -21,6 +21,17 @@ pub fn lines_of(text: Str) -> List<Piece> {
   var lines = List<Piece>()
   for index, line in text.lines() {
     piece = Piece { text: line, line: index + 1, start: 0 }.without_remark()
+    if not piece.words().is_empty() { lines.push(piece) }
+  }
+
+  lines
+}
+
+// The lines that aren't blank, with any remarks left in.
+pub fn whole_lines_of(text: Str) -> List<Piece> {
+  var lines = List<Piece>()
+  for index, line in text.lines() {
+    piece = Piece { text: line, line: index + 1, start: 0 }.trimmed()
     if not piece.words().is_empty() { lines.push(piece) }
   }
 
@@ -41,12 +52,21 @@ fn Piece.without_remark(self) -> Piece {
 // The line's first word with a #, if a spreadsheet put it there in place of a value.
 pub fn Piece.broken_cell(self) -> Piece? {
   word = try @words().first_where(it => it.text.has('#'))
-  if is_failed_formula(word.text) { return word }
+  if @is_broken(word) { word } else { none }
+}
+
+// All such words, for a text in which a # doesn't hide the rest of its line.
+pub fn Piece.broken_cells(self) -> List<Piece> {
+  @words().filter(word => word.text.has('#') and @is_broken(word))
+}
+
+fn Piece.is_broken(self, word: Piece) -> Bool {
+  if is_failed_formula(word.text) { return true }
 
   // A figure that's too wide for its column shows as ####. Alone on a line, that's just a divider.
   cells = @spreadsheet_cells()
   is_all_hashes = word.text.size > 1 and word.text == "#".repeat(word.text.size)
-  if is_all_hashes and cells.size > 1 and cells.has(word) { word } else { none }
+  is_all_hashes and cells.size > 1 and cells.has(word)
 }
 
 // Most are like #REF! and #NÁZEV?, in whatever language the spreadsheet has.
@@ -91,6 +111,12 @@ pub fn Piece.split(self, separators: [Text]) -> List<Piece> {
 
   parts.push(@part(from, at).trimmed())
   parts
+}
+
+// The trimmed parts before and after the first separator. With none, the second is empty.
+pub fn Piece.cut(self, separators: AsciiSet) -> (Piece, Piece) {
+  at = @text.bytes.find_in(separators) else return (@trimmed(), @part(@text.size, @text.size))
+  (@part(0, at).trimmed(), @part(at + 1, @text.size).trimmed())
 }
 
 // What comes after one of its own parts.

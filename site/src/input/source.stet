@@ -1,6 +1,7 @@
-// Joins the three pasted texts into a timetable.
+// Joins the four pasted texts into a timetable.
 import ../rules/clock { DayStart }
 import ../rules/timetable { Route, Timetable, Trip }
+import ./note_list { NoteList }
 import ./pieces { Mistake }
 import ./route_list { RouteList, are_well_formed }
 import ./running_times { RunningTimes }
@@ -14,12 +15,14 @@ pub table Part  | title: Str {
   trips         | "Start times"
   routes        | "Routes"
   running_times | "Running times"
+  notes         | "Notes"
 }
 
 pub data Source {
   trips: Text = "",
   routes: Text = "",
   running_times: Text = "",
+  notes: Text = "",
   day_start: DayStart = 3,
 }
 
@@ -28,6 +31,7 @@ pub fn Source.text_of(self, part: Part) -> edit Text {
     :trips => @trips
     :routes => @routes
     :running_times => @running_times
+    :notes => @notes
   }
 }
 
@@ -38,7 +42,9 @@ pub fn Source.read(self) -> Reading {
   claim if route_list.read(@routes) returns list {
     if running_times.read(@running_times, list, @day_start) returns table {
       if trip_list.read(@trips, list.codes(), @day_start) returns starts {
-        result.accounts_for(list, table, starts)
+        if note_list.read(@notes, list) returns noted {
+          result.accounts_for(list, table, starts, noted)
+        }
       }
     }
   }
@@ -49,20 +55,27 @@ pub fn Source.read(self) -> Reading {
   list = route_list.read(@routes)
   table = running_times.read(@running_times, list, @day_start)
   starts = trip_list.read(@trips, list.codes(), @day_start)
-  join(list, table, starts)
+  join(list, table, starts, note_list.read(@notes, list))
 }
 
 // No trip is made up, and with no mistakes, each start gives just one. A mistake always has a
 // cause, so refusing every text wouldn't do.
-spec fn Reading.accounts_for(self, list: RouteList, table: RunningTimes, starts: TripList) -> Bool {
+spec fn Reading.accounts_for(
+  self,
+  list: RouteList,
+  table: RunningTimes,
+  starts: TripList,
+  noted: NoteList,
+) -> Bool {
   has_the_routes(@timetable, list)
+    and identical(@timetable.notes, noted.notes)
     and (every route in @timetable.routes { has_only_its_starts(route.trips, route.code, starts) })
     and (every route in @timetable.routes { are_timed_by(table, route.trips, route.stops) })
     and if @mistakes.is_empty() {
-      are_clean(list, table, starts)
+      are_clean(list, table, starts, noted)
         and every start, _ in starts.starts { is_run_once(start, @timetable) }
     } else {
-      not are_clean(list, table, starts)
+      not are_clean(list, table, starts, noted)
         or any variant in list.variants { has_untimed_start(variant, starts, table) }
     }
 }
@@ -78,8 +91,11 @@ spec fn has_the_routes(timetable: Timetable, list: RouteList) -> Bool {
     }
 }
 
-spec fn are_clean(list: RouteList, table: RunningTimes, starts: TripList) -> Bool {
-  list.mistakes.is_empty() and table.mistakes.is_empty() and starts.mistakes.is_empty()
+spec fn are_clean(list: RouteList, table: RunningTimes, starts: TripList, noted: NoteList) -> Bool {
+  list.mistakes.is_empty()
+    and table.mistakes.is_empty()
+    and starts.mistakes.is_empty()
+    and noted.mistakes.is_empty()
 }
 
 // Just one route has the start's code, and just one of its trips sets off then, on that day.
@@ -97,10 +113,10 @@ spec fn none_is_before(day_start: DayStart, trips: [Trip]) -> Bool {
   }
 }
 
-fn join(list: RouteList, table: RunningTimes, starts: TripList) -> Reading {
+fn join(list: RouteList, table: RunningTimes, starts: TripList, noted: NoteList) -> Reading {
   proved require are_well_formed(list.variants)
   proved require every start, _ in starts.starts { list.codes().has(start.code) }
-  claim result.accounts_for(list, table, starts)
+  claim result.accounts_for(list, table, starts, noted)
   claim every route in result.timetable.routes { stay_after_their_starts(route.trips) }
 
   var routes = List<Route>(), untimed = List<(Part, Mistake)>()
@@ -121,15 +137,16 @@ fn join(list: RouteList, table: RunningTimes, starts: TripList) -> Reading {
   }
 
   // One mistake often causes others further on, and those would only bury it.
+  written = in_part(:notes, noted.mistakes) + in_part(:trips, starts.mistakes)
   mistakes = if not list.mistakes.is_empty() {
     in_part(:routes, list.mistakes)
   } else if not table.mistakes.is_empty() {
-    in_part(:trips, starts.mistakes) + in_part(:running_times, table.mistakes)
+    written + in_part(:running_times, table.mistakes)
   } else {
-    in_part(:trips, starts.mistakes) + untimed
+    written + untimed
   }
 
-  Reading { timetable: Timetable { routes, depots: list.depots }, mistakes }
+  Reading { timetable: Timetable { routes, depots: list.depots, notes: noted.notes }, mistakes }
 }
 
 fn in_part(part: Part, mistakes: [Mistake]) -> List<(Part, Mistake)> {

@@ -1,5 +1,6 @@
 // Stage 3 invents a footnote for each way onward that isn't the usual one, and gives it a letter.
 import text_search
+import ./marks { alphabet }
 
 // A trip with this letter makes the first `kept` of the usual stops, then those in `instead`, and
 // then the last `rejoined` of the usual ones. A short run has only the first of those parts.
@@ -20,9 +21,6 @@ pub spec fn letters_differ(footnotes: [Footnote]) -> Bool {
     every i in 0..j { footnotes[i].letter != footnotes[j].letter }
   }
 }
-
-// Beside a minute, an I or an O would be read as a digit.
-const alphabet = "ABCDEFGHJKLMNPQRSTUVWXYZ"
 
 // One footnote for each of the ways, in their order.
 pub fn footnotes_for(ways: [List<Text>], usual: [Text]) -> List<Footnote> {

@@ -1,5 +1,6 @@
 // A line as its scheduler sees it: routes, and the whole trips that run along them.
 import ./clock { Time }
+import ./marks { Notes }
 
 // The day types. Public holidays run as Sundays do.
 pub type Day = school_day | school_holiday | saturday | sunday
@@ -11,7 +12,7 @@ pub data Route { code: Text, direction: Text, stops: List<Text>, trips: List<Tri
   where trips.all(trip => trip.times.size == stops.size)
 
 // The first route of each direction is its main one.
-pub data Timetable { routes: List<Route>, depots: List<Text> }
+pub data Timetable { routes: List<Route>, depots: List<Text>, notes: Notes = Notes {} }
 
 // From this time on, the ride from one stop to the next takes this long.
 pub data Band { from: Time, minutes: Time }

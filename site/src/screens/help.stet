@@ -10,9 +10,14 @@ pub view Help(part: Part, is_blank: Bool) {
       :trips => <TripsHelp/>
       :routes => <RoutesHelp/>
       :running_times => <RunningTimesHelp/>
+      :notes => <NotesHelp/>
     }
     <p class="muted">
-      "Cells from a spreadsheet can be pasted as they are, but not with a column for each day type. A # begins a remark, but a broken cell such as #REF! is a mistake."
+      if part == :notes {
+        "Write one note on each line, or none at all. The first colon, tab or semicolon ends its label, and the words are printed as you wrote them. Only a # that begins a line is a remark, and a broken cell such as #REF! is a mistake."
+      } else {
+        "Cells from a spreadsheet can be pasted as they are, but not with a column for each day type. A # begins a remark, but a broken cell such as #REF! is a mistake."
+      }
     </p>
   </details>
 }
@@ -85,5 +90,17 @@ view RunningTimesHelp() {
     </Tip>
     <CommaTip/>
     <OverlapTip/>
+  </dl>
+}
+
+view NotesHelp() {
+  <dl>
+    <Tip code="P: Fridays only.">
+      "A mark and its words. A mark is one capital from A to Z, but not I or O. Put it right after a start time, as in 23:30P."
+    </Tip>
+    <Tip code="N before Divadlo: …">
+      "Only shown where the trip still has that stop ahead of it. “Před” works too."
+    </Tip>
+    <Tip code="All: Zone 100">"On every poster, below the footnotes. “Vše” works too."</Tip>
   </dl>
 }

@@ -1,4 +1,4 @@
-// The form for what a line has besides its three texts.
+// The form for what a line has besides its four texts.
 import time
 import widgets/dialog
 import ../input/source { Source }

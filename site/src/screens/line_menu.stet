@@ -68,7 +68,7 @@ fn title_of(line: Line) -> Text {
 fn blank_like(line: Line) -> Line {
   Line {
     heading: Heading { ..line.heading, number: "" },
-    source: Source { day_start: line.source.day_start },
+    source: Source { notes: "", day_start: line.source.day_start },
   }
 }
 

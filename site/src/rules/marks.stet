@@ -1,0 +1,12 @@
+// The clerk's own notes, and the marks that put them on trips.
+
+// Beside a minute, an I or an O would be read as a digit.
+pub const alphabet = "ABCDEFGHJKLMNPQRSTUVWXYZ"
+
+pub fn is_mark(text: Str) -> Bool { text.size == 1 and alphabet.contains(text) }
+
+// A note with a stop in `before` only matters on the way to that stop.
+pub data Note { words: Text, before: Text? = none }
+
+// `notices` are the notes for all of a line's posters, in the clerk's order.
+pub data Notes { by_mark: Map<Text, Note> = Map(), notices: List<Text> = [] }
