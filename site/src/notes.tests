@@ -49,6 +49,19 @@ test "a mistake in the notes is listed at its line, and stops the printing" {
   expect tab.texts(css(".verdict")) == ["No mistakes. 3 routes and 3 posters."]
 }
 
+test "so is a mistake with a mark" {
+  set_time_limit(120s)
+  tab = steps.open_line(noted_line("Daily A 7:00"))
+  for trips in [
+    "Daily A 7:00Q", "Daily A 7:00p", "Daily A 7:00 P", "Daily A 6:00-8:00P every 60",
+    "Daily A 7:00 7:00P", "Saturday A 23:30P 3:30P", "A Workdays 5:00P Saturday 6:10P",
+    "Daily S 9:00N",
+  ] {
+    paste(tab, "Start times", trips)
+    expect refusals(tab) == ["Start times, line 1"]
+  }
+}
+
 test "the notes have their help, and outlast a reload" {
   tab = steps.open_line(noted_line("Daily A 7:00", notes: ""))
   tab.click("Notes")

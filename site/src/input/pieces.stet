@@ -15,6 +15,7 @@ const cell_borders: List<Text> = ["\t", ";"]
 const column_separators: List<Text> = cell_borders + ["  "]
 const cell_separators: List<Text> = column_separators + ["->", ">", "→"]
 const word_separators: List<Text> = ["\t", ";", ",", " ", no_break_space]
+const letters = ascii_set_where(c => c is 'A'..='Z' | 'a'..='z')
 
 // The lines that say something.
 pub fn lines_of(text: Str) -> List<Piece> {
@@ -117,6 +118,12 @@ pub fn Piece.split(self, separators: [Text]) -> List<Piece> {
 pub fn Piece.cut(self, separators: AsciiSet) -> (Piece, Piece) {
   at = @text.bytes.find_in(separators) else return (@trimmed(), @part(@text.size, @text.size))
   (@part(0, at).trimmed(), @part(at + 1, @text.size).trimmed())
+}
+
+// A word such as 23:30XP, as its figure and the letters that it ends with.
+pub fn Piece.cut_letters(self) -> (Piece, Str) {
+  at = @text.trim_end_chars(letters).size
+  (@part(0, at), @text.last_bytes(@text.size - at))
 }
 
 // What comes after one of its own parts.

@@ -1,6 +1,7 @@
 // Joins the four pasted texts into a timetable.
 import ../rules/clock { DayStart }
 import ../rules/timetable { Route, Timetable, Trip }
+import ./marking { are_all_shown }
 import ./note_list { NoteList }
 import ./pieces { Mistake }
 import ./route_list { RouteList, are_well_formed }
@@ -96,6 +97,7 @@ spec fn are_clean(list: RouteList, table: RunningTimes, starts: TripList, noted:
     and table.mistakes.is_empty()
     and starts.mistakes.is_empty()
     and noted.mistakes.is_empty()
+    and are_all_shown(starts, list.variants, noted.notes)
 }
 
 // Just one route has the start's code, and just one of its trips sets off then, on that day.
@@ -136,8 +138,10 @@ fn join(list: RouteList, table: RunningTimes, starts: TripList, noted: NoteList)
     })
   }
 
+  unshown = marking.check(starts, list.variants, noted.notes)
+
   // One mistake often causes others further on, and those would only bury it.
-  written = in_part(:notes, noted.mistakes) + in_part(:trips, starts.mistakes)
+  written = in_part(:notes, noted.mistakes) + in_part(:trips, starts.mistakes + unshown)
   mistakes = if not list.mistakes.is_empty() {
     in_part(:routes, list.mistakes)
   } else if not table.mistakes.is_empty() {

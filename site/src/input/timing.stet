@@ -18,9 +18,12 @@ pub spec fn has_each_start_once(trips: [Trip], code: Text, starts: TripList) -> 
   }
 }
 
+// Each trip was written, with just the marks that it has.
 pub spec fn has_only_its_starts(trips: [Trip], code: Text, starts: TripList) -> Bool {
   every trip in trips {
-    trip.times.size > 0 and starts.starts.has(Start { code, day: trip.day, time: trip.times[0] })
+    trip.times.size > 0
+      and starts.starts.get(Start { code, day: trip.day, time: trip.times[0] }) is some(written)
+      and trip.marks == written.marks
   }
 }
 
@@ -102,13 +105,14 @@ fn trips_on(
   }
 
   var trips = List<Trip>()
-  for start, word in starts {
+  for start, written in starts {
     invariant every other, _ in starts {
       setting_off(trips, day, other.time) == Int(not _rest.has(other)) or not mistakes.is_empty()
     }
 
+    word = written.word
     match times_along(legs, start.time) {
-      some(times) => trips.push(Trip { day, times, source_line: word.line })
+      some(times) => trips.push(Trip { day, times, marks: written.marks, source_line: word.line })
       none =>
         mistakes.push_unique((:trips, word.mistake("This trip would run past a second midnight.")))
     }

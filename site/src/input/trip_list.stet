@@ -3,17 +3,22 @@
 //
 //     Workdays
 //     A   4:35  4:55  5:10-7:50 every 10
-//     B   7:25  school days
+//     B   7:25P  school days
 import text_search
 import ../rules/clock { DayStart, Time }
+import ../rules/lists { distinct }
+import ../rules/marks { is_mark }
 import ../rules/timetable { Day }
 import ./day_words { DayType, check_joined, days_meant, plural, take_day_types }
 import ./pieces { Mistake, Piece }
 
 pub data Start { code: Text, day: Day, time: Time }
 
-// Each start is kept with the word that gave it.
-pub data TripList { starts: Map<Start, Piece> = Map(), mistakes: List<Mistake> = [] }
+// The word that gave a start, and its marks in alphabetical order. `marked` is the word that has
+// those, which in a series is the interval.
+pub data Written { word: Piece, marks: List<Text>, marked: Piece }
+
+pub data TripList { starts: Map<Start, Written> = Map(), mistakes: List<Mistake> = [] }
 
 // Each start is on one of the routes, and none is left before the service day's beginning.
 pub spec fn TripList.fits(self, codes: [Text], day_start: DayStart) -> Bool {
@@ -120,7 +125,7 @@ fn TripList.add_line(edit self, row: Row, heading: List<Day>?, codes: [Text], da
   days_run =
     days else fail words[0].mistake("Put a day type, such as “Workdays”, on or above this line.")
   times = read_times(rest, day_start)
-  check_night_runs(rest.filter(is_time).flat_map(ends_of), day_start)
+  check_night_runs(rest.filter(is_time).flat_map(ends_of).map(unmarked), day_start)
 
   // The first row that a merged cell leaves empty has the mistake, and the others are left out.
   if row.below_day_cell > 1 { return }
@@ -130,21 +135,21 @@ fn TripList.add_line(edit self, row: Row, heading: List<Day>?, codes: [Text], da
     )
   }
 
-  for (time, word) in times {
+  for (time, written) in times {
     for day in days_run {
       start = Start { code, day, time }
       if @starts.get(start) is some(earlier) {
-        fail word.mistake(
-          "Line {earlier.line} already has the {clock.show(time)} trip of route {code} on {plural(day)}."
+        fail written.word.mistake(
+          "Line {earlier.word.line} already has the {clock.show(time)} trip of route {code} on {plural(day)}."
         )
       }
 
-      @starts[start] = word
+      @starts[start] = written
     }
   }
 
   check_joined(line, named, words) catch mistake {
-    @starts.retain((_, word) => word.line != line.line)
+    @starts.retain((_, written) => written.word.line != line.line)
     fail mistake
   }
 }
@@ -175,23 +180,28 @@ fn take_code(words: [Piece], codes: [Text]) -> (Text, List<Piece>) {
 
 fn ends_of(word: Piece) -> List<Piece> { word.split(["-", "–"]) }
 
-fn is_time(word: Piece) -> Bool { clock.parse(ends_of(word)[0].text) is not none }
+fn unmarked(word: Piece) -> Piece { word.cut_letters().0 }
+
+fn is_time(word: Piece) -> Bool { clock.parse(unmarked(ends_of(word)[0]).text) is not none }
 
 fn is_every(word: Piece) -> Bool { text_search.fold(word.text) is "every" | "po" }
 
-fn read_times(words: [Piece], day_start: DayStart) -> List<(Time, Piece)> {
+fn read_times(words: [Piece], day_start: DayStart) -> List<(Time, Written)> {
   claim if succeeds {
     every found in result { found.0 >= day_start * 60 }
   }
 
-  var times = List<(Time, Piece)>(), at = 0
+  var times = List<(Time, Written)>(), at = 0
   while at < words.size {
     word = words[at]
     if ends_of(word) is [first, last] and is_time(word) {
-      for time in read_series(first, last, words[at + 1..], day_start) { times.push((time, word)) }
+      starts = read_series(first, last, words[at + 1..], day_start)
+      written = Written { word, marks: read_marks(words[at + 2]), marked: words[at + 2] }
+      for time in starts { times.push((time, written)) }
       at += 3
     } else {
-      times.push((read_time(word, day_start), word))
+      time = read_time(word, day_start)
+      times.push((time, Written { word, marks: read_marks(word), marked: word }))
       at += 1
     }
   }
@@ -200,9 +210,27 @@ fn read_times(words: [Piece], day_start: DayStart) -> List<(Time, Piece)> {
 }
 
 fn read_time(word: Piece, day_start: DayStart) -> Time {
-  written = clock.parse(word.text)
-    else fail word.mistake("“{word.text}” isn't a time, such as 6:05 or “6:00-8:00 every 10”.")
+  written = clock.parse(unmarked(word).text) else {
+    could_be_marks = not word.text.is_empty() and word.text.bytes.all(it => marks.alphabet.has(it))
+    hint = if could_be_marks {
+      " Write a mark right after its time, as in 6:05{word.text}."
+    } else {
+      ""
+    }
+
+    fail word.mistake("“{word.text}” isn't a time, such as 6:05 or “6:00-8:00 every 10”.{hint}")
+  }
+
   clock.in_service_day(written, day_start)
+}
+
+fn read_marks(word: Piece) -> List<Text> {
+  letters = word.cut_letters().1.bytes.map(letter => "{Char(letter)}")
+  if letters.first_where(letter => not is_mark(letter)) is some(other) {
+    fail word.mistake("“{other}” isn't a mark. Write a capital from A to Z, but not I or O.")
+  }
+
+  distinct(letters).sorted()
 }
 
 // From here on, a time is more likely a slip than a night run.
@@ -236,6 +264,13 @@ fn check_night_runs(times: [Piece], day_start: DayStart) {
 
 fn read_series(first: Piece, last: Piece, following: [Piece], day_start: DayStart) -> List<Time> {
   (from, to) = (read_time(first, day_start), read_time(last, day_start))
+  for end in [first, last] {
+    if read_marks(end).is_empty() { continue }
+    fail end.mistake(
+      "A mark can't be on an end of a series. Write it after the interval, as in “every 10{end.cut_letters().1}”, or give that trip its own time."
+    )
+  }
+
   if to < from {
     fail last.mistake("This series ends before it starts, in a day that begins at {day_start}:00.")
   }
@@ -270,6 +305,6 @@ fn series(from: Time, to: Time, interval: Int) -> List<Time> {
 
 fn read_interval(words: [Piece]) -> Int? {
   [word, figure, ..] = words else return none
-  minutes = try figure.text.parse_digits(10)
+  minutes = try unmarked(figure).text.parse_digits(10)
   if is_every(word) and minutes > 0 { minutes } else { none }
 }

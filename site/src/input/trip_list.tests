@@ -3,7 +3,7 @@ fn starts_on(day: Day, text: Str) -> List<Text> {
   list = read(text, ["A", "B", "10"], 3)
   list.starts.keys()
       .filter(it => it.day == day)
-      .map(it => "{it.code} {clock.show_in_full(it.time)}")
+      .map(it => "{it.code} {clock.show_in_full(it.time)}{list.starts[it].marks.join("")}")
     + list.mistakes.map(it => "{it.piece?.text else ""}|{it.message}")
 }
 
@@ -28,6 +28,50 @@ test "a series runs through midnight, and stops at its end" {
     "A 0:00 (after midnight)",
     "A 0:30 (after midnight)",
   ]
+}
+
+test "marks follow a time or an interval, in any order" {
+  expect starts_on(:sunday, "Daily A 6:00 6.10XP 06:20:00PXP 7:00-7:30 po 30X 8:00\nNe;9:00Z;10")
+    == ["A 6:00", "A 6:10PX", "A 6:20PX", "A 7:00X", "A 7:30X", "A 8:00", "10 9:00Z"]
+}
+
+test "a route's code is still a code if it looks like a marked time or an interval" {
+  list = read("So 1.10A 6:00\nSo 7:00 1.10A\nSo 8:00-8:05 every 10P 10P", ["1.10A", "10P"], 3)
+  expect list.mistakes.is_empty()
+  expect list.starts.map((start, it) => "{start.code} {clock.show(start.time)}{it.marks.join("")}")
+    == ["1.10A 6:00", "1.10A 7:00", "10P 8:00P"]
+}
+
+test "a mistake with a mark is explained, and a marked time is a time for every rule" {
+  not_a_mark = "isn't a mark. Write a capital from A to Z, but not I or O."
+  on_an_end = "A mark can't be on an end of a series. Write it after the interval, as in “every 10P”, or give that trip its own time."
+  (text, mistake) = each(
+    ("Daily A 7:00p", "7:00p|“p” {not_a_mark}"),
+    ("Daily 7:00PO A", "7:00PO|“O” {not_a_mark}"),
+    ("Daily A 6:00-8:00 every 10I", "10I|“I” {not_a_mark}"),
+    (
+      "Daily A 7:00 P",
+      "P|“P” isn't a time, such as 6:05 or “6:00-8:00 every 10”. Write a mark right after its time, as in 6:05P.",
+    ),
+    ("Daily A 6:00-8:00P every 60", "8:00P|{on_an_end}"),
+    ("Daily A 6:00P-8:00 every 60", "6:00P|{on_an_end}"),
+    ("Daily 7:00P", "7:00P|Say which route this is. The routes are A, B, 10."),
+    ("Ne A 7:00 7:00P", "7:00P|Line 1 already has the 7:00 trip of route A on Sundays."),
+    (
+      "Saturday A 23:30P 3:30P",
+      "3:30|“3:30” is over 12 hours earlier than “23:30”, in a day that begins at 3:00. Write 27:30 for the night, or give it a separate line for the morning.",
+    ),
+    (
+      "So A 35:10P",
+      "35:10|“35:10” is too late for a start. Write it as the clock shows it, or as 24:00 to 29:59 for a night run.",
+    ),
+    (
+      "A Workdays 5:00P Saturday 6:10P",
+      "Saturday|“Saturday” stands between two times, so it isn't clear which it's for. Give each day type its own line.",
+    ),
+  )
+
+  expect starts_on(:saturday, text) == [mistake]
 }
 
 test "a mistake is explained, and its word is pointed at" {

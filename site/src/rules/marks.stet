@@ -10,3 +10,16 @@ pub data Note { words: Text, before: Text? = none }
 
 // `notices` are the notes for all of a line's posters, in the clerk's order.
 pub data Notes { by_mark: Map<Text, Note> = Map(), notices: List<Text> = [] }
+
+// Whether a trip with this mark shows it, at a stop with these still to come.
+pub fn Notes.shows(self, mark: Text, onward: [Text]) -> Bool {
+  claim result == @apply(mark, onward)
+
+  note = @by_mark.get(mark) else return false
+  if note.before is some(stop) { onward.has(stop) } else { true }
+}
+
+pub spec fn Notes.apply(self, mark: Text, onward: [Text]) -> Bool {
+  @by_mark.get(mark) is some(note)
+    and (note.before is none or any stop in onward { note.before == stop })
+}

@@ -6,7 +6,7 @@ import ./marks { Notes }
 pub type Day = school_day | school_holiday | saturday | sunday
 
 // `times` has the time at each of the route's stops. `source_line` is where the trip was written.
-pub data Trip { day: Day, times: List<Time>, source_line: Int }
+pub data Trip { day: Day, times: List<Time>, marks: List<Text> = [], source_line: Int }
 
 pub data Route { code: Text, direction: Text, stops: List<Text>, trips: List<Trip> }
   where trips.all(trip => trip.times.size == stops.size)

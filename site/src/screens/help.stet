@@ -50,6 +50,9 @@ view TripsHelp() {
     <Tip code="A 6:00-8:00 every 10">
       "A series, which includes 8:00. Split one that runs through the start of the service day."
     </Tip>
+    <Tip code="A 23:30XP">
+      "Marks for your notes, in any order and with no space. For a series, put them after the interval, as in “every 10P”."
+    </Tip>
     <Tip code="A 7:25 school days">
       "Days for all of this line, and for it alone. A day type between two times is a mistake."
     </Tip>
