@@ -65,7 +65,7 @@ pub fn open_line(line: Line) -> BrowserTab {
 
 pub fn open_small_line() -> BrowserTab { open_line(small_line()) }
 
-// The titles, rows and footnotes of the poster on the screen, in reading order.
+// The titles, rows, footnotes and notes of the poster on the screen, in reading order.
 pub fn poster_text(tab: BrowserTab) -> List<Text> {
-  tab.texts(css(".preview h3, .preview .hours > p, .preview .notes dt, .preview .notes dd"))
+  tab.texts(css(".preview h3, .preview .hours > p, .preview .notes :is(dt, dd, p)"))
 }

@@ -3,7 +3,7 @@ import json { Json }
 import time
 import ../rules/departures { Place }
 import ../rules/poster { Poster }
-import ../rules/stages { is_true_to }
+import ../rules/stages { has_true_notes, is_true_to }
 import ../rules/timetable { Timetable }
 import ../sheet/heading { Heading }
 
@@ -65,7 +65,9 @@ pub proof fn no_stale_poster_stays_up(batch: Batch, heading: Heading, timetable:
   claim if stages.all_posters(timetable) returns posters {
     every poster in posters {
       batch.due(heading, posters).has(poster)
-        or (batch.latest(poster.place) is some(paper) and is_true_to(paper.poster, timetable))
+        or (batch.latest(poster.place) is some(paper)
+          and is_true_to(paper.poster, timetable)
+          and has_true_notes(paper.poster, timetable.notes))
     }
   }
 }

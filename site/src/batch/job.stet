@@ -4,7 +4,7 @@ import time
 import ../input/source { Reading, Source }
 import ../rules/departures { Place }
 import ../rules/poster { Poster }
-import ../rules/stages { has_true_stops, is_true_to }
+import ../rules/stages { has_true_notes, has_true_stops, is_true_to }
 import ../sheet/heading { Heading }
 import ./batch { Batch, Printed }
 
@@ -18,6 +18,7 @@ spec fn are_right(posters: [Poster], reading: Reading) -> Bool {
     is_true_to(poster, reading.timetable)
       and poster.is_legible()
       and has_true_stops(poster, reading.timetable)
+      and has_true_notes(poster, reading.timetable.notes)
   }
 }
 

@@ -22,16 +22,17 @@ pub spec fn letters_differ(footnotes: [Footnote]) -> Bool {
   }
 }
 
-// One footnote for each of the ways, in their order.
-pub fn footnotes_for(ways: [List<Text>], usual: [Text]) -> List<Footnote> {
+// One footnote for each of the ways, in their order. `marks` are the clerk's own on this poster.
+pub fn footnotes_for(ways: [List<Text>], usual: [Text], marks: [Text]) -> List<Footnote> {
   claim result.size == ways.size
   claim every i, footnote in result { footnote.means(ways[i], usual) }
   claim letters_differ(result)
+  claim every footnote in result { not marks.has(footnote.letter) }
 
   var footnotes = List<Footnote>()
   for way in ways {
     unlettered = compare(way, usual)
-    letter = free_letter(memorable_stop(unlettered, usual), footnotes)
+    letter = free_letter(memorable_stop(unlettered, usual), footnotes, marks)
     footnotes.push(Footnote { ..unlettered, letter })
   }
 
@@ -53,8 +54,9 @@ fn memorable_stop(footnote: Footnote, usual: [Text]) -> Text {
 }
 
 // The first free letter of the name, or else of the alphabet. After that they're doubled.
-fn free_letter(name: Str, taken: [Footnote]) -> Text {
+fn free_letter(name: Str, taken: [Footnote], marks: [Text]) -> Text {
   claim every footnote in taken { footnote.letter != result }
+  claim not marks.has(result)
 
   choices = text_search.fold(name).upper_ascii() + alphabet
   var length = 1
@@ -62,7 +64,9 @@ fn free_letter(name: Str, taken: [Footnote]) -> Text {
     for choice in choices.bytes {
       if not alphabet.has(choice) { continue }
       letter = "{Char(choice)}".repeat(length)
-      if taken.all(footnote => footnote.letter != letter) { return letter }
+      if not marks.has(letter) and taken.all(footnote => footnote.letter != letter) {
+        return letter
+      }
     }
 
     length += 1

@@ -1,8 +1,8 @@
 // Stage 4 collapses a run of hours that repeat into one row.
 import ./clock { Hour, Minute, hours_a_service_day }
 
-// An entry with no letter goes the usual way.
-pub data Entry { minute: Minute, letter: Text? }
+// An entry with no letter goes the usual way. Its marks are the clerk's own.
+pub data Entry { minute: Minute, letter: Text?, marks: List<Text> = [] }
 
 // The entries come in each hour from the first to the last.
 pub data Row { first_hour: Hour, last_hour: Hour, entries: List<Entry> }

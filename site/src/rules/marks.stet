@@ -23,3 +23,14 @@ pub spec fn Notes.apply(self, mark: Text, onward: [Text]) -> Bool {
   @by_mark.get(mark) is some(note)
     and (note.before is none or any stop in onward { note.before == stop })
 }
+
+// Those of a trip's marks that a passenger needs, at a stop with these still to come.
+pub fn Notes.shown(self, marks: [Text], onward: [Text]) -> List<Text> {
+  claim result == @applying(marks, onward)
+
+  marks.filter(mark => @shows(mark, onward))
+}
+
+pub spec fn Notes.applying(self, marks: [Text], onward: [Text]) -> [Text] {
+  marks.filter(mark => @apply(mark, onward))
+}

@@ -12,6 +12,7 @@ pub data Ride { least: Int, most: Int }
 
 // `earlier` and `usual` are the stops before and after this one, for a trip with no letter. There's
 // a ride for each of the usual stops. `depots` says which of the stops it names are depots.
+// `notes` has the clerk's words for each mark that's shown, and `notices` those for all posters.
 pub data Poster {
   place: Place,
   earlier: List<Text>,
@@ -20,13 +21,24 @@ pub data Poster {
   depots: List<Text>,
   columns: List<Column>,
   footnotes: List<Footnote>,
+  notes: Map<Text, Text> = Map(),
+  notices: List<Text> = [],
 }
 
 // How many times a passenger finds this departure, by taking the day's column and the hour's row,
-// and then looking up each letter.
+// and then looking up each letter. It has to have just the marks that stand beside its minute.
 pub spec fn Poster.times_shown(self, departure: Departure, day: Day) -> Int {
   column = @columns.first_where(column => column.days.has(day)) else return 0
   times_in_rows(departure, column.rows, @footnotes, @usual)
+}
+
+// Some departure has this mark.
+pub spec fn Poster.shows(self, mark: Text) -> Bool {
+  any day: Day {
+    any departure: Departure {
+      departure.marks.has(mark) and @times_shown(departure, day) > 0
+    }
+  }
 }
 
 pub spec fn times_in_rows(
@@ -47,6 +59,7 @@ spec fn times_in_hour(
 ) -> Int {
   entries.count(entry => {
     entry.minute == departure.time % 60
+      and entry.marks == departure.marks
       and goes_by(entry.letter, departure.onward, footnotes, usual)
   })
 }
@@ -61,11 +74,12 @@ pub spec fn goes_by(letter: Text?, onward: [Text], footnotes: [Footnote], usual:
 }
 
 // There's only one way to read it: each day has one column, no hour has two rows, and no letter has
-// two footnotes.
+// two meanings.
 pub spec fn Poster.is_unambiguous(self) -> Bool {
   has_each_day_once(@columns)
     and @columns.all(column => are_in_order(column.rows))
     and letters_differ(@footnotes)
+    and @footnotes.all(footnote => not @notes.has(footnote.letter))
 }
 
 spec fn has_each_day_once(columns: [Column]) -> Bool {
@@ -161,7 +175,7 @@ fn Poster.read_hour(self, hour: Hour, entries: [Entry]) -> List<Departure> {
   for entry in entries {
     onward = @onward_by(entry.letter)
     if onward.size > 0 {
-      found.push(Departure { time: hour * 60 + entry.minute, onward })
+      found.push(Departure { time: hour * 60 + entry.minute, onward, marks: entry.marks })
     }
   }
 

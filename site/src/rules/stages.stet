@@ -4,6 +4,7 @@ import ./day_groups { DayGroup, combine }
 import ./departures { Departure, Place, departures_from, is_served_by, places, trips_making }
 import ./footnotes { Footnote, footnotes_for, letters_differ }
 import ./hours { Entry, Row, are_in_order, collapse }
+import ./marks { Notes }
 import ./poster { Column, Poster, goes_by, lead_somewhere, times_in_rows }
 import ./rides { are_true_rides, is_usual_way, rides_along, usual_way }
 import ./timetable { Day, Timetable }
@@ -32,11 +33,22 @@ pub spec fn has_true_depots(poster: Poster, timetable: Timetable) -> Bool {
     }
 }
 
+// It explains just the marks that it shows, in the clerk's words, and has the notes for all
+// posters.
+pub spec fn has_true_notes(poster: Poster, notes: Notes) -> Bool {
+  poster.notices == notes.notices
+    and (every mark: Text { poster.notes.has(mark) == poster.shows(mark) })
+    and every mark, words in poster.notes {
+      notes.by_mark.get(mark) is some(note) and note.words == words
+    }
+}
+
 pub fn all_posters(timetable: Timetable) -> List<Poster> {
   claim every poster in result { is_true_to(poster, timetable) and poster.is_unambiguous() }
   claim every poster in result { poster.always_leads_somewhere() }
   claim every poster in result { has_true_stops(poster, timetable) }
   claim every poster in result { has_true_depots(poster, timetable) }
+  claim every poster in result { has_true_notes(poster, timetable.notes) }
 
   // There's one poster for each place that a trip leaves, and none where trips only end.
   claim every place: Place {
@@ -65,18 +77,53 @@ fn make_poster(timetable: Timetable, place: Place) -> Poster {
   claim result.always_leads_somewhere()
   claim has_true_stops(result, timetable)
   claim has_true_depots(result, timetable)
+  claim has_true_notes(result, timetable.notes)
 
   (earlier, usual) = usual_way(timetable, place)
   groups = combine(Day.all.map(day => departures_from(timetable, place, day)))
   ways = unusual_ways(groups, usual)
-  footnotes = footnotes_for(ways, usual)
+  notes = notes_for(groups, timetable.notes)
+  footnotes = footnotes_for(ways, usual, notes.keys())
   columns = groups.map(group => {
     Column { days: group.days, rows: rows_for(group.departures, ways, footnotes, usual) }
   })
 
   depots = timetable.depots.filter(depot => usual.has(depot) or ways.any(way => way.has(depot)))
   rides = rides_along(usual, timetable, place)
-  Poster { place, earlier, usual, rides, depots: depots.sorted(), columns, footnotes }
+  Poster {
+    place,
+    earlier,
+    usual,
+    rides,
+    depots: depots.sorted(),
+    columns,
+    footnotes,
+    notes,
+    notices: timetable.notes.notices,
+  }
+}
+
+// The words for each mark that these departures have.
+fn notes_for(groups: [DayGroup], notes: Notes) -> Map<Text, Text> {
+  claim every mark: Text {
+    result.has(mark)
+      == (notes.by_mark.has(mark) and any group in groups {
+        any departure in group.departures { departure.marks.has(mark) }
+      })
+  }
+
+  claim every mark, words in result {
+    notes.by_mark.get(mark) is some(note) and note.words == words
+  }
+
+  var shown = Map<Text, Text>()
+  for mark, note in notes.by_mark {
+    if groups.any(group => group.departures.any(departure => departure.marks.has(mark))) {
+      shown[mark] = note.words
+    }
+  }
+
+  shown
 }
 
 // They're sorted so that a poster's letters depend on nothing but its own departures.
@@ -122,12 +169,13 @@ fn rows_for(
     invariant every departure: Departure {
       hours[departure.time / 60].count(entry => {
         entry.minute == departure.time % 60
+          and entry.marks == departure.marks
           and goes_by(entry.letter, departure.onward, footnotes, usual)
       }) == departures[..done].count_of(departure)
     }
 
     letter = letter_for(next.onward, ways, footnotes, usual)
-    hours[next.time / 60].push(Entry { minute: next.time % 60, letter })
+    hours[next.time / 60].push(Entry { minute: next.time % 60, letter, marks: next.marks })
   }
 
   collapse(hours)

@@ -142,6 +142,8 @@ header {
 .paper .no-service { padding: 1em 0.4em; font-size: calc(5 * var(--mm)); font-weight: 700; text-align: center }
 
 .paper .notes { display: grid; gap: calc(0.9 * var(--mm)); padding-top: calc(3 * var(--mm)); font-size: calc(3.7 * var(--mm)); line-height: 1.2 }
+.notes dl { display: contents }
+.notes :is(dd, p) { white-space: pre-wrap; tab-size: 2 }
 .notes div { display: flex; gap: 0.6em }
 .paper .notes dt { flex: none; min-width: 1.25em; height: 1.2em; border-radius: 0.25em; background: var(--green); color: white; font-size: 1em; font-weight: 700; text-align: center }
 

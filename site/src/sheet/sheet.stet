@@ -17,8 +17,7 @@ pub view Sheet(
   fresh: Set<(Day, Time)> = Set(),
 ) {
   live language = heading.language
-  live notes =
-    poster.footnotes.map(note => (note.letter, @language.footnote(note, poster))).sorted()
+  live notes = @language.legend(poster)
   live layout = fit(poster, @notes.map(note => note.1))
 
   <article
@@ -50,11 +49,14 @@ pub view Sheet(
           />
         }
       </div>
-      <dl class="notes">
-        for (letter, meaning) in @notes key letter {
-          <div><dt>{letter}</dt><dd>{meaning}</dd></div>
-        }
-      </dl>
+      <div class="notes">
+        <dl>
+          for (letter, meaning) in @notes key letter {
+            <div><dt>{letter}</dt><dd>{meaning}</dd></div>
+          }
+        </dl>
+        for i, notice in poster.notices key i { <p>{notice}</p> }
+      </div>
       <footer>
         if valid_from is some(day) {
           <strong class="valid-from">"{@language.say(:valid_from)} {@language.date(day)}"</strong>
@@ -124,10 +126,11 @@ view HourRow(row: Row, days: [Day], fresh: Set<(Day, Time)>) {
     <b>{wording.hours(row)}</b>
     <span class="minutes">
       for i, entry in row.entries key i {
+        letters = wording.letters(entry.letter, entry.marks)
         " "
         <span class="entry" class.fresh={is_fresh(entry, row, days, fresh)}>
           {entry.minute.zero_pad(2)}
-          if entry.letter is some(letter) { <sup>{letter}</sup> }
+          if not letters.is_empty() { <sup>{letters}</sup> }
         </span>
       }
     </span>

@@ -69,6 +69,12 @@ pub fn Language.date(self, day: time.Date) -> Text {
 
 pub fn hours(row: Row) -> Text { span(row.first_hour % 24, row.last_hour % 24) }
 
+// What stands beside a minute: the page's own letter, and then the clerk's marks.
+pub fn letters(letter: Text?, marks: [Text]) -> Text {
+  own = letter else return marks.join(",")
+  ([own] + marks).join(",")
+}
+
 pub fn ride(minutes: Ride) -> Text { span(minutes.least, minutes.most) }
 
 fn span(from: Int, to: Int) -> Text {
@@ -82,6 +88,12 @@ pub fn Language.key(self, poster: Poster) -> Text {
   if rows.any(row => row.first_hour != row.last_hour) { sentences.push(@say(:span_key)) }
   if rows.any(row => row.is_after_midnight()) { sentences.push(@say(:night_key)) }
   sentences.join(" ")
+}
+
+// Each letter on a poster with its meaning, in alphabetical order.
+pub fn Language.legend(self, poster: Poster) -> List<(Text, Text)> {
+  ways = poster.footnotes.map(note => (note.letter, @footnote(note, poster)))
+  (ways + poster.notes.map((mark, words) => (mark, words))).sorted()
 }
 
 // A footnote in words. With the poster's list of stops, it gives every stop that the trip makes.

@@ -2,7 +2,7 @@ import ../rules/fixtures { north, stops }
 import ./passenger { Passenger }
 
 fn sentence(language: Language, way: List<Text>, usual: List<Text>) -> Text {
-  notes = footnotes.footnotes_for([way], usual)
+  notes = footnotes.footnotes_for([way], usual, [])
   language.footnote(notes[0], Poster {
     place: north("A"),
     earlier: [],
