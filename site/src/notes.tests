@@ -1,29 +1,8 @@
 // The clerk's notes and marks on the page, with posters that were worked out by hand.
 import test_tabs { BrowserTab, css }
-import ./input/source { Source }
-import ./state/line { Line }
-import ./steps { go_to, paste, poster_text }
+import ./steps { go_to, marked_trips, noted_line, paste, poster_text, usual_notes }
 
 with test_tabs
-
-pub const usual_notes = """
-  P: Fridays only.
-  X: Not on 24 December.
-  C: Low floor.
-  N before Cedr: Connects at Cedr with line 4.
-  """
-
-pub fn noted_line(trips: Str, notes: Str = usual_notes) -> Line {
-  Line {
-    ..steps.small_line(),
-    source: Source {
-      routes: "Direction: Dub\nA: Akát > Buk > Cedr > Dub\nK: Akát > Buk > Cedr\nS: Cedr > Dub",
-      running_times: "Akát > Buk  2\nBuk > Cedr  3\nCedr > Dub  4",
-      trips,
-      notes,
-    },
-  }
-}
 
 // Where the mistakes are said to be, once it's seen that nothing can be printed.
 fn refusals(tab: BrowserTab) -> List<Text> {
@@ -77,8 +56,6 @@ fn poster_at(tab: BrowserTab, stop: Str) -> Text {
   tab.type("Poster", "{stop} → Dub")
   poster_text(tab).join("|")
 }
-
-pub const marked_trips = "Workdays\nA 7:00 23:58XP\nK 8:00P"
 
 test "a trip's marks go with it to every stop, also after midnight" {
   tab = steps.open_line(noted_line(marked_trips))
@@ -135,4 +112,60 @@ test "every poster has the “All” notes below its footnotes, as they were wri
   expect poster_at(tab, "Akát") == "Every day|7 00N|N|Čeká na vlak.|{notices}"
   expect poster_at(tab, "Buk") == "Every day|7 02|{notices}"
   expect poster_at(tab, "Cedr") == "Every day|7 05|{notices}"
+}
+
+// Each due poster's stop, what's said of it, and the minutes that are highlighted on it.
+fn changes_after(tab: BrowserTab, trips: Str, notes: Str) -> List<Text> {
+  steps.store_line(tab, noted_line(trips, notes: notes))
+  go_to(tab, "Print")
+  cells = tab.texts(css(".batch tbody tr > :is(:nth-child(2), :nth-child(5))"))
+  go_to(tab, "Timetable")
+  cells.chunks(2).map(row => {
+    tab.type("Poster", "{row[0]} → Dub")
+    (row.list() + tab.texts(css(".preview .fresh"))).join("|")
+  })
+}
+
+fn open_recorded() -> BrowserTab {
+  tab = steps.open_line(noted_line(marked_trips))
+  go_to(tab, "Print")
+  tab.click("Print 3 posters")
+  tab.click("Yes, record the batch")
+  tab
+}
+
+test "an edit that no poster shows makes nothing due" {
+  set_time_limit(120s)
+  tab = open_recorded()
+  for (trips, notes) in [
+    (marked_trips, usual_notes.replace("Low floor.", "Step-free.")),
+    (marked_trips, usual_notes.lines().reversed().join("\n")),
+    (marked_trips, usual_notes.replace("P: ", "P;  ")),
+    (marked_trips.replace("XP", "PX"), usual_notes),
+  ] {
+    steps.store_line(tab, noted_line(trips, notes: notes))
+    expect tab.texts(css(".batch h2")) == ["Every poster is up to date"]
+  }
+}
+
+test "changed marks are told as that, and highlighted, but a letter that gave way isn't" {
+  set_time_limit(120s)
+  tab = open_recorded()
+  expect changes_after(tab, marked_trips.replace("8:00P", "8:00"), usual_notes)
+    == ["Akát|Workdays: changed marks at 8:00.|00C", "Buk|Workdays: changed marks at 8:02.|02C"]
+  expect changes_after(tab, marked_trips.replace("7:00", "7:00C"), usual_notes) == [
+    "Akát|Workdays: changed marks at 7:00.|00C",
+    "Buk|Workdays: changed marks at 7:02.|02C",
+    "Cedr|Workdays: changed marks at 7:05.|05C",
+  ]
+  expect poster_at(tab, "Akát").starts_with("Workdays|7 00C|8 00E,P|")
+}
+
+test "a reworded note is named by its mark, and a new “All” note is told" {
+  set_time_limit(120s)
+  tab = open_recorded()
+  expect changes_after(tab, marked_trips, usual_notes.replace("24 December", "Christmas Eve"))
+    == ["Akát", "Buk", "Cedr"].map(stop => "{stop}|Note X has been reworded.")
+  expect changes_after(tab, marked_trips, usual_notes + "\nAll: Zone 100")
+    == ["Akát", "Buk", "Cedr"].map(stop => "{stop}|The “All” notes have changed.")
 }

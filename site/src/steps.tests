@@ -50,6 +50,27 @@ pub fn small_line() -> Line {
   }
 }
 
+pub const marked_trips = "Workdays\nA 7:00 23:58XP\nK 8:00P"
+
+pub const usual_notes = """
+  P: Fridays only.
+  X: Not on 24 December.
+  C: Low floor.
+  N before Cedr: Connects at Cedr with line 4.
+  """
+
+pub fn noted_line(trips: Str, notes: Str = usual_notes) -> Line {
+  Line {
+    ..small_line(),
+    source: Source {
+      routes: "Direction: Dub\nA: Akát > Buk > Cedr > Dub\nK: Akát > Buk > Cedr\nS: Cedr > Dub",
+      running_times: "Akát > Buk  2\nBuk > Cedr  3\nCedr > Dub  4",
+      trips,
+      notes,
+    },
+  }
+}
+
 // An open page hears of this as it would of another tab's typing.
 pub fn store_line(tab: BrowserTab, line: Line) {
   tab.store(:local, "lines", json.encode(Lines { by_id: Map.of([line], it => ("small", it)) }))

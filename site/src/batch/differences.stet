@@ -7,13 +7,19 @@ import ../rules/timetable { Day }
 import ../sheet/wording { Language }
 import ./batch { Printed }
 
-// A rerouted departure leaves at the same time as before, for other stops.
-data DayChange { added: List<Time>, removed: List<Time>, rerouted: List<Time> }
+// A rerouted departure leaves at the same time as before, for other stops. A remarked one has the
+// same stops too, and only other marks.
+data DayChange {
+  added: List<Time>,
+  removed: List<Time>,
+  rerouted: List<Time>,
+  remarked: List<Time> = [],
+}
 
 const most_times_listed = 4
 
 spec fn DayChange.is_none(self) -> Bool {
-  @added.is_empty() and @removed.is_empty() and @rerouted.is_empty()
+  @added.is_empty() and @removed.is_empty() and @rerouted.is_empty() and @remarked.is_empty()
 }
 
 fn compare(before: Poster, now: Poster, day: Day) -> DayChange {
@@ -30,6 +36,21 @@ fn compare(before: Poster, now: Poster, day: Day) -> DayChange {
       and (every time in result.removed + result.rerouted { has_gained(now, before, day, time) })
   }
 
+  // Marks have changed just where a departure has given way to one that differs in nothing else.
+  claim if before.is_legible() and now.is_legible() {
+    every time: Time {
+      result.remarked.has(time) == any come: Departure {
+        any gone: Departure {
+          come.time == time
+            and gone.time == time
+            and come.onward == gone.onward
+            and now.times_shown(come, day) > before.times_shown(come, day)
+            and now.times_shown(gone, day) < before.times_shown(gone, day)
+        }
+      }
+    }
+  }
+
   change_between(before.read(day), now.read(day))
 }
 
@@ -40,6 +61,29 @@ spec fn leaving_at(time: Time, departures: [Departure]) -> Int {
 spec fn has_more(these: [Departure], those: [Departure], time: Time) -> Bool {
   any departure: Departure {
     departure.time == time and these.count_of(departure) > those.count_of(departure)
+  }
+}
+
+// How many leave in the same minute as this one, for the same stops, whatever their marks.
+spec fn going_like(one: Departure, departures: [Departure]) -> Int {
+  departures.count(other => other.time == one.time and other.onward == one.onward)
+}
+
+spec fn has_more_going(these: [Departure], those: [Departure], time: Time) -> Bool {
+  any one: Departure {
+    one.time == time and going_like(one, these) > going_like(one, those)
+  }
+}
+
+spec fn has_other_marks(old_ones: [Departure], new_ones: [Departure], time: Time) -> Bool {
+  any come: Departure {
+    any gone: Departure {
+      come.time == time
+        and gone.time == time
+        and come.onward == gone.onward
+        and new_ones.count_of(come) > old_ones.count_of(come)
+        and new_ones.count_of(gone) < old_ones.count_of(gone)
+    }
   }
 }
 
@@ -55,6 +99,13 @@ fn change_between(old_ones: [Departure], new_ones: [Departure]) -> DayChange {
 
   claim every time in result.added + result.rerouted { has_more(new_ones, old_ones, time) }
   claim every time in result.removed + result.rerouted { has_more(old_ones, new_ones, time) }
+  claim every time: Time {
+    result.remarked.has(time) == has_other_marks(old_ones, new_ones, time)
+  }
+
+  // Marks alone never make a departure added, removed or rerouted.
+  claim every time in result.added + result.rerouted { has_more_going(new_ones, old_ones, time) }
+  claim every time in result.removed + result.rerouted { has_more_going(old_ones, new_ones, time) }
 
   (come, gone) = (without(new_ones, old_ones), without(old_ones, new_ones))
 
@@ -69,10 +120,19 @@ fn change_between(old_ones: [Departure], new_ones: [Departure]) -> DayChange {
       == leaving_at(time, old_ones) + leaving_at(time, come)
   }
 
-  (gained, lost) = (times_of(come), times_of(gone))
+  // One that has both come and gone, apart from its marks, is the same trolleybus.
+  (plain_come, plain_gone) = (unmarked(come), unmarked(gone))
+  (only_come, only_gone) = (without(plain_come, plain_gone), without(plain_gone, plain_come))
+  remarked = times_of(without(plain_come, only_come))
+
+  (gained, lost) = (times_of(only_come), times_of(only_gone))
   prove every time in gained { has_more(new_ones, old_ones, time) }
   prove every time in lost { has_more(old_ones, new_ones, time) }
-  pair_off(gained, lost)
+  DayChange { ..pair_off(gained, lost), remarked }
+}
+
+fn unmarked(departures: [Departure]) -> List<Departure> {
+  departures.map(departure => Departure { ..departure, marks: [] })
 }
 
 // A time that's both gained and lost is the same trolleybus, going another way.
@@ -159,7 +219,12 @@ pub fn describe(before: Printed, now: Printed) -> List<Text> {
   var lines = List<Text>()
   changes = Day.all.map(day => compare(before.poster, now.poster, day))
   for change in distinct(changes) {
-    parts = [("added", change.added), ("removed", change.removed), ("rerouted", change.rerouted)]
+    parts = [
+      ("added", change.added),
+      ("removed", change.removed),
+      ("rerouted", change.rerouted),
+      ("changed marks at", change.remarked),
+    ]
       .filter(part => not part.1.is_empty())
       .map(((verb, times)) => "{verb} {list_times(times)}")
     days = Day.all.filter(day => changes[Int(day)] == change)
@@ -167,6 +232,9 @@ pub fn describe(before: Printed, now: Printed) -> List<Text> {
       lines.push("{Language.english.days(days)}: {parts.join("; ")}.")
     }
   }
+
+  for mark in reworded(before.poster, now.poster) { lines.push("Note {mark} has been reworded.") }
+  if before.poster.notices != now.poster.notices { lines.push("The “All” notes have changed.") }
 
   if stop_list(before.poster) != stop_list(now.poster) {
     lines.push("The list of stops has changed.")
@@ -180,6 +248,21 @@ pub fn describe(before: Printed, now: Printed) -> List<Text> {
 
   if lines.is_empty() and before != now { lines.push("The footnotes or depots have changed.") }
   lines
+}
+
+// The marks that both papers explain, in different words.
+fn reworded(before: Poster, now: Poster) -> List<Text> {
+  claim every mark: Text {
+    result.has(mark)
+      == (before.notes.has(mark)
+        and now.notes.has(mark)
+        and before.notes.get(mark) != now.notes.get(mark))
+  }
+
+  now.notes
+    .filter((mark, words) => before.notes.get(mark) is some(earlier) and earlier != words)
+    .keys()
+    .sorted()
 }
 
 fn stop_list(poster: Poster) -> (List<Text>, List<Text>) { (poster.earlier, poster.usual) }

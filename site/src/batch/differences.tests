@@ -2,10 +2,13 @@ import ../rules/fixtures { at, on, route, timetable_of }
 import ../rules/stages
 import ../rules/timetable { Route, Timetable }
 import ../sheet/heading { Heading }
+import ../steps { noted_line, usual_notes }
 
-fn first_poster(routes: [Route]) -> Printed {
-  Printed { heading: Heading {}, poster: stages.all_posters(timetable_of(routes))[0] }
+fn first_of(timetable: Timetable) -> Printed {
+  Printed { heading: Heading {}, poster: stages.all_posters(timetable)[0] }
 }
+
+fn first_poster(routes: [Route]) -> Printed { first_of(timetable_of(routes)) }
 
 fn usual() -> Route { route("A B C", on(Day.all, "6:00 7:00")) }
 
@@ -51,6 +54,33 @@ test "a change to anything else is named too" {
   expect describe(before, to_depot) == ["The footnotes or depots have changed."]
   expect describe(before, Printed { ..before, heading: Heading { number: "5" } })
     == ["The line's number, operator or language has changed."]
+}
+
+fn noted_poster(trips: Str, notes: Str = usual_notes) -> Printed {
+  first_of(noted_line(trips, notes: notes).source.read().timetable)
+}
+
+test "a departure is only said to have changed marks if nothing else about it has" {
+  (before, now, told) = each(
+    ("So A 7:00P 0:10", "So A 7:00X 0:10P", "changed marks at 7:00, 0:10 (after midnight)"),
+    ("So A 6:00 7:00P", "So A 6:00 7:05X", "added 7:05; removed 7:00"),
+    ("So A 6:00 7:00P", "So A 6:00\nSo K 7:00", "rerouted 7:00"),
+    ("So A 7:00", "So A 7:00P\nSo K 7:00", "added 7:00; changed marks at 7:00"),
+    ("So A 7:00P\nSo K 7:00", "So A 7:00\nSo K 7:00P", "changed marks at 7:00, 7:00"),
+  )
+
+  expect describe(noted_poster(before), noted_poster(now)) == ["Saturdays: {told}."]
+}
+
+test "a note is only reworded if both papers have it, and the “All” notes have an order" {
+  before = noted_poster("So A 7:00PX", notes: "P: 1\nX: 2\nC: 3\nAll: 4\nAll: 5")
+  now = noted_poster("So A 7:00PXC", notes: "X: 1\nP: 2\nC: 9\nAll: 5\nAll: 4")
+  expect describe(before, now) == [
+    "Saturdays: changed marks at 7:00.",
+    "Note P has been reworded.",
+    "Note X has been reworded.",
+    "The “All” notes have changed.",
+  ]
 }
 
 test "a batch that was edited by hand can't make it panic" (before: Printed) {
