@@ -14,6 +14,7 @@
   box-sizing: border-box;
   min-height: calc(209 * var(--mm));
   padding: calc(10 * var(--mm));
+  box-decoration-break: clone;
   background: white;
   color: var(--ink);
   font-family: "Helvetica Neue", Helvetica, Arial, "Liberation Sans", sans-serif;
@@ -87,7 +88,7 @@ header {
 .stops small { font-size: 0.8em; font-weight: 400 }
 
 .days { display: flex; gap: calc(3 * var(--mm)) }
-.day { --tone: var(--ink); flex: 1 1 0; display: flex; flex-direction: column; min-width: 0 }
+.day { --tone: var(--ink); flex: 1 1 0; display: flex; flex-direction: column; min-width: calc(36 * var(--mm)) }
 .day.restful { --tone: var(--red); }
 
 .paper h3 {
@@ -124,6 +125,8 @@ header {
 .minutes { display: flex; flex-wrap: wrap; align-content: center; padding: 0.1em 0 }
 .entry { min-width: 2.1em; white-space: nowrap }
 .entry.fresh { box-sizing: border-box; margin-inline: -0.2em 0.2em; padding-left: 0.2em; border-radius: 0.25em; background: #ffdf6b }
+.entry.marked { box-sizing: border-box; padding-right: 0.45em; white-space: normal; overflow-wrap: anywhere }
+.entry.marked.fresh { padding-right: 0.25em }
 .entry sup { position: relative; top: -0.3em; margin-left: 0.03em; color: var(--green); font-size: 0.7em; font-weight: 700; line-height: 0; vertical-align: baseline }
 
 .paper .midnight {
@@ -141,9 +144,9 @@ header {
 .midnight :global(svg) { width: 1.1em; height: 1.1em }
 .paper .no-service { padding: 1em 0.4em; font-size: calc(5 * var(--mm)); font-weight: 700; text-align: center }
 
-.paper .notes { display: grid; gap: calc(0.9 * var(--mm)); padding-top: calc(3 * var(--mm)); font-size: calc(3.7 * var(--mm)); line-height: 1.2 }
+.paper .notes { display: grid; gap: calc(0.9em / 3.7); padding-top: calc(3 * var(--mm)); font-size: calc(var(--size) * var(--mm)); line-height: 1.2 }
 .notes dl { display: contents }
-.notes :is(dd, p) { white-space: pre-wrap; tab-size: 2 }
+.notes :is(dd, p) { white-space: pre-wrap; tab-size: 2; overflow-wrap: anywhere }
 .notes div { display: flex; gap: 0.6em }
 .paper .notes dt { flex: none; min-width: 1.25em; height: 1.2em; border-radius: 0.25em; background: var(--green); color: white; font-size: 1em; font-weight: 700; text-align: center }
 

@@ -18,7 +18,7 @@ pub view Sheet(
 ) {
   live language = heading.language
   live notes = @language.legend(poster)
-  live layout = fit(poster, @notes.map(note => note.1))
+  live layout = fit(poster, @notes.map(note => note.1) + poster.notices)
 
   <article
     class="sheet"
@@ -49,7 +49,7 @@ pub view Sheet(
           />
         }
       </div>
-      <div class="notes">
+      <div class="notes" style.--size={@layout.note_size}>
         <dl>
           for (letter, meaning) in @notes key letter {
             <div><dt>{letter}</dt><dd>{meaning}</dd></div>
@@ -128,7 +128,11 @@ view HourRow(row: Row, days: [Day], fresh: Set<(Day, Time)>) {
       for i, entry in row.entries key i {
         letters = wording.letters(entry.letter, entry.marks)
         " "
-        <span class="entry" class.fresh={is_fresh(entry, row, days, fresh)}>
+        <span
+          class="entry"
+          class.marked={not entry.marks.is_empty()}
+          class.fresh={is_fresh(entry, row, days, fresh)}
+        >
           {entry.minute.zero_pad(2)}
           if not letters.is_empty() { <sup>{letters}</sup> }
         </span>
