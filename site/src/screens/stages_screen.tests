@@ -34,3 +34,17 @@ test "the browser's Print gives the finished poster, whichever stage is showing"
   tab.set_printing(true)
   expect tab.texts(css(".notes dt")) == ["D", "V"]
 }
+
+test "the clerk's marks are there from the first stage, and the page's letters from the third" {
+  tab = steps.open_line(steps.noted_line("Workdays K 8:00P\nWeekend K 8:00\nDaily A 9:30"))
+  go_to(tab, "Stages")
+  for (stage, entries, notes) in [
+    ("Find the departures", "00P 30 00P 30 00 30 00 30", "P"),
+    ("Combine day types", "00P 30 00 30", "P"),
+    ("Assign footnotes", "00C,P 30 00C 30", "C P"),
+  ] {
+    tab.click(css(".stages button", showing: stage))
+    expect tab.texts(css(".preview .entry")).join(" ") == entries
+    expect tab.texts(css(".preview dt")).join(" ") == notes
+  }
+}

@@ -3,8 +3,10 @@ import fields
 import extra/data_table { FilterOption }
 import ../rules/clock
 import ../rules/departures { leaves }
+import ../rules/marks { Notes }
 import ../rules/poster { Poster }
 import ../rules/timetable { Day, Route, Timetable }
+import ../sheet/wording
 import ../state/desk
 import ./editor
 import ./screen
@@ -15,7 +17,7 @@ data Call {
   day: Day,
   time: Int,
   shown_time: Text,
-  letter: Text,
+  letters: Text,
   end: Text,
   route: Text,
   origin: Text,
@@ -35,23 +37,25 @@ fn calls_behind(poster: Poster, timetable: Timetable) -> List<Call> {
   var calls = List<Call>()
   for route in timetable.routes {
     for at in 0..route.stops.size {
-      if leaves(route, at, poster.place) { calls.append(calls_at(route, at, poster)) }
+      if leaves(route, at, poster.place) {
+        calls.append(calls_at(route, at, poster, timetable.notes))
+      }
     }
   }
 
   calls.sorted_by(call => (Int(call.day), call.time))
 }
 
-fn calls_at(route: Route, at: Int, poster: Poster) -> List<Call> {
+fn calls_at(route: Route, at: Int, poster: Poster, notes: Notes) -> List<Call> {
   onward = route.stops[at + 1..]
   note = poster.footnotes.find_where(note => note.onward(poster.usual) == onward)
-  letter = note.map(found => poster.footnotes[found].letter) else ""
+  letter = note.map(found => poster.footnotes[found].letter)
   route.trips.map(trip => Call {
     id: "{route.code} {at} {trip.day.name} {trip.times[0]}",
     day: trip.day,
     time: trip.times[at],
     shown_time: clock.show_in_full(trip.times[at]),
-    letter,
+    letters: wording.letters(letter, notes.shown(trip.marks, onward)),
     end: route.stops[route.stops.size - 1],
     route: route.code,
     origin: "{clock.show(trip.times[0])} from {route.stops[0]}",
@@ -70,7 +74,7 @@ pub view TripTable(poster: Poster) {
   live columns = [
     data_table.column("time", "Leaves", searchable: false, also_shows: ["shown_time"]),
     data_table.column("day", "Day", options: @day_options),
-    data_table.column("letter", "Letter"),
+    data_table.column("letters", "Letters"),
     data_table.column("end", "Ends at", filter: true),
     data_table.column("route", "Route", filter: true),
     data_table.column("origin", "Trip starts", sortable: false),

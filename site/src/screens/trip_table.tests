@@ -23,3 +23,12 @@ test "a departure after midnight is traced to its trip, and to the line that it 
   tab.press("#")
   expect tab.value("Text of the start times").lines()[3] == "#V 23:59"
 }
+
+test "each departure is traced with the marks that it has at this stop" {
+  tab = steps.open_line(steps.noted_line("Sunday\nA 7:00 23:58XNP\nK 8:00P"))
+  go_to(tab, "Stages")
+  letters = css(".trips tbody tr > :nth-child(3)")
+  expect tab.texts(letters) == ["", "C,P", "N,P,X"]
+  tab.type("Poster", "Cedr → Dub")
+  expect tab.texts(letters) == ["", "P,X"]
+}

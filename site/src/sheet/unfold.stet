@@ -34,6 +34,7 @@ fn with_every_hour(take poster: Poster) -> Poster {
   poster
 }
 
+// The clerk's marks stay, since they come with the trips, and keep day types apart.
 fn without_letters(take poster: Poster) -> Poster {
   poster.footnotes.clear()
   for edit column in poster.columns {
