@@ -33,3 +33,42 @@ test "some other file is refused, and changes nothing" {
   expect tab.is_visible("notes.json isn't a line that was downloaded from this page.")
   expect tab.value("Text of the start times") == small_trips
 }
+
+// The page wrote these before it had notes, for "Daily A 7:00" and "Daily K 8:00".
+const old_line: Str = embed "before_notes/line.json"
+const old_batch: Str = embed "before_notes/batch.json"
+
+fn expect_up_to_date(tab: BrowserTab, notes: Str) {
+  tab.click("Notes")
+  expect tab.value("Text of the notes") == notes
+  go_to(tab, "Print")
+  expect tab.texts(css(".batch hgroup > *"))[0] == "Every poster is up to date"
+  expect tab.count(css(".bar .alert")) == 0
+}
+
+test "a line and a batch from before there were notes open with none, and nothing due" {
+  tab = open_small_line()
+  tab.store(:local, "lines", "\{\"by_id\":\{\"old\":{old_line}}}")
+  tab.store_file("batches/old", old_batch.bytes)
+  tab.reload()
+  expect_up_to_date(tab, "")
+}
+
+test "so does their file" {
+  tab = open_tab("/")
+  open_file(tab, "line-4.json", "\{\"line\":{old_line},\"batch\":{old_batch}}")
+  expect_up_to_date(tab, "")
+}
+
+test "a downloaded line has its notes, and its batch has their marks and words" {
+  notes = steps.usual_notes + "\nAll: Zone 100"
+  tab = steps.open_line(steps.noted_line(steps.marked_trips, notes: notes))
+  go_to(tab, "Print")
+  tab.click("Print all")
+  tab.click("Yes, record the batch")
+  tab.click("Download this line")
+
+  colleague = open_tab("/", browser: "colleague")
+  open_file(colleague, "line-4.json", tab.downloads()[0].body)
+  expect_up_to_date(colleague, notes)
+}
