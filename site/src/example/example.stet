@@ -11,18 +11,20 @@ pub const id = "example"
 const routes: Str = embed "routes.txt"
 const running_times: Str = embed "running_times.txt"
 const trips: Str = embed "trips.txt"
+const notes: Str = embed "notes.txt"
 
 pub fn line() -> Line {
   Line {
     heading: Heading { number: "7", operator: "Dopravní podnik města Lipová", language: :english },
     valid_from: time.Date.of(2027, 3, 1),
-    source: Source { routes, running_times, trips },
+    source: Source { routes, running_times, trips, notes },
   }
 }
 
 // The example comes with a batch from before two small changes, so that there are some to list.
+// It has no marks, since a browser may have saved the example before that had its note.
 pub fn last_batch() -> Batch {
-  earlier_trips = trips.replace("7:05  7:25", "7:05  7:35").replace("NB  0:50  Saturday", "")
+  earlier_trips = trips.replace("7:05  7:25P", "7:05  7:35").replace("NB  0:50  Saturday", "")
   timetable = Source { routes, running_times, trips: earlier_trips }.read().timetable
   var batch = Batch()
   batch.last_printed_on = time.Date.of(2026, 12, 7)

@@ -5,7 +5,7 @@ Workdays
 A   4:35  5:00-5:45 every 15  6:00-7:50 every 10
 A   8:00-13:45 every 15  14:00-17:48 every 12
 A   18:00-20:40 every 20  21:05-23:05 every 30
-AN  6:45  7:05  7:25  school days
+AN  6:45  7:05  7:25P  school days
 AS  5:22  13:22  21:22
 AV  8:08  18:10  23:52  0:25
 VA  4:22  5:48  13:40
