@@ -1,19 +1,32 @@
 // Follows generated lines all the way from pasted text to posters, and compares what can be read on
 // those with a plain model that drives each trolleybus by itself. It covers the reading of the
 // text, which the proofs don't.
+import ./batch/batch { Batch, Printed }
+import ./batch/differences
 import ./input/source { Source }
+import ./rules/clock
 import ./rules/stages
 import ./rules/timetable { Day }
+import ./sheet/heading { Heading }
 
 pub type Stop = Int where 0 <= it < 4
 pub type Pace = Int where 0 <= it <= 9
 pub type ClockTime = Int where 0 <= it < 24 * 60
 
-pub data Run { day: Day, start: ClockTime }
+// U and L are also the page's first choices for a stop that's called "Ulice".
+pub table Mark | letter: Str | before: Stop? {
+  fridays      | "P"         | none
+  low_floor    | "U"         | none
+  bus          | "L"         | 1
+  train        | "A"         | 2
+}
+
+pub data Run { day: Day, start: ClockTime, marks: List<Mark> = [] }
 pub data Plan { is_inbound: Bool, first: Stop, later: List<Stop>, runs: List<Run> }
 
-// One departure: its direction, stop and day, its minute in the service day, and the stops to come.
-type Seen = (Text, Text, Int, Int, List<Text>)
+// One departure: its direction, stop and day, its minute in the service day, the stops to come, and
+// each of its marks with its words.
+type Seen = (Text, Text, Int, Int, List<Text>, List<Text>)
 
 const day_names = ["School days", "Prázdniny", "So", "Sunday"]
 
@@ -33,7 +46,22 @@ pub fn direction(plan: Plan) -> Text {
   if plan.is_inbound { "In" } else { "Out" }
 }
 
-pub fn runs_of(plan: Plan) -> List<Run> { Set.of(plan.runs).keys() }
+pub fn runs_of(plan: Plan) -> List<Run> {
+  Map.of(plan.runs, run => ((run.day, run.start), run)).values()
+}
+
+fn marks_after(at: Int, plan: Plan, run: Run) -> List<Mark> {
+  run.marks.filter(mark => if mark.before is some(stop) {
+    stops_of(plan)[at + 1..].has(stop)
+  } else {
+    true
+  })
+}
+
+// What a passenger should learn of the run, at its stop in this position.
+pub fn notes_at(at: Int, plan: Plan, run: Run) -> List<Text> {
+  Set.of(marks_after(at, plan, run).map(mark => "{mark.letter} Note: {mark.name}")).keys().sorted()
+}
 
 // Rides are slower from 7:00 until 0:30, and differ by direction.
 pub fn written(plans: [Plan], pace: Pace) -> Source {
@@ -45,10 +73,18 @@ pub fn written(plans: [Plan], pace: Pace) -> Source {
     }
   }
 
+  for mark in Mark.all {
+    if mark.before is some(stop) and not used.has(stop) { continue }
+    label = mark.before.map(stop => "{mark.letter} před {name(stop)}") else mark.letter
+    source.notes += "{label}\tNote: {mark.name}\n"
+  }
+
   for i, plan in plans {
     source.routes += "Direction: {direction(plan)}\nR{i}: {stops_of(plan).map(name).join(" > ")}\n"
     for run in runs_of(plan) {
-      source.trips += "{day_names[Int(run.day)]}\nR{i} {run.start / 60}:{(run.start % 60).zero_pad(2)}\n"
+      // A mark that would never be shown is a mistake, so the clerk leaves it off.
+      marks = marks_after(0, plan, run).map(mark => mark.letter).join("")
+      source.trips += "{day_names[Int(run.day)]}\nR{i} {run.start / 60}:{(run.start % 60).zero_pad(2)}{marks}\n"
     }
   }
 
@@ -70,7 +106,14 @@ pub fn calls(plan: Plan, run: Run, pace: Pace) -> List<Int> {
 fn driven(plan: Plan, run: Run, pace: Pace) -> List<Seen> {
   (names, minutes) = (stops_of(plan).map(name), calls(plan, run, pace))
   List.filled_by(names.size - 1, at => {
-    (direction(plan), names[at], Int(run.day), minutes[at], names[at + 1..].list())
+    (
+      direction(plan),
+      names[at],
+      Int(run.day),
+      minutes[at],
+      names[at + 1..].list(),
+      notes_at(at, plan, run),
+    )
   })
 }
 
@@ -85,11 +128,62 @@ test "the posters hold just the departures that the trolleybuses make" (
   for poster in stages.all_posters(reading.timetable) {
     for day in Day.all {
       for it in poster.read(day) {
-        on_posters.push((poster.place.direction, poster.place.stop, Int(day), it.time, it.onward))
+        notes = it.marks.map(mark => "{mark} {poster.notes[mark]}")
+        on_posters.push(
+          (poster.place.direction, poster.place.stop, Int(day), it.time, it.onward, notes)
+        )
       }
     }
   }
 
   expect on_posters.sorted()
     == plans.flat_map(plan => runs_of(plan).flat_map(run => driven(plan, run, pace))).sorted()
+}
+
+// Other marks for one run.
+data Remark { plan: u8, run: u8, marks: List<Mark> }
+
+fn all_driven(plans: [Plan]) -> List<Seen> {
+  plans.flat_map(plan => runs_of(plan).flat_map(run => driven(plan, run, 0))).sorted()
+}
+
+test "other marks make just those posters due that would read differently, and are told as that" (
+  drawn: List<Plan>,
+  remarks: List<Remark>,
+) {
+  // There are few times, so that trips often share a minute.
+  plans = drawn.map(plan => Plan {
+    ..plan,
+    runs: plan.runs.map(run => Run { ..run, start: run.start % 3 * 60 }),
+  })
+
+  var edited = copy plans
+  for remark in remarks {
+    if plans.is_empty() { break }
+    edit runs = edited[Int(remark.plan) % plans.size].runs
+    if runs.size > 0 { runs[Int(remark.run) % runs.size].marks = remark.marks }
+  }
+
+  heading = Heading {}
+  var batch = Batch()
+  for poster in stages.all_posters(written(plans, 0).read().timetable) {
+    batch.record(heading, poster)
+  }
+
+  var source = written(edited, 0)
+  source.notes = source.notes.lines().reversed().join("\n")
+  posters = stages.all_posters(source.read().timetable)
+  (were, are) = (all_driven(plans), all_driven(edited))
+  for poster in posters {
+    here = are.filter(it => it.0 == poster.place.direction and it.1 == poster.place.stop)
+    changed = here.filter(it => are.count(other => other == it) > were.count(other => other == it))
+    expect batch.due(heading, posters).has(poster) == not changed.is_empty()
+
+    before = batch.printed[poster.place]
+    expect differences.fresh(before.poster, poster)
+      == Set.of(changed.map(it => (Day.all[it.2], clock.Time(it.3))))
+    lines = differences.describe(before, Printed { heading, poster })
+    expect lines.is_empty() == changed.is_empty()
+    expect lines.all(line => line.contains(": changed marks at ") and not line.has(';'))
+  }
 }

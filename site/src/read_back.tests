@@ -3,7 +3,9 @@
 // choose the words, and two give a few to the page and read what its printer gets.
 import test_tabs { BrowserTab, css }
 import ./input/source { Source }
-import ./model { Pace, Plan, Run, Stop, calls, direction, name, runs_of, stops_of, written }
+import ./model {
+  Mark, Pace, Plan, Run, Stop, calls, direction, name, notes_at, runs_of, stops_of, written,
+}
 import ./rules/poster { Poster }
 import ./rules/stages
 import ./rules/timetable { Day }
@@ -25,7 +27,14 @@ type DayBits = Int where 1 <= it < 16
 type Minute = Int where 0 <= it < 60
 type Repeats = Int where 1 <= it <= 4
 
-data Series { days: DayBits, onset: Onset, minute: Minute, repeats: Repeats }
+data Series {
+  days: DayBits,
+  onset: Onset,
+  minute: Minute,
+  repeats: Repeats,
+  marks: List<Mark> = [],
+}
+
 type SeriesList = List<Series> where 1 <= it.size <= 3
 data Service { is_inbound: Bool, first: Stop, later: List<Stop>, series: SeriesList }
 type Services = List<Service> where 1 <= it.size <= 6
@@ -38,7 +47,11 @@ fn plan_of(service: Service) -> Plan {
     for day in Day.all {
       if (series.days >> Int(day)) % 2 == 0 { continue }
       for i in 0..series.repeats {
-        runs.push(Run { day, start: (series.onset.hour + i) % 24 * 60 + series.minute })
+        runs.push(Run {
+          day,
+          start: (series.onset.hour + i) % 24 * 60 + series.minute,
+          marks: series.marks,
+        })
       }
     }
   }
@@ -56,7 +69,7 @@ fn source_of(plans: [Plan], pace: Pace) -> Source {
 type Told = (Text, List<Listed>, List<Boarding>)
 
 // A trolleybus that sets off from a stop, with the minutes that it takes to each one after it.
-data Leaving { day: Day, minute: Int, onward: List<Text>, rides: List<Int> }
+data Leaving { day: Day, minute: Int, onward: List<Text>, rides: List<Int>, notes: List<Text> }
 
 fn should_tell(plans: [Plan], pace: Pace) -> List<Told> {
   var by_place = Map<(Text, Text), List<Leaving>>()
@@ -70,6 +83,7 @@ fn should_tell(plans: [Plan], pace: Pace) -> List<Told> {
           minute: minutes[at],
           onward: names[at + 1..].list(),
           rides: minutes[at + 1..].map(arrival => arrival - minutes[at]),
+          notes: notes_at(at, plan, run),
         })
       }
     }
@@ -87,7 +101,9 @@ fn usual_stops(leavings: [Leaving]) -> List<Listed> {
 }
 
 fn boardings(leavings: [Leaving]) -> List<Boarding> {
-  leavings.map(it => (Int(it.day), it.minute, it.onward, it.onward.last() == name(depot))).sorted()
+  leavings
+    .map(it => (Int(it.day), it.minute, it.onward, it.onward.last() == name(depot), it.notes))
+    .sorted()
 }
 
 fn told(sheets: [Words], language: Language) -> List<Told> {
@@ -102,7 +118,8 @@ fn worded(poster: Poster, language: Language) -> Words {
     if column.rows.is_empty() { lines.push(language.say(:no_service)) }
     for row in column.rows {
       if row.is_after_midnight() { lines.push_unique(language.say(:after_midnight)) }
-      entries = row.entries.map(it => "{it.minute.zero_pad(2)}{it.letter else ""}")
+      entries =
+        row.entries.map(it => "{it.minute.zero_pad(2)}{wording.letters(it.letter, it.marks)}")
       lines.push("{wording.hours(row)} {entries.join(" ")}")
     }
 
@@ -119,7 +136,7 @@ fn worded(poster: Poster, language: Language) -> Words {
     towards: "{language.say(:towards)} {poster.destination()}",
     ahead,
     columns,
-    notes: poster.footnotes.map(note => (note.letter, language.footnote(note, poster))),
+    notes: language.legend(poster),
     key: language.key(poster),
   }
 }
@@ -174,13 +191,26 @@ fn outbound(first: Stop, later: List<Stop>, series: Series) -> Service {
 }
 
 // A few drawn lines could leave out a kind of title, row or footnote, so this one has them all.
-test "so do those of a line with a loop, a short run, detours and night runs" with test_tabs {
+test "so do those of a line with a loop, a short run, detours, night runs and marks"
+    with test_tabs {
   set_time_limit(120s)
   language = each(Language.czech, Language.english)
   plans = [
-    outbound(0, [1, 2, 1, 0], Series { days: 0b0111, onset: :morning, minute: 58, repeats: 4 }),
+    outbound(0, [1, 2, 1, 0], Series {
+      days: 0b0111,
+      onset: :morning,
+      minute: 58,
+      repeats: 4,
+      marks: [:train, :bus],
+    }),
     outbound(0, [1, 2, 1], Series { days: 0b0001, onset: :morning, minute: 58, repeats: 1 }),
-    outbound(0, [2, 1, 0], Series { days: 0b0100, onset: :evening, minute: 5, repeats: 4 }),
+    outbound(0, [2, 1, 0], Series {
+      days: 0b0100,
+      onset: :evening,
+      minute: 5,
+      repeats: 4,
+      marks: [:low_floor, :fridays],
+    }),
     outbound(0, [1, 0], Series { days: 0b0010, onset: :small_hours, minute: 59, repeats: 3 }),
     outbound(0, [1, 3, 2, 3], Series { days: 0b0011, onset: :evening, minute: 59, repeats: 2 }),
     outbound(1, [2, 3, 0], Series { days: 0b1111, onset: :morning, minute: 0, repeats: 1 }),

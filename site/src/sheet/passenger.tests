@@ -13,9 +13,9 @@ pub data Words {
   key: Text,
 }
 
-// A day, a minute counted from the midnight before that day, the stops to come, and whether the
-// trip is said to end in a depot.
-pub type Boarding = (Int, Int, List<Text>, Bool)
+// A day, a minute counted from the midnight before that day, the stops to come, whether the trip is
+// said to end in a depot, and each of the clerk's marks on it, with its words.
+pub type Boarding = (Int, Int, List<Text>, Bool, List<Text>)
 
 // A stop, and the least and most minutes to it.
 pub type Listed = (Text, Int, Int)
@@ -40,25 +40,33 @@ pub fn Passenger.boardings(self, words: Words) -> List<Boarding> {
   usual = @stops_listed(words).map(stop => stop.0)
   expect words.towards == "{@word("towards", "směr")} {usual[usual.size - 1]}"
 
-  var ways = Map<Text, (List<Text>, Bool)>()
+  // The clerk in these tests begins each note with the same word.
+  var ways = Map<Text, (List<Text>, Bool)>(), marks = Map<Text, Text>()
   ways[""] = (usual, words.ahead[words.ahead.size - 1].ends_with(@depot_mark()))
   for (letter, note) in words.notes {
-    expect not ways.has(letter)
-    ways[letter] = @way_in(note, usual)
+    expect not ways.has(letter) and not marks.has(letter)
+    if note.starts_with("Note: ") {
+      marks[letter] = note
+    } else {
+      ways[letter] = @way_in(note, usual)
+    }
   }
 
   var found = List<Boarding>(), used = Set.of([""].map(it => "{it}"))
   for day in Day.all {
     [column] = words.columns.filter(it => @days_in(it[0]).has(day))
       else panic("{day.name} doesn't have just one column")
-    for (time, letter) in @times_in(column[1..], words.key) {
-      (onward, is_to_depot) = ways.get(letter) else panic("{letter} has no footnote")
-      found.push((Int(day), time, onward, is_to_depot))
-      used.add(letter)
+    for (time, beside) in @times_in(column[1..], words.key) {
+      var letters = beside.split(',').list().map(it => "{it}")
+      if marks.has(letters[0]) { letters.insert(0, "") }
+      (onward, is_to_depot) = ways.get(letters[0]) else panic("{letters[0]} has no footnote")
+      notes = letters[1..].map(it => "{it} {marks.get(it) else panic("{it} has no note")}")
+      found.push((Int(day), time, onward, is_to_depot, notes))
+      for letter in letters { used.add(letter) }
     }
   }
 
-  expect used.size == ways.size
+  expect used.size == ways.size + marks.size
   found
 }
 
@@ -79,7 +87,7 @@ pub fn Passenger.days_in(self, title: Str) -> List<Day> {
   })
 }
 
-// A column's times from top to bottom, each with its letter. A span of hours and "after midnight"
+// A column's times from top to bottom, each with its letters. A span of hours and "after midnight"
 // are only understood if the key explains them.
 fn Passenger.times_in(self, lines: [Text], key: Str) -> List<(Int, Text)> {
   if lines == [@word("No departures", "Nejede")] { return [] }
