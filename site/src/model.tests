@@ -128,7 +128,9 @@ test "the posters hold just the departures that the trolleybuses make" (
   for poster in stages.all_posters(reading.timetable) {
     for day in Day.all {
       for it in poster.read(day) {
-        notes = it.marks.map(mark => "{mark} {poster.notes[mark]}")
+        notes = it.marks
+          .flat_map(mark => poster.notes.filter(note => note.mark == mark))
+          .map(note => "{note.mark} {note.words}")
         on_posters.push(
           (poster.place.direction, poster.place.stop, Int(day), it.time, it.onward, notes)
         )

@@ -107,36 +107,132 @@ fn change_between(old_ones: [Departure], new_ones: [Departure]) -> DayChange {
   claim every time in result.added + result.rerouted { has_more_going(new_ones, old_ones, time) }
   claim every time in result.removed + result.rerouted { has_more_going(old_ones, new_ones, time) }
 
-  (come, gone) = (without(new_ones, old_ones), without(old_ones, new_ones))
+  (come, gone) = come_and_gone(old_ones, new_ones)
 
   // If anything has come or gone, the first such departure shows that the two lists differ.
   prove if come.size > 0 { new_ones.count_of(come[0]) > old_ones.count_of(come[0]) }
   prove if gone.size > 0 { new_ones.count_of(gone[0]) < old_ones.count_of(gone[0]) }
+  prove every one in come { new_ones.count_of(one) > old_ones.count_of(one) }
+  prove every one in gone { new_ones.count_of(one) < old_ones.count_of(one) }
+  prove every one in come { has_more(new_ones, old_ones, one.time) }
+  prove every one in gone { has_more(old_ones, new_ones, one.time) }
+  prove every one in come {
+    going_like(one, come) <= going_like(one, gone) or has_more_going(new_ones, old_ones, one.time)
+  }
+
+  prove every one in gone {
+    going_like(one, gone) <= going_like(one, come) or has_more_going(old_ones, new_ones, one.time)
+  }
+
+  prove every time: Time {
+    is_in_both(time, come, gone) == has_other_marks(old_ones, new_ones, time)
+  }
+
+  sort_out(come, gone)
+}
+
+fn come_and_gone(
+  old_ones: [Departure],
+  new_ones: [Departure],
+) -> (List<Departure>, List<Departure>) {
+  claim every one: Departure {
+    more = new_ones.count_of(one) - old_ones.count_of(one)
+    result.0.count_of(one) == max(more, 0) and result.1.count_of(one) == max(-more, 0)
+  }
+
+  claim every time: Time {
+    leaving_at(time, new_ones) + leaving_at(time, result.1)
+      == leaving_at(time, old_ones) + leaving_at(time, result.0)
+  }
+
+  claim every one: Departure {
+    going_like(one, new_ones) + going_like(one, result.1)
+      == going_like(one, old_ones) + going_like(one, result.0)
+  }
+
+  (come, gone) = (without(new_ones, old_ones), without(old_ones, new_ones))
 
   // The new ones are the old ones, with those that came and without those that went.
   prove is_permutation(new_ones + gone, old_ones + come)
-  prove every time: Time {
-    leaving_at(time, new_ones) + leaving_at(time, gone)
-      == leaving_at(time, old_ones) + leaving_at(time, come)
+  (come, gone)
+}
+
+spec fn is_in_both(time: Time, come: [Departure], gone: [Departure]) -> Bool {
+  any one in come {
+    any other in gone {
+      one.time == time and other.time == time and one.onward == other.onward
+    }
+  }
+}
+
+spec fn outnumber(these: [Departure], those: [Departure], time: Time) -> Bool {
+  any one in these {
+    one.time == time and going_like(one, these) > going_like(one, those)
+  }
+}
+
+// One that has both come and gone, apart from its marks, is the same trolleybus.
+fn sort_out(come: [Departure], gone: [Departure]) -> DayChange {
+  claim result.is_none() == (come.is_empty() and gone.is_empty())
+  claim every time: Time {
+    more = leaving_at(time, come) - leaving_at(time, gone)
+    result.added.count_of(time) == max(more, 0) and result.removed.count_of(time) == max(-more, 0)
   }
 
-  // One that has both come and gone, apart from its marks, is the same trolleybus.
-  (plain_come, plain_gone) = (unmarked(come), unmarked(gone))
-  (only_come, only_gone) = (without(plain_come, plain_gone), without(plain_gone, plain_come))
-  remarked = times_of(without(plain_come, only_come))
+  claim every time in result.added + result.rerouted { outnumber(come, gone, time) }
+  claim every time in result.removed + result.rerouted { outnumber(gone, come, time) }
+  claim every time: Time { result.remarked.has(time) == is_in_both(time, come, gone) }
 
-  (gained, lost) = (times_of(only_come), times_of(only_gone))
-  prove every time in gained { has_more(new_ones, old_ones, time) }
-  prove every time in lost { has_more(old_ones, new_ones, time) }
-  DayChange { ..pair_off(gained, lost), remarked }
+  (plain_come, plain_gone) = (unmarked(come), unmarked(gone))
+  (only_come, only_gone) = come_and_gone(plain_gone, plain_come)
+  both = without(plain_come, only_come)
+  prove every one: Departure {
+    both.has(one) == (plain_come.has(one) and plain_gone.has(one))
+  }
+
+  prove if plain_come.size > 0 { only_come.has(plain_come[0]) or both.has(plain_come[0]) }
+  prove if plain_gone.size > 0 { only_gone.has(plain_gone[0]) or both.has(plain_gone[0]) }
+  prove if only_come.size > 0 { plain_come.has(only_come[0]) }
+  prove if only_gone.size > 0 { plain_gone.has(only_gone[0]) }
+  prove every one in only_come {
+    plain_come.has(one) and going_like(one, come) > going_like(one, gone)
+  }
+
+  prove every one in only_gone {
+    plain_gone.has(one) and going_like(one, gone) > going_like(one, come)
+  }
+
+  prove every one in only_come { outnumber(come, gone, one.time) }
+  prove every one in only_gone { outnumber(gone, come, one.time) }
+  prove every one in come {
+    every other in gone {
+      if one.time == other.time and one.onward == other.onward {
+        both.has(Departure { ..one, marks: [] })
+      }
+    }
+  }
+
+  prove every time: Time {
+    if is_in_both(time, come, gone) { leaving_at(time, both) > 0 }
+  }
+
+  prove every one in both { is_in_both(one.time, come, gone) }
+  DayChange { ..pair_off(times_of(only_come), times_of(only_gone)), remarked: times_of(both) }
 }
 
 fn unmarked(departures: [Departure]) -> List<Departure> {
+  claim result == departures.map(departure => Departure { ..departure, marks: [] })
+  claim every time: Time { leaving_at(time, result) == leaving_at(time, departures) }
+  claim every one: Departure {
+    result.count_of(one) == if one.marks.is_empty() { going_like(one, departures) } else { 0 }
+  }
+
   departures.map(departure => Departure { ..departure, marks: [] })
 }
 
 // A time that's both gained and lost is the same trolleybus, going another way.
 fn pair_off(gained: [Time], lost: [Time]) -> DayChange {
+  claim result.remarked.is_empty()
   claim result.is_none() == (gained.is_empty() and lost.is_empty())
   claim every time in result.added + result.rerouted { gained.has(time) }
   claim every time in result.removed + result.rerouted { lost.has(time) }
@@ -253,16 +349,16 @@ pub fn describe(before: Printed, now: Printed) -> List<Text> {
 // The marks that both papers explain, in different words.
 fn reworded(before: Poster, now: Poster) -> List<Text> {
   claim every mark: Text {
-    result.has(mark)
-      == (before.notes.has(mark)
-        and now.notes.has(mark)
-        and before.notes.get(mark) != now.notes.get(mark))
+    result.has(mark) == any note in now.notes {
+      any earlier in before.notes {
+        note.mark == mark and earlier.mark == mark and earlier.words != note.words
+      }
+    }
   }
 
   now.notes
-    .filter((mark, words) => before.notes.get(mark) is some(earlier) and earlier != words)
-    .keys()
-    .sorted()
+    .filter(note => before.notes.any(it => it.mark == note.mark and it.words != note.words))
+    .map(note => note.mark)
 }
 
 fn stop_list(poster: Poster) -> (List<Text>, List<Text>) { (poster.earlier, poster.usual) }

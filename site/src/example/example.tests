@@ -19,7 +19,9 @@ test "it has a marked trip, but no note that would outlast a paste over it" {
   expect pasted.read().mistakes.is_empty()
   expect stages.all_posters(pasted.read().timetable)
     .all(it => it.notes.is_empty() and it.notices.is_empty())
-  expect stages.all_posters(line().source.read().timetable).count(it => it.notes.has("P")) == 6
+  expect stages.all_posters(line().source.read().timetable)
+      .count(it => it.notes.any(note => note.mark == "P"))
+    == 6
 }
 
 test "the example as it was saved before it had notes has no more posters due" {

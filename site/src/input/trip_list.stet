@@ -263,6 +263,10 @@ fn check_night_runs(times: [Piece], day_start: DayStart) {
 }
 
 fn read_series(first: Piece, last: Piece, following: [Piece], day_start: DayStart) -> List<Time> {
+  claim if succeeds {
+    every time in result { time >= day_start * 60 }
+  }
+
   (from, to) = (read_time(first, day_start), read_time(last, day_start))
   for end in [first, last] {
     if read_marks(end).is_empty() { continue }

@@ -68,8 +68,15 @@ pub fn departures_from(timetable: Timetable, place: Place, day: Day) -> List<Dep
     found.append(route_departures(route, place, day, timetable.notes))
   }
 
-  found.sort_by(departure => (departure.time, departure.onward[..], departure.marks[..]))
-  found
+  in_order(found)
+}
+
+fn in_order(take departures: List<Departure>) -> List<Departure> {
+  claim is_permutation(result, old departures)
+  claim every i in 1..result.size { result[i - 1].time <= result[i].time }
+
+  departures.sort_by(it => (it.time, it.onward[..], it.marks[..]))
+  departures
 }
 
 fn route_departures(route: Route, place: Place, day: Day, notes: Notes) -> List<Departure> {

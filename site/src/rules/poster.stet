@@ -10,9 +10,12 @@ pub data Column { days: List<Day>, rows: List<Row> }
 // The least and the most minutes that the ride to a stop takes, over the week.
 pub data Ride { least: Int, most: Int }
 
+// The clerk's words for one mark.
+pub data MarkNote { mark: Text, words: Text }
+
 // `earlier` and `usual` are the stops before and after this one, for a trip with no letter. There's
 // a ride for each of the usual stops. `depots` says which of the stops it names are depots.
-// `notes` has the clerk's words for each mark that's shown, and `notices` those for all posters.
+// `notes` explains the marks that are shown, in alphabetical order. `notices` are for all posters.
 pub data Poster {
   place: Place,
   earlier: List<Text>,
@@ -21,7 +24,7 @@ pub data Poster {
   depots: List<Text>,
   columns: List<Column>,
   footnotes: List<Footnote>,
-  notes: Map<Text, Text> = Map(),
+  notes: List<MarkNote> = [],
   notices: List<Text> = [],
 }
 
@@ -79,10 +82,17 @@ pub spec fn Poster.is_unambiguous(self) -> Bool {
   has_each_day_once(@columns)
     and @columns.all(column => are_in_order(column.rows))
     and letters_differ(@footnotes)
-    and @footnotes.all(footnote => not @notes.has(footnote.letter))
+    and are_apart(@notes, @footnotes)
 }
 
-spec fn has_each_day_once(columns: [Column]) -> Bool {
+pub spec fn are_apart(notes: [MarkNote], footnotes: [Footnote]) -> Bool {
+  every at, note in notes {
+    (every footnote in footnotes { footnote.letter != note.mark })
+      and every earlier in 0..at { notes[earlier].mark != note.mark }
+  }
+}
+
+pub spec fn has_each_day_once(columns: [Column]) -> Bool {
   every day: Day {
     any at, column in columns {
       column.days.has(day) and every i, other in columns { i == at or not other.days.has(day) }

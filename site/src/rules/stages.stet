@@ -4,8 +4,11 @@ import ./day_groups { DayGroup, combine }
 import ./departures { Departure, Place, departures_from, is_served_by, places, trips_making }
 import ./footnotes { Footnote, footnotes_for, letters_differ }
 import ./hours { Entry, Row, are_in_order, collapse }
+import ./lists { distinct }
 import ./marks { Notes }
-import ./poster { Column, Poster, goes_by, lead_somewhere, times_in_rows }
+import ./poster {
+  Column, MarkNote, Poster, are_apart, goes_by, has_each_day_once, lead_somewhere, times_in_rows,
+}
 import ./rides { are_true_rides, is_usual_way, rides_along, usual_way }
 import ./timetable { Day, Timetable }
 
@@ -37,9 +40,11 @@ pub spec fn has_true_depots(poster: Poster, timetable: Timetable) -> Bool {
 // posters.
 pub spec fn has_true_notes(poster: Poster, notes: Notes) -> Bool {
   poster.notices == notes.notices
-    and (every mark: Text { poster.notes.has(mark) == poster.shows(mark) })
-    and every mark, words in poster.notes {
-      notes.by_mark.get(mark) is some(note) and note.words == words
+    and (every mark: Text {
+      poster.notes.any(it => it.mark == mark) == poster.shows(mark)
+    })
+    and every shown in poster.notes {
+      notes.by_mark.get(shown.mark) is some(note) and note.words == shown.words
     }
 }
 
@@ -80,17 +85,17 @@ fn make_poster(timetable: Timetable, place: Place) -> Poster {
   claim has_true_notes(result, timetable.notes)
 
   (earlier, usual) = usual_way(timetable, place)
-  groups = combine(Day.all.map(day => departures_from(timetable, place, day)))
+  groups = day_groups_at(place, timetable)
   ways = unusual_ways(groups, usual)
-  notes = notes_for(groups, timetable.notes)
-  footnotes = footnotes_for(ways, usual, notes.keys())
-  columns = groups.map(group => {
-    Column { days: group.days, rows: rows_for(group.departures, ways, footnotes, usual) }
-  })
-
+  marks = marks_on(groups)
+  notes = notes_for(marks, timetable.notes)
+  footnotes = footnotes_for(ways, usual, marks)
+  columns = columns_for(groups, ways, footnotes, usual)
+  prove has_each_day_once(columns)
+  prove are_apart(notes, footnotes)
   depots = timetable.depots.filter(depot => usual.has(depot) or ways.any(way => way.has(depot)))
   rides = rides_along(usual, timetable, place)
-  Poster {
+  poster = Poster {
     place,
     earlier,
     usual,
@@ -101,26 +106,104 @@ fn make_poster(timetable: Timetable, place: Place) -> Poster {
     notes,
     notices: timetable.notes.notices,
   }
+
+  prove every day: Day {
+    every group in groups {
+      if group.days.has(day) {
+        every departure: Departure {
+          poster.times_shown(departure, day) == group.departures.count_of(departure)
+        }
+      }
+    }
+  }
+
+  prove every group in groups {
+    every departure in group.departures { poster.times_shown(departure, group.days[0]) > 0 }
+  }
+
+  prove every mark in marks { poster.shows(mark) }
+  prove every mark: Text {
+    if poster.shows(mark) { marks.has(mark) }
+  }
+
+  poster
 }
 
-// The words for each mark that these departures have.
-fn notes_for(groups: [DayGroup], notes: Notes) -> Map<Text, Text> {
-  claim every mark: Text {
-    result.has(mark)
-      == (notes.by_mark.has(mark) and any group in groups {
-        any departure in group.departures { departure.marks.has(mark) }
-      })
-  }
-
-  claim every mark, words in result {
-    notes.by_mark.get(mark) is some(note) and note.words == words
-  }
-
-  var shown = Map<Text, Text>()
-  for mark, note in notes.by_mark {
-    if groups.any(group => group.departures.any(departure => departure.marks.has(mark))) {
-      shown[mark] = note.words
+fn day_groups_at(place: Place, timetable: Timetable) -> List<DayGroup> {
+  claim every day: Day {
+    any at, group in result {
+      group.days.has(day) and every i, other in result { i == at or not other.days.has(day) }
     }
+  }
+
+  claim every group in result {
+    every day in group.days {
+      every departure: Departure {
+        group.departures.count_of(departure) == trips_making(departure, timetable, place, day)
+      }
+    }
+  }
+
+  claim every group in result { group.days.size > 0 }
+
+  combine(Day.all.map(day => departures_from(timetable, place, day)))
+}
+
+fn columns_for(
+  groups: [DayGroup],
+  ways: [List<Text>],
+  footnotes: [Footnote],
+  usual: [Text],
+) -> List<Column> {
+  proved require explains(footnotes, ways, usual)
+  proved require every group in groups {
+    every departure in group.departures { departure.onward == usual or ways.has(departure.onward) }
+  }
+
+  claim result.size == groups.size
+  claim every at, column in result { column.days == groups[at].days and are_in_order(column.rows) }
+  claim every column in result {
+    every row in column.rows { lead_somewhere(row.entries, footnotes, usual) }
+  }
+
+  claim every at, column in result {
+    every departure: Departure {
+      times_in_rows(departure, column.rows, footnotes, usual)
+        == groups[at].departures.count_of(departure)
+    }
+  }
+
+  groups.map(group => {
+    Column { days: group.days, rows: rows_for(group.departures, ways, footnotes, usual) }
+  })
+}
+
+// Each mark that these departures have, in alphabetical order.
+fn marks_on(groups: [DayGroup]) -> List<Text> {
+  claim every mark: Text {
+    result.has(mark) == any group in groups {
+      any departure in group.departures { departure.marks.has(mark) }
+    }
+  }
+
+  claim every j in 0..result.size {
+    every i in 0..j { result[i] != result[j] }
+  }
+
+  distinct(groups.flat_map(group => group.departures.flat_map(it => it.marks)).sorted())
+}
+
+fn notes_for(marks: [Text], notes: Notes) -> List<MarkNote> {
+  claim result.size == marks.size
+  claim every at, shown in result {
+    shown.mark == marks[at]
+      and notes.by_mark.get(shown.mark) is some(note)
+      and note.words == shown.words
+  }
+
+  var shown = List<MarkNote>()
+  for mark in marks {
+    shown.push(MarkNote { mark, words: notes.by_mark[mark].words })
   }
 
   shown

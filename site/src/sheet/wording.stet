@@ -93,7 +93,7 @@ pub fn Language.key(self, poster: Poster) -> Text {
 // Each letter on a poster with its meaning, in alphabetical order.
 pub fn Language.legend(self, poster: Poster) -> List<(Text, Text)> {
   ways = poster.footnotes.map(note => (note.letter, @footnote(note, poster)))
-  (ways + poster.notes.map((mark, words) => (mark, words))).sorted()
+  (ways + poster.notes.map(note => (note.mark, note.words))).sorted()
 }
 
 // A footnote in words. With the poster's list of stops, it gives every stop that the trip makes.
