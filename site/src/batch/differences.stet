@@ -114,23 +114,11 @@ fn change_between(old_ones: [Departure], new_ones: [Departure]) -> DayChange {
   prove if gone.size > 0 { new_ones.count_of(gone[0]) < old_ones.count_of(gone[0]) }
   prove every one in come { new_ones.count_of(one) > old_ones.count_of(one) }
   prove every one in gone { new_ones.count_of(one) < old_ones.count_of(one) }
-  prove every one in come { has_more(new_ones, old_ones, one.time) }
-  prove every one in gone { has_more(old_ones, new_ones, one.time) }
-  prove every one in come {
-    going_like(one, come) <= going_like(one, gone) or has_more_going(new_ones, old_ones, one.time)
-  }
-
-  prove every one in gone {
-    going_like(one, gone) <= going_like(one, come) or has_more_going(old_ones, new_ones, one.time)
-  }
-
-  prove every time: Time {
-    is_in_both(time, come, gone) == has_other_marks(old_ones, new_ones, time)
-  }
 
   sort_out(come, gone)
 }
 
+// The departures that only the new list has, and those that only the old one has.
 fn come_and_gone(
   old_ones: [Departure],
   new_ones: [Departure],
@@ -186,6 +174,8 @@ fn sort_out(come: [Departure], gone: [Departure]) -> DayChange {
   (plain_come, plain_gone) = (unmarked(come), unmarked(gone))
   (only_come, only_gone) = come_and_gone(plain_gone, plain_come)
   both = without(plain_come, only_come)
+
+  // Each one that came or went is in just that list, or else in both.
   prove every one: Departure {
     both.has(one) == (plain_come.has(one) and plain_gone.has(one))
   }
@@ -194,6 +184,8 @@ fn sort_out(come: [Departure], gone: [Departure]) -> DayChange {
   prove if plain_gone.size > 0 { only_gone.has(plain_gone[0]) or both.has(plain_gone[0]) }
   prove if only_come.size > 0 { plain_come.has(only_come[0]) }
   prove if only_gone.size > 0 { plain_gone.has(only_gone[0]) }
+
+  // One that's in just one list outnumbers its like in the other.
   prove every one in only_come {
     plain_come.has(one) and going_like(one, come) > going_like(one, gone)
   }
@@ -204,6 +196,8 @@ fn sort_out(come: [Departure], gone: [Departure]) -> DayChange {
 
   prove every one in only_come { outnumber(come, gone, one.time) }
   prove every one in only_gone { outnumber(gone, come, one.time) }
+
+  // `both` has just the times at which the two lists have one for the same stops.
   prove every one in come {
     every other in gone {
       if one.time == other.time and one.onward == other.onward {

@@ -85,7 +85,7 @@ pub spec fn Poster.is_unambiguous(self) -> Bool {
     and are_apart(@notes, @footnotes)
 }
 
-pub spec fn are_apart(notes: [MarkNote], footnotes: [Footnote]) -> Bool {
+spec fn are_apart(notes: [MarkNote], footnotes: [Footnote]) -> Bool {
   every at, note in notes {
     (every footnote in footnotes { footnote.letter != note.mark })
       and every earlier in 0..at { notes[earlier].mark != note.mark }

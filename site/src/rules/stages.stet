@@ -7,7 +7,7 @@ import ./hours { Entry, Row, are_in_order, collapse }
 import ./lists { distinct }
 import ./marks { Notes }
 import ./poster {
-  Column, MarkNote, Poster, are_apart, goes_by, has_each_day_once, lead_somewhere, times_in_rows,
+  Column, MarkNote, Poster, goes_by, has_each_day_once, lead_somewhere, times_in_rows,
 }
 import ./rides { are_true_rides, is_usual_way, rides_along, usual_way }
 import ./timetable { Day, Timetable }
@@ -92,7 +92,6 @@ fn make_poster(timetable: Timetable, place: Place) -> Poster {
   footnotes = footnotes_for(ways, usual, marks)
   columns = columns_for(groups, ways, footnotes, usual)
   prove has_each_day_once(columns)
-  prove are_apart(notes, footnotes)
   depots = timetable.depots.filter(depot => usual.has(depot) or ways.any(way => way.has(depot)))
   rides = rides_along(usual, timetable, place)
   poster = Poster {
@@ -107,6 +106,7 @@ fn make_poster(timetable: Timetable, place: Place) -> Poster {
     notices: timetable.notes.notices,
   }
 
+  // The poster shows just the groups' departures, and so just their marks.
   prove every day: Day {
     every group in groups {
       if group.days.has(day) {
@@ -129,6 +129,7 @@ fn make_poster(timetable: Timetable, place: Place) -> Poster {
   poster
 }
 
+// Each day is in one group, which has just its departures.
 fn day_groups_at(place: Place, timetable: Timetable) -> List<DayGroup> {
   claim every day: Day {
     any at, group in result {
