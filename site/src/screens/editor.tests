@@ -128,7 +128,7 @@ test "the posters follow the text even when it can't be saved" {
   expect tab.screen().contains("save")
 }
 
-test "on a short screen, the open help leaves the three texts' tabs in sight" {
+test "on a short screen, the open help leaves the four texts' tabs in sight" {
   tab = open_small_line()
   tab.resize(1280, 600)
   tabs = css(".editor [role=tablist]")
