@@ -1,17 +1,8 @@
 // The clerk's notes and marks on the page, with posters that were worked out by hand.
 import test_tabs { BrowserTab, css }
-import ./steps { go_to, marked_trips, noted_line, paste, poster_text, usual_notes }
+import ./steps { go_to, marked_trips, noted_line, paste, poster_at, refusals, usual_notes }
 
 with test_tabs
-
-// Where the mistakes are said to be, once it's seen that nothing can be printed.
-fn refusals(tab: BrowserTab) -> List<Text> {
-  places = tab.texts(css(".mistakes .link"))
-  go_to(tab, "Print")
-  expect tab.is_visible("Go to the timetable") and not tab.is_visible("Print all")
-  tab.click("Go to the timetable")
-  places
-}
 
 test "a mistake in the notes is listed at its line, and stops the printing" {
   set_time_limit(120s)
@@ -50,11 +41,6 @@ test "the notes have their help, and outlast a reload" {
   tab.reload()
   tab.click("Notes")
   expect tab.value("Text of the notes") == usual_notes
-}
-
-fn poster_at(tab: BrowserTab, stop: Str) -> Text {
-  tab.type("Poster", "{stop} → Dub")
-  poster_text(tab).join("|")
 }
 
 test "a trip's marks go with it to every stop, also after midnight" {

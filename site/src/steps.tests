@@ -90,3 +90,17 @@ pub fn open_small_line() -> BrowserTab { open_line(small_line()) }
 pub fn poster_text(tab: BrowserTab) -> List<Text> {
   tab.texts(css(".preview h3, .preview .hours > p, .preview .notes :is(dt, dd, p)"))
 }
+
+pub fn poster_at(tab: BrowserTab, stop: Str) -> Text {
+  tab.type("Poster", "{stop} → Dub")
+  poster_text(tab).join("|")
+}
+
+// Where the mistakes are said to be, once it's seen that nothing can be printed.
+pub fn refusals(tab: BrowserTab) -> List<Text> {
+  places = tab.texts(css(".mistakes .link"))
+  go_to(tab, "Print")
+  expect tab.is_visible("Go to the timetable") and not tab.is_visible("Print all")
+  tab.click("Go to the timetable")
+  places
+}

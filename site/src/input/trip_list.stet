@@ -3,7 +3,7 @@
 //
 //     Workdays
 //     A   4:35  4:55  5:10-7:50 every 10
-//     B   7:25P  school days
+//     B   7:25P  school days  +3
 import text_search
 import ../rules/clock { DayStart, Time }
 import ../rules/lists { distinct }
@@ -11,6 +11,7 @@ import ../rules/marks { is_mark }
 import ../rules/timetable { Day }
 import ./day_words { DayType, check_joined, days_meant, plural, take_day_types }
 import ./pieces { Mistake, Piece }
+import ./shifts { Shift }
 
 pub data Start { code: Text, day: Day, time: Time }
 
@@ -119,7 +120,8 @@ fn is_numeric(word: Piece) -> Bool { word.text.bytes.first() is some(first) and 
 fn TripList.add_line(edit self, row: Row, heading: List<Day>?, codes: [Text], day_start: DayStart) {
   claim if (old self).fits(codes, day_start) { @fits(codes, day_start) }
 
-  Row { line, named, rest: words, .. } = row
+  Row { line, named, .. } = row
+  (shift, words) = take_shift(row, codes)
   (code, rest) = take_code(words, codes)
   days = if named.is_empty() { heading } else { days_meant(named, rest.filter(is_time)) }
   days_run =
@@ -135,7 +137,7 @@ fn TripList.add_line(edit self, row: Row, heading: List<Day>?, codes: [Text], da
     )
   }
 
-  for (time, written) in times {
+  for (time, written) in moved(times, shift, day_start) {
     for day in days_run {
       start = Start { code, day, time }
       if @starts.get(start) is some(earlier) {
@@ -152,6 +154,39 @@ fn TripList.add_line(edit self, row: Row, heading: List<Day>?, codes: [Text], da
     @starts.retain((_, written) => written.word.line != line.line)
     fail mistake
   }
+}
+
+fn moved(times: [(Time, Written)], shift: Shift, day_start: DayStart) -> List<(Time, Written)> {
+  // Putting it at the day's end, as if it were written so, would move it by nearly a whole day.
+  if times.first_where(it => it.0 + shift < day_start * 60) is some((time, written)) {
+    fail written.word.mistake(
+      "The shift would move the {clock.show(time)} trip to before {day_start}:00, when its service day begins. Write a smaller shift, or give this trip a separate line."
+    )
+  }
+
+  // The latest start that can be written is at 46:59, so no shift takes one to a second midnight.
+  times.map(((time, written)) => (Time(time + shift), written))
+}
+
+// A line's shift, which is 0 if it has none, and the words before that.
+fn take_shift(row: Row, codes: [Text]) -> (Shift, List<Piece>) {
+  words = row.rest
+  at = shift_at(words, codes) else return (0, words)
+  (shifts.read(words[at], row.line), words[..at].list())
+}
+
+// A route's code may look like a shift. It's only taken for one at the end of a line that has its
+// route already.
+fn shift_at(words: [Piece], codes: [Text]) -> Int? {
+  for at, word in words {
+    if not shifts.is_signed(word) { continue }
+    if code_in(word, codes) is none { return at }
+    if at == 0 or at < words.size - 1 { continue }
+    follows_times = is_time(words[at - 1]) or (at > 1 and is_every(words[at - 2]))
+    if code_in(words[0], codes) is not none or not follows_times { return at }
+  }
+
+  none
 }
 
 // The route's code comes before the times or after them.

@@ -141,3 +141,48 @@ test "a mistake is explained, and its word is pointed at" {
 
   expect starts_on(:saturday, text) == [mistake]
 }
+
+test "a shift moves each trip of its own line, with its marks" {
+  expect starts_on(:sunday, "Daily\nA 6:00 7:00-7:30 po 30X +3\nA 8:00\n9:00P;10;Ne;−2;; # early")
+    == ["A 6:03", "A 7:03X", "A 7:33X", "A 8:00", "10 8:58P"]
+}
+
+test "a moved trip stays with its service day, across midnight and past the day's end" {
+  expect starts_on(:sunday, "Ne A 23:58 2:58 29:59 +5\nNe B 3:05 0:01 27:00 -5") == [
+    "A 0:03 (after midnight)",
+    "A 3:03 (after midnight)",
+    "A 6:04 (after midnight)",
+    "B 3:00",
+    "B 23:56",
+    "B 2:55 (after midnight)",
+  ]
+
+  expect read("Ne A 22:59 +59", ["A"], 23).starts.keys().map(it => Int(it.time)) == [47 * 60 + 58]
+}
+
+test "no trip is moved to before its service day" {
+  expect starts_on(:sunday, "Ne A 7:00 3:04-4:00 every 30 -5") == [
+    "3:04-4:00|The shift would move the 3:04 trip to before 3:00, when its service day begins. Write a smaller shift, or give this trip a separate line.",
+  ]
+
+  list = read("Ne A 0:00 -1", ["A"], 0)
+  expect list.starts.is_empty() and list.mistakes.size == 1
+}
+
+test "a route's code is still a code if it looks like a shift" {
+  (text, start) = each(
+    ("So -1 7:00", "-1 7:00"),
+    ("So 7:00 -1", "-1 7:00"),
+    ("7:00 -1 So", "-1 7:00"),
+    ("So 7:00-7:05 every 10 -1", "-1 7:00"),
+    ("So 7:00 -1 +3", "-1 7:03"),
+    ("So -1 7:00 -1", "-1 6:59"),
+    ("So 7:00 -1 -1", "-1 6:59"),
+    ("So 10 7:00 -1", "10 6:59"),
+    ("So 7:00 10 -1", "10 6:59"),
+  )
+
+  list = read(text, ["10", "-1"], 3)
+  expect list.mistakes.is_empty()
+  expect list.starts.keys().map(it => "{it.code} {clock.show(it.time)}") == [start]
+}

@@ -1,0 +1,35 @@
+// A shift, such as the +3 in "A 7:00 7:58 +3", moves each trip of its line by a few minutes.
+import ./pieces { Piece }
+
+pub type Shift = Int where -59 <= it <= 59
+
+const signs: List<Text> = ["+", "-", "–", "−"]
+
+// What follows the sign that a word begins with.
+fn unsigned(word: Str) -> Str? {
+  word.strip_prefix(try signs.first_where(it => word.starts_with(it)))
+}
+
+// A sign before a digit is taken for a shift, even for one that can't be used.
+pub fn is_signed(word: Piece) -> Bool {
+  unsigned(word.text)?.bytes.first() is some(first) and first.is_digit()
+}
+
+fn parse(word: Str) -> Shift? {
+  minutes = try (try unsigned(word)).parse_digits(10)
+  Shift.of(if word.starts_with("+") { minutes } else { -minutes })
+}
+
+pub fn read(word: Piece, line: Piece) -> Shift {
+  shift = parse(word.text) else fail word.mistake(
+    "“{word.text}” isn't a shift. Write a plus or a minus with whole minutes from 0 to 59, such as +3 or -2."
+  )
+
+  if line.after(word).words().first() is some(next) {
+    fail word.mistake(
+      "“{next.text}” can't follow a shift. Write just one shift, as the last word of its line."
+    )
+  }
+
+  shift
+}
