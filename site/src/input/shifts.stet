@@ -1,9 +1,10 @@
 // A shift, such as the +3 in "A 7:00 7:58 +3", moves each trip of its line by a few minutes.
-import ./pieces { Piece }
+import ./pieces { Mistake, Piece }
 
 pub type Shift = Int where -59 <= it <= 59
 
 const signs: List<Text> = ["+", "-", "–", "−"]
+const digits = ascii_set("0123456789")
 
 // What follows the sign that a word begins with.
 fn unsigned(word: Str) -> Str? {
@@ -32,4 +33,20 @@ pub fn read(word: Piece, line: Piece) -> Shift {
   }
 
   shift
+}
+
+// A line that ends as "7:00+3" or "7:00 + 3" does is refused like any other slip, since it could
+// be one. Its mistake also says how to write the shift that may have been meant.
+pub fn with_hint(mistake: Mistake, line: Piece) -> Mistake {
+  words = line.words()
+  if words.any(is_signed) { return mistake }
+  text = line.spanning(words[0], words[words.size - 1]).name()
+  before = text.trim_end_chars(digits)
+  sign = signs.first_where(it => before.trim_end().ends_with(it)) else return mistake
+  meant = "{sign}{text.last_bytes(text.size - before.size)}"
+  if parse(meant) is none { return mistake }
+  Mistake {
+    ..mistake,
+    message: "{mistake.message} If “{meant}” is a shift, write it as one word, with a space before it.",
+  }
 }

@@ -59,7 +59,8 @@ test "no text makes it panic" (source: Source) { _ = source.read() }
 test "no jumble of its own words makes it panic" (picks: List<u8>, part: Part) {
   words = [
     "A", "B", "P", "R", "6:00", "0:30", "47:59", "-", "every", "2", "school", "days", "So", ":",
-    ">", "...", "Depot", "Direction", "é", ",", " ", " ", "\t", "\n", "before", "All", "#",
+    ">", "...", "Depot", "Direction", "é", ",", " ", " ", "\t", "\n", "before", "All", "#", "+",
+    "−", " +59",
   ]
   var source = small()
   source.text_of(part).add("\n" + picks.map(pick => "{words[Int(pick) % words.size]}").join(""))

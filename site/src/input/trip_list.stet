@@ -39,7 +39,9 @@ pub fn read(text: Str, codes: [Text], day_start: DayStart) -> TripList {
         List<Day>()
       }
     } else {
-      list.add_line(row, heading, codes, day_start) catch mistake { list.mistakes.push(mistake) }
+      list.add_line(row, heading, codes, day_start) catch mistake {
+        list.mistakes.push(shifts.with_hint(mistake, row.line))
+      }
     }
   }
 
@@ -87,6 +89,12 @@ fn reads_as_heading(named: [DayType], rest: [Piece], codes: [Text]) -> Bool {
 fn read_heading(row: Row, below: read Row?) -> List<Day> {
   Row { line, named, rest, .. } = row
   if rest.first() is some(word) {
+    if shifts.is_signed(word) {
+      fail word.mistake(
+        "A shift can't be on a heading or a line with no times. Write it at the end of each line of trips that it should move."
+      )
+    }
+
     fail word.mistake("“{word.text}” isn't a day type or a route.")
   }
 

@@ -186,3 +186,38 @@ test "a route's code is still a code if it looks like a shift" {
   expect list.mistakes.is_empty()
   expect list.starts.keys().map(it => "{it.code} {clock.show(it.time)}") == [start]
 }
+
+test "a mistake with a shift points at a word, and says what to write" {
+  not_a_shift =
+    "isn't a shift. Write a plus or a minus with whole minutes from 0 to 59, such as +3 or -2."
+  not_last = "can't follow a shift. Write just one shift, as the last word of its line."
+  no_times = "A shift can't be on a heading or a line with no times. Write it at the end of each line of trips that it should move."
+  not_a_time = "isn't a time, such as 6:05 or “6:00-8:00 every 10”."
+  how_often = "8:00|Say how often in minutes, as in “6:00-8:00 every 10”."
+  spacing = "is a shift, write it as one word, with a space before it."
+  (text, mistake) = each(
+    ("Daily A 7:00 +60", "+60|“+60” {not_a_shift}"),
+    ("Daily A 7:00 +1.5", "+1.5|“+1.5” {not_a_shift}"),
+    ("Daily A 7:00 +3P", "+3P|“+3P” {not_a_shift}"),
+    ("Daily 7:00 A -0:03", "-0:03|“-0:03” {not_a_shift}"),
+    ("Daily A 7:00 +3 +2", "+3|“+2” {not_last}"),
+    ("Daily A 7:00 +3 8:00", "+3|“8:00” {not_last}"),
+    ("Daily A 7:00 +1,5", "+1|“5” {not_last}"),
+    ("Daily 7:00 +3 A", "+3|“A” {not_last}"),
+    ("Daily +3 A 7:00", "+3|“A” {not_last}"),
+    ("A 7:00 +3 Saturday", "+3|“Saturday” {not_last}"),
+    ("Daily +3\nA 7:00", "+3|{no_times}"),
+    ("Daily\n−2\nA 7:00", "−2|{no_times}"),
+    ("Daily A +3", "A|Give the start times of route A on its line."),
+    ("Daily A 6:00-8:00 every +10", how_often),
+    ("Daily 6:00-8:00 every 10 +3", "6:00-8:00|Say which route this is. The routes are A, B, 10."),
+    ("Daily A 7:00 + 3", "+|“+” {not_a_time} If “+3” {spacing}"),
+    ("Daily;A;7:00+3;;", "7:00+3|“7:00+3” {not_a_time} If “+3” {spacing}"),
+    ("Daily A 7:00–2", "2|“2” {not_a_time} If “–2” {spacing}"),
+    ("Daily A 6:00-8:00 every 10+3", "{how_often} If “+3” {spacing}"),
+    ("Daily A 6:00 - 8:00", "-|“-” {not_a_time}"),
+    ("So + Ne\nA 7:00", "+|“+” isn't a day type or a route."),
+  )
+
+  expect starts_on(:saturday, text) == [mistake]
+}
