@@ -89,3 +89,10 @@ test "a shift makes just those posters due that would read differently, and stay
   go_to(tab, "Timetable")
   expect tab.value("Text of the start times") == "Daily A 7:00 +3\nDaily S 9:00 +5"
 }
+
+test "the help tells of shifts" {
+  tab = open_trips("Daily A 7:00")
+  tab.click(css(".help summary"))
+  expect tab.is_visible("A 7:00 7:58 +3")
+  expect tab.has_text(css(".help"), "0 to 59 whole minutes, as the line's last word")
+}

@@ -53,6 +53,9 @@ view TripsHelp() {
     <Tip code="A 23:30XP">
       "Marks for your notes, in any order and with no space. For a series, put them after the interval, as in “every 10P”."
     </Tip>
+    <Tip code="A 7:00 7:58 +3">
+      "A shift, which starts every trip on this line 3 minutes later, or with -3, earlier. It's 0 to 59 whole minutes, as the line's last word. It can't move a trip to before the service day begins."
+    </Tip>
     <Tip code="A 7:25 school days">
       "Days for all of this line, and for it alone. A day type between two times is a mistake."
     </Tip>
