@@ -128,6 +128,11 @@ fn is_numeric(word: Piece) -> Bool { word.text.bytes.first() is some(first) and 
 fn TripList.add_line(edit self, row: Row, heading: List<Day>?, codes: [Text], day_start: DayStart) {
   claim if (old self).fits(codes, day_start) { @fits(codes, day_start) }
 
+  // Whatever this line says, each start from another line stays as it was.
+  claim every start, written in old @starts {
+    written.word.line == row.line.line or @starts.get(start) == written
+  }
+
   Row { line, named, .. } = row
   (shift, words) = take_shift(row, codes)
   (code, rest) = take_code(words, codes)
@@ -145,8 +150,41 @@ fn TripList.add_line(edit self, row: Row, heading: List<Day>?, codes: [Text], da
     )
   }
 
+  @add_trips(code, days_run, times, shift, day_start)
+  check_joined(line, named, words) catch mistake {
+    @starts.retain((_, written) => written.word.line != line.line)
+    fail mistake
+  }
+}
+
+fn TripList.add_trips(
+  edit self,
+  code: Text,
+  days: [Day],
+  times: [(Time, Written)],
+  shift: Shift,
+  day_start: DayStart,
+) {
+  // No trip is lost: each starts just the shift from its time, on each day, with its marks.
+  claim if succeeds {
+    every found in times {
+      every day in days { @has_start(code, day, found.0 + shift, found.1) }
+    }
+  }
+
+  // None is made up.
+  claim every start, written in @starts {
+    (old @starts).has(start)
+      or (start.code == code
+        and days.has(start.day)
+        and any found in times { start.time == found.0 + shift and written == found.1 })
+  }
+
+  // No other trip moves.
+  claim every start, written in old @starts { @starts.get(start) == written }
+
   for (time, written) in moved(times, shift, day_start) {
-    for day in days_run {
+    for day in days {
       start = Start { code, day, time }
       if @starts.get(start) is some(earlier) {
         fail written.word.mistake(
@@ -157,14 +195,19 @@ fn TripList.add_line(edit self, row: Row, heading: List<Day>?, codes: [Text], da
       @starts[start] = written
     }
   }
+}
 
-  check_joined(line, named, words) catch mistake {
-    @starts.retain((_, written) => written.word.line != line.line)
-    fail mistake
-  }
+spec fn TripList.has_start(self, code: Text, day: Day, minute: Int, written: Written) -> Bool {
+  Time.of(minute) is some(time) and @starts.get(Start { code, day, time }) == written
 }
 
 fn moved(times: [(Time, Written)], shift: Shift, day_start: DayStart) -> List<(Time, Written)> {
+  claim fails == any found in times { found.0 + shift < day_start * 60 }
+  claim if succeeds {
+    result.size == times.size
+      and every at, found in times { result[at].0 == found.0 + shift and result[at].1 == found.1 }
+  }
+
   // Putting it at the day's end, as if it were written so, would move it by nearly a whole day.
   if times.first_where(it => it.0 + shift < day_start * 60) is some((time, written)) {
     fail written.word.mistake(
@@ -178,6 +221,10 @@ fn moved(times: [(Time, Written)], shift: Shift, day_start: DayStart) -> List<(T
 
 // A line's shift, which is 0 if it has none, and the words before that.
 fn take_shift(row: Row, codes: [Text]) -> (Shift, List<Piece>) {
+  claim if not row.rest.any(shifts.is_signed) {
+    succeeds and result.0 == 0 and result.1 == row.rest
+  }
+
   words = row.rest
   at = shift_at(words, codes) else return (0, words)
   (shifts.read(words[at], row.line), words[..at].list())
