@@ -210,8 +210,9 @@ fn moved(times: [(Time, Written)], shift: Shift, day_start: DayStart) -> List<(T
 
   // Putting it at the day's end, as if it were written so, would move it by nearly a whole day.
   if times.first_where(it => it.0 + shift < day_start * 60) is some((time, written)) {
+    otherwise = if day_start > 0 { ", or begin the service day earlier" } else { "" }
     fail written.word.mistake(
-      "The shift would move the {clock.show(time)} trip to before {day_start}:00, when its service day begins. Write a smaller shift, or give this trip a separate line."
+      "The shift would move the {clock.show(time)} trip to before {day_start}:00, when its service day begins. Write a smaller shift{otherwise}."
     )
   }
 

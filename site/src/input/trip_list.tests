@@ -162,11 +162,12 @@ test "a moved trip stays with its service day, across midnight and past the day'
 
 test "no trip is moved to before its service day" {
   expect starts_on(:sunday, "Ne A 7:00 3:04-4:00 every 30 -5") == [
-    "3:04-4:00|The shift would move the 3:04 trip to before 3:00, when its service day begins. Write a smaller shift, or give this trip a separate line.",
+    "3:04-4:00|The shift would move the 3:04 trip to before 3:00, when its service day begins. Write a smaller shift, or begin the service day earlier.",
   ]
 
   list = read("Ne A 0:00 -1", ["A"], 0)
-  expect list.starts.is_empty() and list.mistakes.size == 1
+  expect list.starts.is_empty()
+  expect list.mistakes is [only] and only.message.ends_with("begins. Write a smaller shift.")
 }
 
 test "a route's code is still a code if it looks like a shift" {
