@@ -143,17 +143,16 @@ fn RouteList.read_stops(
 fn RouteList.fill_dots(self, from: Str, stop: Piece, direction: Str) -> List<Text> {
   to = stop.name()
   own = @variants.filter(it => it.direction == direction)
-  if ways_along(own.map(it => it.stops), from, to).first() is some(way) { return way }
+  if first_way(own.map(it => it.stops), from, stop) is some(way) { return way }
 
   others = @variants.filter(it => it.direction != direction)
-  backward = ways_along(others.map(it => it.stops.reversed()), from, to)
-  way = backward.first() else fail stop.mistake(
+  way = first_way(others.map(it => it.stops.reversed()), from, stop) else fail stop.mistake(
     "No route above links “{from}” with “{to}”, so the dots can't be filled in."
   )
 
   // With two other directions, there's no telling which of them this one runs against.
   if others.any(it => it.direction != others[0].direction)
-      and ways_along(others.map(it => it.stops), from, to).first() is some(forward)
+      and first_way(others.map(it => it.stops), from, stop) is some(forward)
       and forward != way {
     fail stop.mistake(
       "The routes above go different ways between “{from}” and “{to}”, so write the stops out."
@@ -163,11 +162,23 @@ fn RouteList.fill_dots(self, from: Str, stop: Piece, direction: Str) -> List<Tex
   way
 }
 
-// The stops between the two, on each of the routes that goes from one to the other.
-fn ways_along(routes: [List<Text>], from: Str, to: Str) -> List<List<Text>> {
-  routes.filter_map(stops => {
-    start = try stops.find_where(stop => stop == from)
-    count = try stops[start + 1..].find_where(stop => stop == to)
-    some(stops[start + 1..start + 1 + count].list())
-  })
+// The stops between the two, on the first of the routes that goes from one to the other.
+fn first_way(routes: [List<Text>], from: Str, to: Piece) -> List<Text>? {
+  for stops in routes {
+    start = stops.find_where(stop => stop == from) else continue
+    end = stops.find_last_where(stop => stop == to.name()) else continue
+    if end <= start { continue }
+
+    // This is the route's longest way, so any other begins or ends inside it.
+    way = stops[start + 1..end].list()
+    if way.has(from) or way.has(to.name()) {
+      fail to.mistake(
+        "The route that these dots would follow has more than one way from “{from}” to “{to.name()}”, so write the stops out."
+      )
+    }
+
+    return way
+  }
+
+  none
 }

@@ -52,9 +52,18 @@ test "dots follow their own direction, where the way back is different" {
   expect summary(routes)[2] == "South/C: S|R|P"
 }
 
-test "on a route with a loop, dots run from a stop's first visit to the other's next" {
-  looped = "Direction: North\nA: P > Q > R > S > Q > T > S > U\n"
-  expect summary(looped + "B: P ... Q\nC: Q ... S")[1..] == ["North/B: P|Q", "North/C: Q|R|S"]
+const looped = "Direction: North\nA: P > Q > R > S > Q > T > S > U\n"
+
+test "dots are refused where their route has more than one way, even if a later route has one" {
+  (from, to) = each(("P", "Q"), ("Q", "S"))
+  expect summary(looped + "B: P > Q > S\nC: {from} ... {to}")[2..] == [
+    "line 4: The route that these dots would follow has more than one way from “{from}” to “{to}”, so write the stops out.",
+  ]
+}
+
+test "a loop is harmless where the dots have one way, or follow an earlier route" {
+  expect summary(looped + "B: Q ... Q\nC: R ... T")[1..] == ["North/B: Q|R|S|Q", "North/C: R|S|Q|T"]
+  expect summary("Direction: North\nB: P > X > Q\n{looped}C: P ... Q")[2..] == ["North/C: P|X|Q"]
 }
 
 test "dots in a third direction are refused where the other two go different ways" {

@@ -76,7 +76,7 @@ view RoutesHelp() {
     <Tip code="Direction: Lesná">"A heading for the routes below. List the main route first."</Tip>
     <Tip code="A: Nádraží > Lesná">"A code of your choice, and each stop in order."</Tip>
     <Tip code="B: Nádraží ... Divadlo">
-      "Dots fill in the stops from a route above, backward if it's in the other direction."
+      "Dots fill in the stops from a route above, backward if it's in the other direction. They're a mistake if that route has more than one way from their first stop to their second, as it may if it passes one of them twice. Then write the stops out."
     </Tip>
     <Tip code="Depot: Vozovna">"A trip that ends at this stop is a depot journey."</Tip>
   </dl>
