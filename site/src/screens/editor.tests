@@ -81,6 +81,32 @@ test "a mistake is listed, leads to its text, and marks the poster as incomplete
   expect not tab.is_visible("Incomplete until the mistakes are mended")
 }
 
+test "a broken cell that something touches is listed at its line, and stops the printing" {
+  set_time_limit(120s)
+  line = steps.noted_line("Daily A 7:00")
+  tab = steps.open_line(line)
+  for (part, text) in [
+    (Part.routes, "Direction: Dub\nA: Akát > Buk > Cedr > Dub\nK: Akát>Buk>#REF!>Dub"),
+    (:trips, "Daily A 7:00 #REF!8:00"),
+    (:running_times, "Buk > Cedr  3\nCedr > Dub  4\nDaily 4:00 6:00\nAkát > Buk  2 #N/A."),
+    (:notes, "All: Prázdniny jsou do #REF!."),
+    (:notes, "All: Zone (#N/A)"),
+  ] {
+    paste(tab, part.title, text)
+    expect tab.count(css(".mistakes li")) == 1
+    expect steps.refusals(tab) == ["{part.title}, line {text.lines().size}"]
+    expect not tab.has_text(css(".preview, .empty"), "#")
+    paste(tab, part.title, line.source.text_of(part))
+  }
+}
+
+test "one inside a remark is harmless, and so is any other # in a note" {
+  trips = "Daily A 7:00 # was #REF!.\nDaily A 8:00 #later"
+  tab = steps.open_line(steps.noted_line(trips, notes: "All: Linka #9."))
+  expect tab.texts(css(".verdict")) == ["No mistakes. 3 routes and 3 posters."]
+  expect poster_text(tab) == ["Every day", "7–8 00", "Linka #9."]
+}
+
 test "the chosen poster comes back after a half-typed route took it away" {
   tab = open_small_line()
   tab.type("Poster", "Dub → Akát")
