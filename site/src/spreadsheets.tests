@@ -2,7 +2,9 @@
 // the four texts, and put a broken cell or a remark there. The last draws merged day cells.
 import ./input/source { Part, Source }
 import ./pastes { pasted }
+import ./rules/stages
 import ./rules/timetable { Day }
+import ./sheet/wording
 
 fn sheet(part: Part) -> List<List<Text>> {
   text = match part {
@@ -40,7 +42,7 @@ const broken_cells: List<Text> = [
 
 const remarks: List<Text> = [
   "#", "# 9:30", "#early", "#A 9:30", "#AV", "#Really?", "#?", "# POZOR!", "# was #REF!",
-  "#\tA\t9:30", "### Morning ###",
+  "#\tA\t9:30", "### Morning ###", "# was #REF!.", "#was(#N/A)", "#9!", "#Ř>#N/A",
 ]
 
 test "whichever cell is broken, the clerk is told of its row" (part: Part, gap: Gap, pick: u8) {
@@ -53,6 +55,53 @@ test "whichever cell is broken, the clerk is told of its row" (part: Part, gap: 
       rows[at][column] = cell
       mistakes = pasted_with(part, rows, gap).read().mistakes
       expect mistakes.first().map(it => (it.0, Int(it.1.piece?.line else 0))) == (part, at + 1)
+    }
+  }
+}
+
+const failed_formulas = broken_cells.filter(cell => not cell.starts_with("##"))
+
+const neighbors: List<Text> = [
+  "", ".", "...", "(", ")", ">", "→", ":", "\"", "“", "!", "?", "-", "/", "_", "8", "A", "ž", "#",
+]
+
+test "wherever a failed formula stands, and whatever touches it, the clerk is told of its row" (
+  part: Part,
+  gap: Gap,
+  picks: (u8, u8, u8, u8),
+) {
+  cell = failed_formulas[Int(picks.0) % failed_formulas.size]
+  (left, right) =
+    (neighbors[Int(picks.1) % neighbors.size], neighbors[Int(picks.2) % neighbors.size])
+  at = Int(picks.3) % sheet(part).size
+  row = sheet(part)[at].join(gap.text)
+  for count in 0..=row.char_count() {
+    before = row.first_chars(count)
+    var rows = sheet(part)
+    rows[at] = ["{before}{left}{cell}{right}{row.trim_prefix(before)}"]
+    mistakes = pasted_with(part, rows, gap).read().mistakes
+    expect mistakes.first().map(it => (it.0, Int(it.1.piece?.line else 0))) == (part, at + 1)
+  }
+}
+
+test "a name or a note that has broken in every text is on no poster, even in the preview" (
+  gap: Gap,
+  picks: (u8, u8),
+) {
+  cell = failed_formulas[Int(picks.0) % failed_formulas.size]
+  neighbor = neighbors[Int(picks.1) % neighbors.size]
+  for word in ["Akát", "Buk", "Javor", "vlak", "100"] {
+    var source = pasted_with(:notes, sheet(:notes), gap)
+    for part in Part.all {
+      source.text_of(part) = source.text_of(part).replace(word, cell + neighbor)
+    }
+
+    reading = source.read()
+    expect not reading.mistakes.is_empty()
+    for poster in stages.all_posters(reading.timetable) {
+      stops = poster.earlier + [poster.place.stop] + poster.usual
+      words = stops + wording.Language.czech.legend(poster).map(it => it.1) + poster.notices
+      expect not words.any(it => it.has('#'))
     }
   }
 }
