@@ -22,12 +22,11 @@ pub fn read(text: Str, routes: RouteList) -> NoteList {
 }
 
 fn add_line(edit notes: Notes, line: Piece, routes: RouteList) {
-  (label, words) = line.cut(label_ends)
-  if line.text.starts_with("#") and line.broken_cell() is none and label.broken_cell() is none {
-    return
-  }
+  if line.text.starts_with("#") and line.broken_cell() is none { return }
 
-  if [label, line, words].flat_map(part => part.broken_cells()).first() is some(cell) {
+  // Right after a colon, #### is only a whole cell of the words.
+  (label, words) = line.cut(label_ends)
+  if (line.broken_cells() + words.broken_cells()).first() is some(cell) {
     fail cell.mistake("“{cell.text}” is a spreadsheet's error. Write what its cell should say.")
   }
 

@@ -50,31 +50,41 @@ fn Piece.without_remark(self) -> Piece {
   if @broken_cell() is none { @split(["#"])[0] } else { @trimmed() }
 }
 
-// The line's first word with a #, if a spreadsheet put it there in place of a value.
-pub fn Piece.broken_cell(self) -> Piece? {
-  word = try @words().first_where(it => it.text.has('#'))
-  if @is_broken(word) { word } else { none }
-}
+// What begins at the line's first #, if a spreadsheet put it there in place of a value.
+pub fn Piece.broken_cell(self) -> Piece? { @broken_cell_at(try @text.find('#')) }
 
-// All such words, for a text in which a # doesn't hide the rest of its line.
+// The same for every #, in a text where one doesn't hide the rest of its line.
 pub fn Piece.broken_cells(self) -> List<Piece> {
-  @words().filter(word => word.text.has('#') and @is_broken(word))
+  var found = List<Piece>()
+  for at, byte in @text.bytes {
+    if byte == '#' and @broken_cell_at(at) is some(cell) { found.push(cell) }
+  }
+
+  found
 }
 
-fn Piece.is_broken(self, word: Piece) -> Bool {
-  if is_failed_formula(word.text) { return true }
+fn Piece.broken_cell_at(self, hash: Int) -> Piece? {
+  word = @part(hash, @text.size).words()[0]
+  hashes = word.text.bytes.skip(0, ascii_set("#"))
+
+  // Anything can touch a failed formula, even another #, so it may be just a part of its word.
+  for end in hashes..=word.text.size {
+    if word.text.slice(hashes - 1, end) is some(text) and is_failed_formula(text) {
+      return word.part(hashes - 1, end)
+    }
+  }
 
   // A figure that's too wide for its column shows as ####. Alone on a line, that's just a divider.
+  if hashes == 1 or hashes < word.text.size { return none }
   cells = @spreadsheet_cells()
-  is_all_hashes = word.text.size > 1 and word.text == "#".repeat(word.text.size)
-  is_all_hashes and cells.size > 1 and cells.has(word)
+  if cells.size > 1 and cells.has(word) { word } else { none }
 }
 
 // Most are like #REF! and #NÁZEV?, in whatever language the spreadsheet has.
-fn is_failed_formula(word: Str) -> Bool {
-  if word is "#N/A" | "#NENÍ_K_DISPOZICI" { return true }
-  is_in_capitals = word == unicode.upper(word) and word != unicode.lower(word)
-  word.starts_with("#") and is_in_capitals and (word.ends_with("!") or word.ends_with("?"))
+fn is_failed_formula(text: Str) -> Bool {
+  if text is "#N/A" | "#NENÍ_K_DISPOZICI" { return true }
+  if not text.ends_with("!") and not text.ends_with("?") { return false }
+  text == unicode.upper(text) and text != unicode.lower(text)
 }
 
 pub fn Piece.end(self) -> Size { @start + @text.size }

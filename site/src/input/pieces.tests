@@ -18,3 +18,13 @@ test "every piece is where it says it is" (text: Text) {
     }
   }
 }
+
+test "a failed formula is pointed at without what touches it" {
+  (line, start, cell) = each(
+    ("K: Buk>#REF!>Dub", 7, "#REF!"),
+    ("A 7:00#N/A8:00", 6, "#N/A"),
+    ("A 7:00 ##NÁZEV?ž!", 8, "#NÁZEV?"),
+  )
+
+  expect lines_of(line)[0].broken_cell() == Piece { text: cell, line: 1, start: Size(start) }
+}

@@ -35,7 +35,8 @@ pub fn read(text: Str) -> RouteList {
   var list = RouteList {}, direction: Text? = none, depots = List<Piece>()
   var direction_names = Names(), stop_names = Names()
   for line in pieces.lines_of(text) {
-    if line.broken_cell() is some(cell) {
+    broken = line.broken_cell()
+    if broken is some(cell) {
       list.mistakes.push(cell.mistake("“{cell.text}” is a spreadsheet's error, and not a name."))
     }
 
@@ -47,6 +48,8 @@ pub fn read(text: Str) -> RouteList {
         direction = rest.name()
         direction_names.add(rest) catch mistake { list.mistakes.push(mistake) }
       }
+      // A route with a broken cell is left out, or the preview would show that as a stop.
+      _ if broken is not none => {}
       else => list.add(label, rest, direction, edit stop_names) catch mistake {
         list.mistakes.push(mistake)
       }

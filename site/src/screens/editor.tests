@@ -178,8 +178,11 @@ test "the help gives the rules for day types, empty cells and the night" {
 }
 
 test "each text's help gives its own rules" {
-  tab = open_small_line()
-  for (part, rules) in [("Routes", "more than one way|write the stops out")] {
+  tab = steps.open_line(steps.noted_line("Daily A 7:00"))
+  for (part, rules) in [
+    ("Routes", "more than one way|write the stops out|whatever touches it"),
+    ("Notes", "whatever touches it"),
+  ] {
     tab.click(part)
     tab.click(css(".help summary"))
     for rule in rules.split('|') { expect tab.has_text(css(".help"), rule) }
