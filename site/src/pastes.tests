@@ -151,6 +151,31 @@ test "a first band that's headed within the day doesn't come back" {
   expect at_buk("3:00 7:00 19:00", "3:00 27:00") == "3:02 27:04"
 }
 
+// A day that begins at `day_start`, with these bands and figures for the ride from Akát.
+fn with_bands(day_start: clock.DayStart, bands: Str, figures: Str, trips: Str) -> Source {
+  times = "Daily {bands}\nAkát > Buk  {figures}\nBuk > Dub  3"
+  Source { ..pasted(trips, running_times: times), day_start }
+}
+
+test "a heading is refused if its first two bands are both written before the day begins" {
+  (day_start, second) = each((5, "4:30"), (3, "2:30"), (5, "4:59"))
+  source = with_bands(clock.DayStart(day_start), "0:00 {second}", "2 6", "Daily A 12:00")
+  expect refused(source) == ["Running times 1: {second}"]
+  expect shown_at("Buk", source) == ["", "", "", ""]
+}
+
+test "it's read if one of them begins within the day" {
+  night = "Daily A 12:00\nDaily A 0:25 4:45"
+  (source, shown) = each(
+    (with_bands(4, "0:00 4:30", "2 6", "Daily A 12:00"), "12:06"),
+    (with_bands(5, "5:00 0:00 4:30", "6 2 6", night), "12:06 24:27 28:51"),
+    (with_bands(5, "0:00 5:00", "2 6", night), "12:06 24:27 28:47"),
+  )
+
+  expect refused(source).is_empty()
+  expect shown_at("Buk", source) == List.filled(4, "{shown}")
+}
+
 test "a spreadsheet's broken cell isn't taken for a remark, which would hide the rest of its row" {
   expect refused(pasted("So\nA\t5:00\t#REF!\t7:00\t8:00")) == ["Start times 2: #REF!"]
   expect refused(pasted("So\n5:00\tA\n#####\tA")) == ["Start times 3: #####"]
