@@ -1,5 +1,5 @@
-// A ride takes the running time of the band in which it leaves, after midnight too. This test draws
-// headings and service days, and compares each ride with a model that follows the clock.
+// A ride takes the running time of the band in which it leaves, after midnight too. These tests
+// draw headings and service days, and compare each ride with a model that follows the clock.
 import ./input/source { Source }
 import ./pastes { pasted }
 import ./rules/clock { DayStart }
@@ -56,6 +56,48 @@ test "each ride takes the time of the band that the clock is in as it leaves" (
       hours_in = trip.times[stop] / 60 - day_start
       expect trip.times[stop + 1] - trip.times[stop] == bands[hours_in] + 1
     }
+  }
+}
+
+// The minutes that a ride takes in each hour from 0 to 23, or none if the heading is refused. Each
+// band is its hour and its figure.
+fn rides_under(bands: [(Int, Int)], day_start: DayStart) -> List<Int>? {
+  heading = bands.map(band => "{band.0}:00").join(" ")
+  figures = bands.map(band => "{band.1}").join(" ")
+  source = pasted(
+    List.filled_by(24, hour => "Sunday A {hour}:00").join("\n"),
+    running_times: "Daily {heading}\nAkát > Buk  {figures}\nBuk > Dub  3",
+  )
+
+  reading = Source { ..source, day_start }.read()
+  if not reading.mistakes.is_empty() {
+    expect reading.mistakes.map(it => (it.0, Int(it.1.piece?.line else 0))) == [(:running_times, 1)]
+    return none
+  }
+
+  reading.timetable.routes[0].trips.map(trip => trip.times[1] - trip.times[0])
+}
+
+type FewHours = List<ClockHour> where 1 <= it.size <= 4
+
+test "bands in the clock's order hold when they say, or else do once they're written as advised" (
+  day_start: DayStart,
+  drawn: FewHours,
+) {
+  bands = Set.of(drawn).keys().sorted().map(hour => (Int(hour), hour + 1))
+
+  // Before any has begun, the morning has the first band and the night still has the last.
+  meant = List.filled_by(24, hour => {
+    otherwise = if hour >= day_start { bands[0] } else { bands[bands.size - 1] }
+    (bands.last_where(band => band.0 <= hour) else otherwise).1
+  })
+
+  (night, day) = (bands.filter(it => it.0 < day_start), bands.filter(it => it.0 > day_start))
+  if rides_under(bands, day_start) is some(rides) {
+    expect rides == meant
+  } else {
+    expect night.size >= 2
+    expect rides_under([(Int(day_start), meant[day_start])] + day + night, day_start) == meant
   }
 }
 
