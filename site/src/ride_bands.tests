@@ -42,8 +42,14 @@ test "each ride takes the time of the band that the clock is in as it leaves" (
   )
 
   reading = Source { ..source, day_start }.read()
-  expect reading.mistakes.is_empty()
   trips = reading.timetable.routes[0].trips
+  if first < day_start and later.first() is some(second) and second < day_start {
+    expect reading.mistakes.map(it => it.1.piece?.text else "") == ["{second}:00"]
+    expect trips.is_empty()
+    return
+  }
+
+  expect reading.mistakes.is_empty()
   expect trips.size == 48
 
   var bands = bands_through(day, first, later)

@@ -77,6 +77,13 @@ fn read_heading(line: Piece, above: Heading?, day_start: DayStart) -> Heading {
       continue
     }
 
+    // The second would wait for the night too, and the first would hold all day.
+    if starts.size == 1 and night is not none and written < day_start * 60 {
+      fail word.mistake(
+        "“{rest[0].text}” and “{word.text}” are both before {day_start}:00, when the service day begins. Put first the band that holds then, headed {day_start}:00."
+      )
+    }
+
     if starts.last() is some(previous) and start <= previous {
       fail word.mistake("The bands have to be in order, in a day that begins at {day_start}:00.")
     }

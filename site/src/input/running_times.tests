@@ -28,6 +28,11 @@ test "a mistake is explained once, and its word is pointed at" {
     ("Workdys 4:00 6:00\nP > Q  1 2", "Workdys", "“Workdys” isn't a day type or a time."),
     ("4:00 9:00 6:00", "6:00", "The bands have to be in order, in a day that begins at 3:00."),
     (
+      "0:00 2:30 19:00\nP > Q  2 6 4",
+      "2:30",
+      "“0:00” and “2:30” are both before 3:00, when the service day begins. Put first the band that holds then, headed 3:00.",
+    ),
+    (
       "PD 4:00 9:00 So 4:00",
       "So",
       "“So” stands between two times, so it isn't clear which it's for. Give each day type its own line.",

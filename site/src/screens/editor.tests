@@ -68,6 +68,17 @@ test "a night run is timed by the band that's headed 0:00" {
   expect poster_text(tab).first_items(4) == ["Every day", "23 54", "after midnight", "0 27"]
 }
 
+test "two bands before the service day begins are listed at their line, and stop the printing" {
+  var line = steps.noted_line("Daily A 12:00")
+  line.source.day_start = 5
+  tab = steps.open_line(line)
+  rest = "Buk > Cedr  3\nCedr > Dub  4"
+  paste(tab, "Running times", "Daily 0:00 4:30\nAkát > Buk  2 6\n{rest}")
+  expect steps.refusals(tab) == ["Running times, line 1"]
+  paste(tab, "Running times", "Daily 5:00 0:00 4:30\nAkát > Buk  6 2 6\n{rest}")
+  expect steps.poster_at(tab, "Buk") == "Every day|12 06"
+}
+
 test "a mistake is listed, leads to its text, and marks the poster as incomplete" {
   tab = open_small_line()
   paste(tab, "Start times", small_trips + "\nA 9:75")
@@ -181,6 +192,7 @@ test "each text's help gives its own rules" {
   tab = steps.open_line(steps.noted_line("Daily A 7:00"))
   for (part, rules) in [
     ("Routes", "more than one way|write the stops out|whatever touches it"),
+    ("Running times", "first two bands are both earlier|headed with that time"),
     ("Notes", "whatever touches it"),
   ] {
     tab.click(part)

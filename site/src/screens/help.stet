@@ -94,6 +94,9 @@ view RunningTimesHelp() {
     <Tip code="Daily 0:00 5:00 19:00">
       "A first band that's headed 0:00, or before the service day begins, holds in the morning until the second, and again from its own time in the night. It doesn't come back if another band begins at that time of the night or later."
     </Tip>
+    <Tip code="Daily 5:00 0:00 4:30">
+      "It's a mistake if the first two bands are both earlier than the service day begins, as “0:00 4:30” is in a day from 5:00. Put first the band that holds when the day begins, headed with that time."
+    </Tip>
     <CommaTip/>
     <OverlapTip/>
   </dl>
