@@ -53,3 +53,22 @@ test "dots with one way follow it, though the route passes a stop twice" {
   expect poster_at(tab, "Akát") == "Every day|9 00"
   expect poster_at(tab, "Buk") == "Every day|9 02"
 }
+
+test "a footnote doesn't say that the trip misses the stop where its poster hangs" {
+  tab = steps.open_line(spur("Daily A 7:00"))
+  to_dub = "From here, goes straight to Dub. Doesn't call at Cedr."
+  expect poster_at(tab, "Buk") == "Every day|7 02 08C|C|{to_dub}"
+
+  steps.store_line(tab, spur("Daily A 7:00\nDaily S 9:00", more_routes: "S: Buk > Cedr > Dub"))
+  expect poster_at(tab, "Buk")
+    == "Every day|7 02 08C|9 00B|B|After Cedr, goes straight to Dub.|C|{to_dub}"
+  expect poster_at(tab, "Cedr")
+    == "Every day|7 05|9 03B|B|From here, goes straight to Dub. Doesn't call at Buk."
+}
+
+test "nor does it in Czech" {
+  var line = spur("Daily A 7:00")
+  line.heading.language = :czech
+  expect poster_at(steps.open_line(line), "Buk")
+    == "Denně|7 02 08C|C|Odtud jede přímo do zastávky Dub. Vynechá zastávku Cedr."
+}
