@@ -48,7 +48,7 @@ pub fn Passenger.boardings(self, words: Words) -> List<Boarding> {
     if note.starts_with("Note: ") {
       marks[letter] = note
     } else {
-      ways[letter] = @way_in(note, usual)
+      ways[letter] = @way_in(note, words.stop, usual)
     }
   }
 
@@ -127,13 +127,13 @@ fn span_in(text: Str) -> (Int, Int) {
 
 fn number(text: Str) -> Int { text.parse_digits(10) else panic("“{text}” isn't a number") }
 
-// The stops that a footnote's trip makes, and whether it's called a depot journey.
-pub fn Passenger.way_in(self, note: Str, usual: [Text]) -> (List<Text>, Bool) {
+// The stops that a footnote's trip makes from `here`, and whether it's called a depot journey.
+pub fn Passenger.way_in(self, note: Str, here: Str, usual: [Text]) -> (List<Text>, Bool) {
   rest = note.strip_prefix(@word("Depot journey. ", "Jede do vozovny. "))
-  (@stops_in(rest else note, usual), rest is not none)
+  (@stops_in(rest else note, here, usual), rest is not none)
 }
 
-fn Passenger.stops_in(self, note: Str, usual: [Text]) -> List<Text> {
+fn Passenger.stops_in(self, note: Str, here: Str, usual: [Text]) -> List<Text> {
   if note.strip_prefix(@word("Goes only as far as ", "Jede jen do zastávky ")) is some(end) {
     return usual[..@find(without_period(end), usual) + 1].list()
   }
@@ -163,9 +163,10 @@ fn Passenger.stops_in(self, note: Str, usual: [Text]) -> List<Text> {
     stops.push(usual[@find(without_period(to), usual)])
   }
 
-  // A detour warns of just the listed stops that it never calls at.
+  // A detour warns of just the listed stops that it never calls at, and it does call here.
   missed = if warning is some(names) { @names_in(without_period(names)) } else { [] }
-  expect missed == usual.filter(stop => not stops.has(stop))
+  calls = ["{here}"] + stops
+  expect missed == usual.filter(stop => not calls.has(stop))
   stops
 }
 

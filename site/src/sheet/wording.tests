@@ -1,10 +1,10 @@
 import ../rules/fixtures { north, stops }
 import ./passenger { Passenger }
 
-fn sentence(language: Language, way: List<Text>, usual: List<Text>) -> Text {
+fn sentence(language: Language, way: List<Text>, usual: List<Text>, here: Str = "A") -> Text {
   notes = footnotes.footnotes_for([way], usual, [])
   language.footnote(notes[0], Poster {
-    place: north("A"),
+    place: north(here),
     earlier: [],
     usual,
     rides: [],
@@ -50,11 +50,12 @@ test "a stop that's passed twice is told apart" {
 test "no two ways get the same words, even on a route with loops" {
   language = each(Language.czech, Language.english)
   usual = stops(each("P", "P Q R", "P Q P R", "P Q R Q P"))
+  here = each("A", "Q")
   var ways: List<List<Text>> = [[]], said = Set<Text>()
   for _ in 0..5 {
     ways = ways.flat_map(way => stops("P Q R X").map(stop => way + [stop]))
     for way in ways {
-      if way != usual { expect said.add(sentence(language, way, usual)) }
+      if way != usual { expect said.add(sentence(language, way, usual, here: here)) }
     }
   }
 }
@@ -63,12 +64,14 @@ test "a passenger works out every way from its footnote, even on a route with lo
   language = each(Language.czech, Language.english)
   reader = Passenger { is_czech: language == :czech }
   usual = stops(each("P", "P Q R", "P Q P R", "P Q R Q P", "P Q Depot"))
+  here = each("A", "Q")
   var ways: List<List<Text>> = [[]]
   for _ in 0..5 {
     ways = ways.flat_map(way => stops("P Q R Depot").map(stop => way + [stop]))
     for way in ways {
       if way == usual { continue }
-      expect reader.way_in(sentence(language, way, usual), usual) == (way, way.last() == "Depot")
+      note = sentence(language, way, usual, here: here)
+      expect reader.way_in(note, here, usual) == (way, way.last() == "Depot")
     }
   }
 }
@@ -80,7 +83,7 @@ test "a name with a dash in it isn't taken for two stops" {
     each((one, stops("Z")), (two, stops("Z")), (stops("Z"), one), (stops("P") + one, stops("X Y")))
 
   reader = Passenger { is_czech: language == :czech }
-  expect reader.way_in(sentence(language, way, usual), usual) == (way, false)
+  expect reader.way_in(sentence(language, way, usual), "A", usual) == (way, false)
 }
 
 test "a name with a dash or a spaced hyphen is quoted among other stops" {
