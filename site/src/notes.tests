@@ -88,7 +88,7 @@ test "a “before” note is only shown while its stop is ahead" {
   paste(tab, "Running times", line.source.running_times + "\nBuk > Dub  4")
   paste(tab, "Start times", "Daily L 7:00N")
   expect poster_at(tab, "Buk")
-    == "Every day|7 02N 08C|C|From here, goes straight to Dub. Doesn't call at Cedr – Buk.|{note}"
+    == "Every day|7 02N 08C|C|From here, goes straight to Dub. Doesn't call at Cedr.|{note}"
 }
 
 test "every poster has the “All” notes below its footnotes, as they were written" {

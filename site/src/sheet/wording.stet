@@ -98,7 +98,7 @@ pub fn Language.legend(self, poster: Poster) -> List<(Text, Text)> {
 
 // A footnote in words. With the poster's list of stops, it gives every stop that the trip makes.
 pub fn Language.footnote(self, note: Footnote, poster: Poster) -> Text {
-  way = @way(note, poster.usual)
+  way = @way(note, poster.place.stop, poster.usual)
   if note.onward(poster.usual).last() is some(end) and poster.depots.has(end) {
     return "{@say(:depot_journey)} {way}"
   }
@@ -106,8 +106,8 @@ pub fn Language.footnote(self, note: Footnote, poster: Poster) -> Text {
   way
 }
 
-fn Language.way(self, note: Footnote, usual: [Text]) -> Text {
-  if note.rejoined > 0 { return @detour(note, usual) }
+fn Language.way(self, note: Footnote, here: Str, usual: [Text]) -> Text {
+  if note.rejoined > 0 { return @detour(note, here, usual) }
   if note.instead.last() is some(end) {
     leg = @leg(note.kept, note.instead[..note.instead.size - 1], end, usual)
     return @pick("{leg}, and ends there.", "{leg}, kde končí.")
@@ -117,12 +117,14 @@ fn Language.way(self, note: Footnote, usual: [Text]) -> Text {
   @pick("Goes only as far as {end}.", "Jede jen do zastávky {end}.")
 }
 
-fn Language.detour(self, note: Footnote, usual: [Text]) -> Text {
+fn Language.detour(self, note: Footnote, here: Str, usual: [Text]) -> Text {
   back_at = usual.size - note.rejoined
   leg = @leg(note.kept, note.instead, @usual_stop(back_at, usual), usual)
   rest = if note.rejoined > 1 { @pick(", then as usual.", " a dál po své trase.") } else { "." }
+
+  // The usual way may come back here, but a trip that skips that visit still calls here now.
   onward = note.onward(usual)
-  missed = usual[note.kept..back_at].filter(stop => not onward.has(stop))
+  missed = usual[note.kept..back_at].filter(stop => stop != here and not onward.has(stop))
   if missed.is_empty() { return leg + rest }
   leg + rest + @pick(" Doesn't call at {@chain(missed)}.", " Vynechá {stops_in_czech(missed)}.")
 }
