@@ -100,6 +100,12 @@ test "every poster has the “All” notes below its footnotes, as they were wri
   expect poster_at(tab, "Cedr") == "Every day|7 05|{notices}"
 }
 
+test "a spreadsheet's empty cells aren't printed with a note" {
+  notes = "P;Fridays only.;;\nAll;;Zone 100\nAll: Zone 100; zone 101;"
+  tab = steps.open_line(noted_line("Daily A 7:00P", notes: notes))
+  expect poster_at(tab, "Akát") == "Every day|7 00P|P|Fridays only.|Zone 100|Zone 100; zone 101"
+}
+
 // Each due poster's stop, what's said of it, and the minutes that are highlighted on it.
 fn changes_after(tab: BrowserTab, trips: Str, notes: Str) -> List<Text> {
   steps.store_line(tab, noted_line(trips, notes: notes))
