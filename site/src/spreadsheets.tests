@@ -1,5 +1,5 @@
 // Each cell of a pasted spreadsheet counts, and no remark does. These tests draw a place in one of
-// the four texts, and put a broken cell or a remark there. The last draws merged day cells.
+// the four texts, and put a broken cell or a remark there. Others draw empty and merged cells.
 import ./input/source { Part, Source }
 import ./pastes { pasted }
 import ./rules/stages
@@ -118,6 +118,42 @@ test "a remark changes nothing, whichever row it follows" (part: Part, gap: Gap,
     reading = pasted_with(part, rows, gap).read()
     expect reading.mistakes.is_empty() and reading.timetable == plain.timetable
   }
+}
+
+table Filler     | text: Str {
+  semicolon      | ";"
+  tab            | "\t"
+  space          | " "
+  no_break_space | "\u{a0}"
+}
+
+table Ink | text: Str {
+  word    | "Zóna"
+  quote   | "\""
+  colon   | ":"
+  comma   | ","
+  number  | "#9"
+}
+
+type Padding = List<Filler> where it.size <= 4
+
+fn text_of(padding: Padding) -> Text { padding.map(filler => filler.text).join("") }
+
+test "a poster has all of a note's words as they're written, and nothing that pads them" (
+  gap: Gap,
+  around: (Padding, Padding),
+  later: List<(Padding, Ink)>,
+  is_quoted: Bool,
+) {
+  var words: Text = if is_quoted { "\"100" } else { "100" }
+  for (padding, ink) in later { words.add(text_of(padding) + ink.text) }
+
+  padded = "{text_of(around.0)}{words}{text_of(around.1)}"
+  notes = "P{gap.text}{padded}\nN před Buk:{padded}\nVše{gap.text}{padded}"
+  reading = Source { ..pasted("So A 5:00NP"), notes }.read()
+  expect reading.mistakes.is_empty()
+  poster = stages.all_posters(reading.timetable)[0]
+  expect poster.notes.map(note => note.words) + poster.notices == [words, words, words]
 }
 
 // Some rows of start times. A merged day cell is only pasted in the first of its rows.
