@@ -72,5 +72,5 @@ fn read_words(words: Piece, label: Piece) -> Text {
     fail label.mistake("This note has no words. Write them after “{label.text}:”, or remove it.")
   }
 
-  words.text
+  words.without_empty_cells().text
 }

@@ -10,7 +10,7 @@ test "a note has a mark, a mark and a stop, or is for all posters" {
   expect list.mistakes.is_empty()
   expect list.notes.notices == ["Prázdniny: 1. 7.; volejte #12 <b>", "Zone 100"]
   expect list.notes.by_mark.map((mark, note) => "{mark}|{note.before else ""}|{note.words}")
-    == ["N|Buk|Čeká na vlak.", "P||Only  on Fridays;", "Z|U Pošty, škola|# 4"]
+    == ["N|Buk|Čeká na vlak.", "P||Only  on Fridays", "Z|U Pošty, škola|# 4"]
 }
 
 test "a # that begins a line is a remark" {

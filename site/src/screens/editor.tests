@@ -193,7 +193,7 @@ test "each text's help gives its own rules" {
   for (part, rules) in [
     ("Routes", "more than one way|write the stops out|whatever touches it|no footnote there says"),
     ("Running times", "first two bands are both earlier|headed with that time"),
-    ("Notes", "whatever touches it"),
+    ("Notes", "whatever touches it|at both ends of the words are dropped"),
   ] {
     tab.click(part)
     tab.click(css(".help summary"))

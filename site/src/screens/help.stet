@@ -14,7 +14,7 @@ pub view Help(part: Part, is_blank: Bool) {
     }
     <p class="muted">
       if part == :notes {
-        "Write one note on each line, or none at all. The first colon, tab or semicolon ends its label, and the words are printed as you wrote them. Only a # that begins a line is a remark. Outside a remark, a broken cell such as #REF! or #N/A is a mistake, whatever touches it."
+        "Write one note on each line, or none at all. The first colon, tab or semicolon ends its label. Semicolons, tabs and spaces at both ends of the words are dropped, and everything between is printed as you wrote it, including quotes. Only a # that begins a line is a remark. Outside a remark, a broken cell such as #REF! or #N/A is a mistake, whatever touches it."
       } else {
         "Cells from a spreadsheet can be pasted as they are, but not with a column for each day type. A # begins a remark, but a broken cell such as #REF! or #N/A is a mistake, whatever touches it, unless a remark has already begun."
       }
