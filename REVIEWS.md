@@ -1,5 +1,7 @@
 # Reviews
 
+Of the two reviews below, the first's bugs 1 and 3, its question about a note's empty cells, and all three of the second's bugs have been fixed. The owner has decided that the rest stay as they are, and README.md gives as limits those that can spoil a poster or the list of changes.
+
 ## 9 January 2027, at 13b7d0a
 
 I tried the built page in Chromium:
