@@ -191,7 +191,10 @@ test "the help gives the rules for day types, empty cells and the night" {
 test "each text's help gives its own rules" {
   tab = steps.open_line(steps.noted_line("Daily A 7:00"))
   for (part, rules) in [
-    ("Routes", "more than one way|write the stops out|whatever touches it|no footnote there says"),
+    (
+      "Routes",
+      "more than one way|write the stops out|whatever touches it|No footnote on that stop's poster",
+    ),
     ("Running times", "first two bands are both earlier|headed with that time"),
     ("Notes", "whatever touches it|at both ends of the words are dropped"),
   ] {

@@ -74,7 +74,10 @@ view TripsHelp() {
 view RoutesHelp() {
   <dl>
     <Tip code="Direction: Lesná">"A heading for the routes below. List the main route first."</Tip>
-    <Tip code="A: Nádraží > Lesná">"A code of your choice, and each stop in order. A route may pass a stop twice, and no footnote there says that a trip doesn't call at that stop."</Tip>
+    <Tip code="A: Nádraží > Lesná">"A code of your choice, and each stop in order."</Tip>
+    <Tip code="S: Buk > Cedr > Buk">
+      "A route may pass a stop twice. No footnote on that stop's poster says that a trip doesn't call there."
+    </Tip>
     <Tip code="B: Nádraží ... Divadlo">
       "Dots fill in the stops from a route above, backward if it's in the other direction. They're a mistake if that route has more than one way from their first stop to their second, as it may if it passes one of them twice. Then write the stops out."
     </Tip>
