@@ -1,5 +1,5 @@
 import test_tabs { css, open_tab }
-import ./steps
+import ./testing/steps
 
 with test_tabs
 

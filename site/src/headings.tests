@@ -1,6 +1,6 @@
 // No heading of the start times is passed over, and no trip goes under the wrong one. This test
 // draws headings, trips and remarks in any order.
-import ./pastes { pasted }
+import ./testing/pastes { pasted }
 import ./rules/timetable { Day }
 
 table Row  | text: Str          | day: Day? {

@@ -1,7 +1,7 @@
 // The example's invented batch never sends anyone to a stop. Whatever was printed from the example,
 // and whatever it then becomes, just the posters that were recorded are to be taken down.
 import test_tabs { BrowserTab, css, open_tab }
-import ./steps { go_to, paste }
+import ./testing/steps { go_to, paste }
 
 with test_tabs
 

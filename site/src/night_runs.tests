@@ -1,19 +1,12 @@
 // A night run stays with its service day. These tests draw lines of start times and the hour at
 // which the day begins, and compare the trips with what the clerk meant.
-import ./input/source { Source }
-import ./pastes { pasted }
 import ./rules/clock { DayStart }
+import ./testing/pastes { starts_of }
 
 const hour = 60
 const day = 24 * hour
 
 fn written(time: Int) -> Text { "{time / hour}:{(time % hour).zero_pad(2)}" }
-
-fn starts_of(times: Str, day_start: DayStart) -> List<Int>? {
-  reading = Source { ..pasted("Saturday A {times}"), day_start }.read()
-  if not reading.mistakes.is_empty() { return none }
-  reading.timetable.routes[0].trips.map(trip => Int(trip.times[0]))
-}
 
 type ClockTime = Int where 0 <= it < day
 type Wait = Int where 0 < it < 12 * hour

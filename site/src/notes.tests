@@ -1,6 +1,7 @@
 // The clerk's notes and marks on the page, with posters that were worked out by hand.
 import test_tabs { BrowserTab, css }
-import ./steps { go_to, marked_trips, noted_line, paste, poster_at, refusals, usual_notes }
+import ./testing/sample_lines { dub_line, marked_trips, noted_line, usual_notes }
+import ./testing/steps { go_to, paste, poster_at, refusals }
 
 with test_tabs
 
@@ -33,7 +34,7 @@ test "so is a mistake with a mark" {
 }
 
 test "the notes have their help, and outlast a reload" {
-  tab = steps.open_line(noted_line("Daily A 7:00", notes: ""))
+  tab = steps.open_line(dub_line("Daily A 7:00", notes: ""))
   tab.click("Notes")
   expect tab.texts(css(".help code")).map(code => code.cut(':').0)
     == ["P", "N before Divadlo", "All"]
@@ -93,7 +94,7 @@ test "a “before” note is only shown while its stop is ahead" {
 
 test "every poster has the “All” notes below its footnotes, as they were written" {
   notes = "# ours\nVše: Prázdniny: 1. 7.; volejte #12 <b>\nN před Buk;Čeká na vlak.\nAll: Zone 100"
-  tab = steps.open_line(noted_line("Daily A 7:00N", notes: notes))
+  tab = steps.open_line(dub_line("Daily A 7:00N", notes: notes))
   notices = "Prázdniny: 1. 7.; volejte #12 <b>|Zone 100"
   expect poster_at(tab, "Akát") == "Every day|7 00N|N|Čeká na vlak.|{notices}"
   expect poster_at(tab, "Buk") == "Every day|7 02|{notices}"
@@ -102,13 +103,13 @@ test "every poster has the “All” notes below its footnotes, as they were wri
 
 test "a spreadsheet's empty cells aren't printed with a note" {
   notes = "P;Fridays only.;;\nAll;;Zone 100\nAll: Zone 100; zone 101;"
-  tab = steps.open_line(noted_line("Daily A 7:00P", notes: notes))
+  tab = steps.open_line(dub_line("Daily A 7:00P", notes: notes))
   expect poster_at(tab, "Akát") == "Every day|7 00P|P|Fridays only.|Zone 100|Zone 100; zone 101"
 }
 
 // Each due poster's stop, what's said of it, and the minutes that are highlighted on it.
 fn changes_after(tab: BrowserTab, trips: Str, notes: Str) -> List<Text> {
-  steps.store_line(tab, noted_line(trips, notes: notes))
+  steps.store_line(tab, dub_line(trips, notes: notes))
   go_to(tab, "Print")
   cells = tab.texts(css(".batch tbody tr > :is(:nth-child(2), :nth-child(5))"))
   go_to(tab, "Timetable")
@@ -135,7 +136,7 @@ test "an edit that no poster shows makes nothing due" {
     (marked_trips, usual_notes.replace("P: ", "P;  ")),
     (marked_trips.replace("XP", "PX"), usual_notes),
   ] {
-    steps.store_line(tab, noted_line(trips, notes: notes))
+    steps.store_line(tab, dub_line(trips, notes: notes))
     expect tab.texts(css(".batch h2")) == ["Every poster is up to date"]
   }
 }

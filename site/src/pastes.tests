@@ -3,26 +3,7 @@ import ./input/source { Source }
 import ./rules/clock
 import ./rules/stages
 import ./rules/timetable { Day }
-
-pub fn pasted(trips: Str, running_times: Str = "Akát > Buk  2\nBuk > Dub  3") -> Source {
-  Source { routes: "Direction: Dub\nA: Akát > Buk > Dub", running_times, trips }
-}
-
-// What a stop's poster has on each day type. A night run is written as 24:10.
-fn shown_at(stop: Str, source: Source) -> List<Text> {
-  posters = stages.all_posters(source.read().timetable).filter(it => it.place.stop == stop)
-  Day.all.map(day => {
-    times = posters.flat_map(poster => poster.read(day).map(it => Int(it.time))).sorted()
-    times.map(time => "{time / 60}:{(time % 60).zero_pad(2)}").join(" ")
-  })
-}
-
-// Each mistake's text and line, and the word that it points at.
-fn refused(source: Source) -> List<Text> {
-  source.read().mistakes.map(((part, mistake)) => {
-    "{part.title} {mistake.piece?.line else 0}: {mistake.piece?.text else ""}"
-  })
-}
+import ./testing/pastes { pasted, refused, shown_at }
 
 test "day types side by side in a heading are refused, with the trips below them" {
   trips = each(

@@ -3,7 +3,8 @@
 import test_tabs { BrowserTab, css, open_tab }
 import ./input/source { Source }
 import ./state/line { Line }
-import ./steps { go_to, open_small_line, small_line, small_trips, store_line }
+import ./testing/sample_lines { small_line, small_trips }
+import ./testing/steps { go_to, open_small_line, store_line }
 
 with test_tabs
 

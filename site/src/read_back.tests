@@ -13,7 +13,7 @@ import ./sheet/heading { Heading }
 import ./sheet/passenger { Boarding, Listed, Passenger, Words }
 import ./sheet/wording { Language }
 import ./state/line { Line }
-import ./steps
+import ./testing/steps
 
 // Trips come in hourly series on several days, so that hours collapse and days combine. They begin
 // near the peak, midnight or the change of service day.

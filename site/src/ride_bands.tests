@@ -1,7 +1,7 @@
 // A ride takes the running time of the band in which it leaves, after midnight too. These tests
 // draw headings and service days, and compare each ride with a model that follows the clock.
 import ./input/source { Source }
-import ./pastes { pasted }
+import ./testing/pastes { pasted }
 import ./rules/clock { DayStart }
 
 // Bands begin on the hour, so that they often tie with each other and with the day's start.

@@ -1,25 +1,18 @@
 // A series gives every trip that it names. This test draws its ends, its interval and the service
 // day, and compares the trips with a count on the clock.
-import ./input/source { Source }
-import ./pastes { pasted }
 import ./rules/clock { DayStart }
+import ./testing/pastes { starts_of }
 
 type WrittenHour = Int where 0 <= it < 30
 type Interval = Int where 1 <= it <= 90
 
-fn trips_of(series: Str, day_start: DayStart) -> List<Int>? {
-  reading = Source { ..pasted("Sunday A {series}"), day_start }.read()
-  if not reading.mistakes.is_empty() { return none }
-  reading.timetable.routes[0].trips.map(trip => Int(trip.times[0]))
-}
-
 test "a series for the whole calendar day isn't cut down to its night runs" {
-  expect trips_of(each("0:00-24:00 every 30", "0:10-24:50 every 20"), 3) is none
-  expect trips_of("0:00-24:00 every 720", 0) == some([0, 720, 1440])
+  expect starts_of(each("0:00-24:00 every 30", "0:10-24:50 every 20"), 3) is none
+  expect starts_of("0:00-24:00 every 720", 0) == some([0, 720, 1440])
 }
 
 test "a series around the clock isn't cut down to one trip" {
-  expect trips_of(each("0:00-0:00 every 30", "3:00-3:00 every 30"), 3) is none
+  expect starts_of(each("0:00-0:00 every 30", "3:00-3:00 every 30"), 3) is none
 }
 
 test "a series has each of its trips, unless it doesn't fit in one service day" (
@@ -36,7 +29,7 @@ test "a series has each of its trips, unless it doesn't fit in one service day" 
 
   // Nobody writes a series for one trip, so equal ends mean a whole turn of the clock. That can't
   // fit.
-  trips = trips_of("{first}:00-{last}:00 every {interval}", day_start)
+  trips = starts_of("{first}:00-{last}:00 every {interval}", day_start)
   if length <= 0 or crosses_the_handover {
     expect trips is none
   } else {

@@ -1,11 +1,12 @@
 // Shifted lines of trips on the page, with posters that were worked out by hand.
 import test_tabs { BrowserTab, css }
-import ./steps { go_to, noted_line, paste, poster_at, refusals }
+import ./testing/sample_lines { dub_line }
+import ./testing/steps { go_to, paste, poster_at, refusals }
 
 with test_tabs
 
 fn open_trips(trips: Str) -> BrowserTab {
-  steps.open_line(noted_line(trips, notes: "P: Fridays only.\nX: Not on 24 December."))
+  steps.open_line(dub_line(trips, notes: "P: Fridays only.\nX: Not on 24 December."))
 }
 
 test "a shift moves its own line's trips at every stop, and Stages traces them to that line" {

@@ -1,7 +1,7 @@
 // Each cell of a pasted spreadsheet counts, and no remark does. These tests draw a place in one of
 // the four texts, and put a broken cell or a remark there. Others draw empty and merged cells.
 import ./input/source { Part, Source }
-import ./pastes { pasted }
+import ./testing/pastes { pasted }
 import ./rules/stages
 import ./rules/timetable { Day }
 import ./sheet/wording

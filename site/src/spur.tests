@@ -3,7 +3,8 @@
 import test_tabs { css }
 import ./input/source { Source }
 import ./state/line { Line }
-import ./steps { paste, poster_at, poster_text, refusals }
+import ./testing/sample_lines { small_line }
+import ./testing/steps { paste, poster_at, poster_text, refusals }
 
 with test_tabs
 
@@ -11,7 +12,7 @@ const spur_routes = "Direction: Dub\nA: Akát > Buk > Cedr > Buk > Dub"
 
 fn spur(trips: Str, more_routes: Str = "") -> Line {
   Line {
-    ..steps.small_line(),
+    ..small_line(),
     source: Source {
       routes: "{spur_routes}\n{more_routes}",
       running_times: "Akát > Buk  2\nBuk > Cedr  3\nBuk > Dub  4\nCedr > Dub  5",

@@ -1,8 +1,7 @@
 // A trip is never shown on a day that the pasted text didn't give it. These tests begin with what a
 // clerk means, write it down in the ways that a clerk might, and read the posters back.
 import ./input/source { Part, Source }
-import ./pastes { pasted }
-import ./rules/stages
+import ./testing/pastes { pasted, shown_at }
 import ./rules/timetable { Day }
 
 table Kind        | english: Str      | czech: Str {
@@ -41,16 +40,6 @@ table Gap     | text: Str {
   wide_comma  | ",   "
 }
 
-// Each trip on the first stop's poster, as its day and its hour.
-fn shown(source: Source) -> List<(Int, Int)> {
-  posters = stages.all_posters(source.read().timetable).filter(it => it.place.stop == "Akát")
-  posters
-    .flat_map(
-      poster => Day.all.flat_map(day => poster.read(day).map(it => (Int(day), it.time / 60)))
-    )
-    .sorted()
-}
-
 type Layout = headings | own_lines | columns | days_before_times | days_after_times
 
 // The first day type has a trip at 5:00, the second has one at 6:00, and so on.
@@ -70,17 +59,18 @@ test "however day types are laid out, each trip is shown on its own days or the 
   layout: Layout,
   gap: Gap,
 ) {
-  var meant = Day.all.map(day => (Int(day), 4))
+  var meant: List<List<Text>> = [["4:00"], ["4:00"], ["4:00"], ["4:00"]]
   for i, name in names {
     for day in Day.all {
-      if has_day(name.kind, day) { meant.push((Int(day), 5 + i)) }
+      if has_day(name.kind, day) { meant[Int(day)].push("{5 + i}:00") }
     }
   }
 
   source = pasted("Daily\nA 4:00\n{laid_out(names, layout, gap.text)}")
-  expect shown(source).all(trip => meant.has(trip))
+  shown = shown_at("Akát", source)
+  for at, times in shown { expect times.words().list().all(time => meant[at].has(time)) }
   if source.read().mistakes.is_empty() {
-    expect shown(source) == meant.sorted()
+    expect shown == meant.map(times => times.join(" "))
   } else {
     expect names.size > 1 and layout is not :headings | :own_lines
   }
@@ -95,7 +85,7 @@ test "running times that give each day type its own band on one line are never m
   source = pasted("Daily A 9:00", running_times: "{heading}\nAkát > Buk  2 6\nBuk > Dub  3")
   expect source.read().mistakes.map(((part, it)) => (part, it.piece?.line))
     == [(:running_times, some(1))]
-  expect shown(source).is_empty()
+  expect shown_at("Akát", source) == ["", "", "", ""]
 }
 
 // Where a line's day types stand. They're joined if commas or cell borders alone part them.
@@ -157,9 +147,11 @@ test "day types that are named together add up, unless that's in doubt and the c
   if in_doubt.is_empty() {
     days = Day.all.filter(day => names.any(name => has_day(name.kind, day)))
     expect mistakes.is_empty()
-    expect shown(source) == days.map(day => (Int(day), 5))
+    for at, times in shown_at("Akát", source) {
+      expect times == if days.has(Day.all[at]) { "5:00" } else { "" }
+    }
   } else {
-    expect shown(source).is_empty()
+    expect shown_at("Akát", source) == ["", "", "", ""]
     expect mistakes.size == 1 and mistakes[0].piece?.line == 1
     quoted = in_doubt.filter(name => mistakes[0].message.contains("“{written(name)}”"))
     expect Set.of(quoted.map(name => name.kind)).size == 2

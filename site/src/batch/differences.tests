@@ -2,7 +2,7 @@ import ../rules/fixtures { at, on, route, timetable_of }
 import ../rules/stages
 import ../rules/timetable { Route, Timetable }
 import ../sheet/heading { Heading }
-import ../steps { noted_line, usual_notes }
+import ../testing/sample_lines { dub_line, usual_notes }
 
 fn first_of(timetable: Timetable) -> Printed {
   Printed { heading: Heading {}, poster: stages.all_posters(timetable)[0] }
@@ -57,7 +57,7 @@ test "a change to anything else is named too" {
 }
 
 fn noted_poster(trips: Str, notes: Str = usual_notes) -> Printed {
-  first_of(noted_line(trips, notes: notes).source.read().timetable)
+  first_of(dub_line(trips, notes: notes).source.read().timetable)
 }
 
 test "a departure is only said to have changed marks if nothing else about it has" {

@@ -1,6 +1,7 @@
 import test_tabs { BrowserTab, css, open_tab }
 import time
-import ../steps { go_to, open_small_line, paste, small_trips }
+import ../testing/sample_lines { small_routes, small_running_times, small_trips }
+import ../testing/steps { go_to, open_small_line, paste }
 
 with test_tabs
 
@@ -110,8 +111,8 @@ test "nothing can be printed while there's a mistake, even by the browser's own 
 test "a mistake in any of the texts keeps the posters off the paper, on every screen" {
   set_time_limit(120s)
   (part, text) = each(
-    ("Routes", steps.small_routes + "\nC: Akát"),
-    ("Running times", steps.small_running_times.replace("Buk > Vozovna  6", "")),
+    ("Routes", small_routes + "\nC: Akát"),
+    ("Running times", small_running_times.replace("Buk > Vozovna  6", "")),
     ("Start times", small_trips + "\nDaily X 9:00"),
   )
 
@@ -154,7 +155,7 @@ test "day types pasted as columns are pointed at, and stop the printing" {
 test "each kind of doubtful paste is listed at its line, and stops the printing" {
   set_time_limit(120s)
   tab = open_small_line()
-  paste(tab, "Running times", steps.small_running_times.replace("  2 5 2", "\t\t5\t"))
+  paste(tab, "Running times", small_running_times.replace("  2 5 2", "\t\t5\t"))
   retype_trips(tab, "So\nNe\nA 23:30 3:30\nA 35:10\nA 7:05 ne prázdniny\nSo\tA\t6:10\n\tA\t7:20")
   expect summary(tab) == "The timetable has 6 mistakes" and not tab.is_visible("Print all")
   tab.click("Go to the timetable")
@@ -212,8 +213,8 @@ test "the example has changes to show, but its batch doesn't haunt a line that's
   expect listed(tab)[6]
     == "Nemocnice | Hlavní nádraží | Changed | Saturdays: added 0:50 (after midnight)."
   go_to(tab, "Timetable")
-  paste(tab, "Routes", steps.small_routes)
-  paste(tab, "Running times", steps.small_running_times)
+  paste(tab, "Routes", small_routes)
+  paste(tab, "Running times", small_running_times)
   retype_trips(tab, small_trips)
   expect tab.texts(css(".batch hgroup > *"))
     == ["6 posters to print", "Line 7 has 6 posters. None has been printed yet."]

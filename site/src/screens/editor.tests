@@ -1,12 +1,13 @@
 import test_tabs { css, open_tab }
-import ../steps { open_small_line, paste, poster_text, small_trips }
+import ../testing/sample_lines { dub_line, small_routes, small_running_times, small_trips }
+import ../testing/steps { open_small_line, paste, poster_text }
 
 with test_tabs
 
 test "pasted texts become the poster that was worked out by hand" {
   tab = open_tab("/")
-  paste(tab, "Routes", steps.small_routes)
-  paste(tab, "Running times", steps.small_running_times)
+  paste(tab, "Routes", small_routes)
+  paste(tab, "Running times", small_running_times)
   paste(tab, "Start times", small_trips)
   expect tab.texts(css(".verdict")) == ["No mistakes. 4 routes and 6 posters."]
   tab.click("Next poster")
@@ -69,7 +70,7 @@ test "a night run is timed by the band that's headed 0:00" {
 }
 
 test "two bands before the service day begins are listed at their line, and stop the printing" {
-  var line = steps.noted_line("Daily A 12:00")
+  var line = dub_line("Daily A 12:00")
   line.source.day_start = 5
   tab = steps.open_line(line)
   rest = "Buk > Cedr  3\nCedr > Dub  4"
@@ -94,7 +95,7 @@ test "a mistake is listed, leads to its text, and marks the poster as incomplete
 
 test "a broken cell that something touches is listed at its line, and stops the printing" {
   set_time_limit(120s)
-  line = steps.noted_line("Daily A 7:00")
+  line = dub_line("Daily A 7:00")
   tab = steps.open_line(line)
   for (part, text) in [
     (Part.routes, "Direction: Dub\nA: Akát > Buk > Cedr > Dub\nK: Akát>Buk>#REF!>Dub"),
@@ -113,7 +114,7 @@ test "a broken cell that something touches is listed at its line, and stops the 
 
 test "one inside a remark is harmless, and so is any other # in a note" {
   trips = "Daily A 7:00 # was #REF!.\nDaily A 8:00 #later"
-  tab = steps.open_line(steps.noted_line(trips, notes: "All: Linka #9."))
+  tab = steps.open_line(dub_line(trips, notes: "All: Linka #9."))
   expect tab.texts(css(".verdict")) == ["No mistakes. 3 routes and 3 posters."]
   expect poster_text(tab) == ["Every day", "7–8 00", "Linka #9."]
 }
@@ -123,14 +124,14 @@ test "the chosen poster comes back after a half-typed route took it away" {
   tab.type("Poster", "Dub → Akát")
   paste(tab, "Routes", "Direction: Javor\nA: Ak")
   expect tab.is_visible("No posters yet")
-  paste(tab, "Routes", steps.small_routes)
+  paste(tab, "Routes", small_routes)
   expect tab.texts(css(".preview .stop-name, .picker .count")) == ["5 of 6", "Dub"]
 }
 
 test "the text outlasts a reload, and two tabs don't undo each other's typing" {
   first = open_small_line()
   second = open_tab("/")
-  paste(second, "Routes", steps.small_routes + "\nC: Dub > Buk")
+  paste(second, "Routes", small_routes + "\nC: Dub > Buk")
   paste(first, "Start times", "Daily C 5:00")
   paste(second, "Start times", "Daily C 6:00")
   expect first.value("Text of the start times") == "Daily C 6:00"
@@ -189,7 +190,7 @@ test "the help gives the rules for day types, empty cells and the night" {
 }
 
 test "each text's help gives its own rules" {
-  tab = steps.open_line(steps.noted_line("Daily A 7:00"))
+  tab = steps.open_line(dub_line("Daily A 7:00", notes: "All: Zone 100"))
   for (part, rules) in [
     (
       "Routes",

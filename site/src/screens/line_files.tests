@@ -1,5 +1,6 @@
 import test_tabs { BrowserTab, css, open_tab, role }
-import ../steps { go_to, open_small_line, paste, small_trips }
+import ../testing/sample_lines { dub_line, marked_trips, small_trips, usual_notes }
+import ../testing/steps { go_to, open_small_line, paste }
 
 with test_tabs
 
@@ -61,8 +62,8 @@ test "so does their file" {
 }
 
 test "a downloaded line has its notes, and its batch has their marks and words" {
-  notes = steps.usual_notes + "\nAll: Zone 100"
-  tab = steps.open_line(steps.noted_line(steps.marked_trips, notes: notes))
+  notes = usual_notes + "\nAll: Zone 100"
+  tab = steps.open_line(dub_line(marked_trips, notes: notes))
   go_to(tab, "Print")
   tab.click("Print all")
   tab.click("Yes, record the batch")

@@ -1,5 +1,6 @@
 import test_tabs { BrowserTab, css, open_tab, role }
-import ../steps { open_small_line, paste, poster_text }
+import ../testing/sample_lines { small_routes }
+import ../testing/steps { open_small_line, paste, poster_text }
 
 with test_tabs
 
@@ -62,7 +63,7 @@ test "a new line starts blank, and each line and each tab keeps its own" {
   expect other.texts(css("#lines")) == ["Line 4"]
   paste(tab, "Routes", "Direction: Up")
   pick(tab, "Line 4, from 1 March 2027")
-  expect tab.value("Text of the routes") == steps.small_routes
+  expect tab.value("Text of the routes") == small_routes
   tab.reload()
   expect tab.texts(css("#lines")) == ["Line 4"]
 }

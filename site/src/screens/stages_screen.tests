@@ -1,5 +1,6 @@
 import test_tabs { css }
-import ../steps { go_to, open_small_line, poster_text }
+import ../testing/sample_lines { noted_line }
+import ../testing/steps { go_to, open_small_line, poster_text }
 
 with test_tabs
 
@@ -36,7 +37,7 @@ test "the browser's Print gives the finished poster, whichever stage is showing"
 }
 
 test "the clerk's marks are there from the first stage, and the page's letters from the third" {
-  tab = steps.open_line(steps.noted_line("Workdays K 8:00P\nWeekend K 8:00\nDaily A 9:30"))
+  tab = steps.open_line(noted_line("Workdays K 8:00P\nWeekend K 8:00\nDaily A 9:30"))
   go_to(tab, "Stages")
   for (stage, entries, notes) in [
     ("Find the departures", "00P 30 00P 30 00 30 00 30", "P"),

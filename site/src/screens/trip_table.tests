@@ -1,5 +1,6 @@
 import test_tabs { BrowserTab, css }
-import ../steps { go_to, open_small_line }
+import ../testing/sample_lines { noted_line }
+import ../testing/steps { go_to, open_small_line }
 
 with test_tabs
 
@@ -25,7 +26,7 @@ test "a departure after midnight is traced to its trip, and to the line that it 
 }
 
 test "each departure is traced with the marks that it has at this stop" {
-  tab = steps.open_line(steps.noted_line("Sunday\nA 7:00 23:58XNP\nK 8:00P"))
+  tab = steps.open_line(noted_line("Sunday\nA 7:00 23:58XNP\nK 8:00P"))
   go_to(tab, "Stages")
   letters = css(".trips tbody tr > :nth-child(3)")
   expect tab.texts(letters) == ["", "C,P", "N,P,X"]

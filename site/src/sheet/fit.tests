@@ -1,14 +1,15 @@
 import test_tabs { BrowserTab, css }
 import ../input/source { Source }
 import ../state/line { Line }
-import ../steps
+import ../testing/sample_lines { dub_line, small_line }
+import ../testing/steps
 
 // A line of 35 stops, with four different day types and no two hours alike.
 fn dense_line(trips: Str) -> Line {
   stops = List.filled_by(35, i => "Sídliště Vinohrady, {i}. škola")
   legs = List.filled_by(34, i => "{stops[i]} > {stops[i + 1]}  2")
   routes = "Direction: Out\nA: {stops.join(" > ")}\nS: {stops[0]} ... {stops[20]}"
-  Line { ..steps.small_line(), source: Source { routes, running_times: legs.join("\n"), trips } }
+  Line { ..small_line(), source: Source { routes, running_times: legs.join("\n"), trips } }
 }
 
 const busy_week = """
@@ -90,7 +91,7 @@ const long_note =
 test "ten marks with long notes fit one sheet" with test_tabs {
   words = each(long_note, "x".repeat(300))
   tab = steps.open_line(
-    steps.noted_line("Daily A 7:00ABCDEFGHJK 7:01", notes: notes_for("ABCDEFGHJK", words))
+    dub_line("Daily A 7:00ABCDEFGHJK 7:01", notes: notes_for("ABCDEFGHJK", words))
   )
   tab.resize(1800, 1000)
   expect tab.texts(css(".preview .entry")) == ["00A,B,C,D,E,F,G,H,J,K", "01"]
@@ -107,9 +108,7 @@ test "so does a week in which most minutes have marks" with test_tabs {
     Saturday A 5:00-0:30 every 25MPW
     Sunday A 5:00-22:00 every 35
     """
-  tab = steps.open_line(
-    steps.noted_line(trips, notes: notes_for("MPW", "Low floor.") + "\nAll: Zone 100")
-  )
+  tab = steps.open_line(dub_line(trips, notes: notes_for("MPW", "Low floor.") + "\nAll: Zone 100"))
   tab.resize(1800, 1000)
   expect sheet_height(tab) < 210.0
   expect_room_for_everything(tab)
@@ -120,7 +119,7 @@ test "with too many marks and notes for one sheet, it grows, and nothing is cut 
   marks = "ABCDEFGHJKLMNPQRSTUVWXYZ"
   trips = "School days A 7:00-7:59 every 1AB\nSaturday K 7:00{marks} 7:01{marks}\nSunday A 9:00"
   notes = notes_for(marks, long_note) + "\nAll: {"W".repeat(900)}"
-  tab = steps.open_line(steps.noted_line(trips, notes: notes))
+  tab = steps.open_line(dub_line(trips, notes: notes))
   tab.resize(1800, 1000)
   expect sheet_height(tab) > 210.0
   expect not tab.overflows_horizontally(css(".preview .no-service"))

@@ -1,6 +1,6 @@
 // Whatever the page has saved, it either reads it back or says that it can't.
 import test_tabs { BrowserTab, becomes_true, css }
-import ../steps { go_to, open_small_line, paste }
+import ../testing/steps { go_to, open_small_line, paste }
 
 with test_tabs
 

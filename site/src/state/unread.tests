@@ -1,7 +1,7 @@
 // Nothing that was saved is lost without a yes. The saved lines are damaged, edited and discarded
 // in any order, and after each step the page has to offer just the texts that weren't discarded.
 import test_tabs { BrowserTab, becomes_true, css, open_tab, wait }
-import ../steps { open_small_line }
+import ../testing/steps { open_small_line }
 
 with test_tabs
 
