@@ -1,7 +1,8 @@
 // The example's invented batch never sends anyone to a stop. Whatever was printed from the example,
 // and whatever it then becomes, just the posters that were recorded are to be taken down.
-import test_tabs { BrowserTab, css, open_tab }
-import ./testing/steps { go_to, paste }
+import test_tabs { BrowserTab, open_tab }
+import ./testing/print_steps { list_rows, print_and_record, tick }
+import ./testing/steps { go_to, open_file, paste }
 
 with test_tabs
 
@@ -10,31 +11,30 @@ type Printing = nothing | first_due | all_due
 // None of these keeps a poster towards Hlavní nádraží.
 type Sequel = fewer_trips | own_line | own_line_to_the_same_terminus
 
-fn places(tab: BrowserTab, state: Str) -> List<Text> {
-  cells = tab.texts(css(".batch tbody tr > :nth-child(n + 2):nth-child(-n + 4)"))
-  cells.chunks(3).filter(row => row[2] == state).map(row => "{row[0]} → {row[1]}").sorted()
+fn places(tab: BrowserTab, status: Str) -> List<Text> {
+  list_rows(tab).filter(row => row.status == status).map(row => row.place()).sorted()
 }
 
 // Returns the places that were recorded.
 fn print(tab: BrowserTab, printing: Printing) -> List<Text> {
   due = places(tab, "Changed")
   match printing {
-    :nothing => return []
+    :nothing => []
     :first_due => {
-      tab.click(css(".batch tbody tr:has([aria-label='Look at {due[0]}']) input"))
-      tab.click("Print 1 ticked")
+      tick(tab, due[0])
+      print_and_record(tab, "Print 1 ticked")
+      [due[0]]
     }
-    :all_due => tab.click("Print 12 posters")
+    :all_due => {
+      print_and_record(tab, "Print 12 posters")
+      due
+    }
   }
-
-  tab.click("Yes, record the batch")
-  if printing is :first_due { [due[0]] } else { due }
 }
 
 fn reopen_from_a_file(tab: BrowserTab) {
   tab.click("Download this line")
-  tab.add_file("line-7.json", "application/json", tab.downloads()[0].body)
-  tab.type(css("input[type=file]"), "line-7.json")
+  open_file(tab, "line-7.json", tab.downloads()[0].body)
 }
 
 fn paste_over(tab: BrowserTab, sequel: Sequel) {

@@ -1,5 +1,6 @@
 // The clerk's notes and marks on the page, with posters that were worked out by hand.
 import test_tabs { BrowserTab, css }
+import ./testing/print_steps { list_rows, open_recorded, summary }
 import ./testing/sample_lines { dub_line, marked_trips, noted_line, usual_notes }
 import ./testing/steps { go_to, paste, poster_at, refusals }
 
@@ -111,25 +112,17 @@ test "a spreadsheet's empty cells aren't printed with a note" {
 fn changes_after(tab: BrowserTab, trips: Str, notes: Str) -> List<Text> {
   steps.store_line(tab, dub_line(trips, notes: notes))
   go_to(tab, "Print")
-  cells = tab.texts(css(".batch tbody tr > :is(:nth-child(2), :nth-child(5))"))
+  rows = list_rows(tab)
   go_to(tab, "Timetable")
-  cells.chunks(2).map(row => {
-    tab.type("Poster", "{row[0]} → Dub")
-    (row.list() + tab.texts(css(".preview .fresh"))).join("|")
+  rows.map(row => {
+    tab.type("Poster", row.place())
+    ([row.stop, row.changes] + tab.texts(css(".preview .fresh"))).join("|")
   })
-}
-
-fn open_recorded() -> BrowserTab {
-  tab = steps.open_line(noted_line(marked_trips))
-  go_to(tab, "Print")
-  tab.click("Print 3 posters")
-  tab.click("Yes, record the batch")
-  tab
 }
 
 test "an edit that no poster shows makes nothing due" {
   set_time_limit(120s)
-  tab = open_recorded()
+  tab = open_recorded(noted_line(marked_trips), button: "Print 3 posters")
   for (trips, notes) in [
     (marked_trips, usual_notes.replace("Low floor.", "Step-free.")),
     (marked_trips, usual_notes.lines().reversed().join("\n")),
@@ -137,13 +130,13 @@ test "an edit that no poster shows makes nothing due" {
     (marked_trips.replace("XP", "PX"), usual_notes),
   ] {
     steps.store_line(tab, dub_line(trips, notes: notes))
-    expect tab.texts(css(".batch h2")) == ["Every poster is up to date"]
+    expect summary(tab) == "Every poster is up to date"
   }
 }
 
 test "changed marks are told as that, and highlighted, but a letter that gave way isn't" {
   set_time_limit(120s)
-  tab = open_recorded()
+  tab = open_recorded(noted_line(marked_trips), button: "Print 3 posters")
   expect changes_after(tab, marked_trips.replace("8:00P", "8:00"), usual_notes)
     == ["Akát|Workdays: changed marks at 8:00.|00C", "Buk|Workdays: changed marks at 8:02.|02C"]
   expect changes_after(tab, marked_trips.replace("7:00", "7:00C"), usual_notes) == [
@@ -156,7 +149,7 @@ test "changed marks are told as that, and highlighted, but a letter that gave wa
 
 test "a reworded note is named by its mark, and a new “All” note is told" {
   set_time_limit(120s)
-  tab = open_recorded()
+  tab = open_recorded(noted_line(marked_trips), button: "Print 3 posters")
   expect changes_after(tab, marked_trips, usual_notes.replace("24 December", "Christmas Eve"))
     == ["Akát", "Buk", "Cedr"].map(stop => "{stop}|Note X has been reworded.")
   expect changes_after(tab, marked_trips, usual_notes + "\nAll: Zone 100")

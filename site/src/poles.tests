@@ -3,6 +3,7 @@
 import test_tabs { BrowserTab, css, open_tab }
 import ./input/source { Source }
 import ./state/line { Line }
+import ./testing/print_steps { list_rows, print_and_record, tick }
 import ./testing/sample_lines { small_line, small_trips }
 import ./testing/steps { go_to, open_small_line, store_line }
 
@@ -54,14 +55,8 @@ fn Street.errands(self) -> List<Text> {
 
 fn Street.hang(edit self, place: Text) { @hanging[place] = needed(@version)[place] }
 
-fn listed(tab: BrowserTab) -> List<Text> {
-  cells = tab.texts(css(".batch tbody tr > :nth-child(n + 2):nth-child(-n + 4)"))
-  cells.chunks(3).map(row => "{row[0]} → {row[1]}: {row[2]}").sorted()
-}
-
-fn print_ticked(tab: BrowserTab, place: Str) {
-  tab.click(css(".batch tbody tr:has([aria-label='Look at {place}']) input"))
-  tab.click("Print 1 ticked")
+fn statuses(tab: BrowserTab) -> List<Text> {
+  list_rows(tab).map(row => "{row.place()}: {row.status}").sorted()
 }
 
 fn Street.follow(edit self, step: Step, tab: BrowserTab) {
@@ -80,8 +75,8 @@ fn Street.follow(edit self, step: Step, tab: BrowserTab) {
       }
     }
     :print_one => if due.first() is some(place) {
-      print_ticked(tab, place)
-      tab.click("Yes, record the batch")
+      tick(tab, place)
+      print_and_record(tab, "Print 1 ticked")
       @hang(place)
     }
     :take_one_down => if @unwanted().first() is some(place) {
@@ -102,7 +97,7 @@ fn walk(steps: [Step]) {
   for step in steps {
     street.follow(step, tab)
     errands = street.errands()
-    expect listed(tab) == errands
+    expect statuses(tab) == errands
     expect tab.texts(css(".bar .badge")).join("")
       == if errands.is_empty() { "" } else { "{errands.size}" }
   }
@@ -126,14 +121,15 @@ test "two tabs that print at once each add to the batch" {
   (one, other) = (open_small_line(), open_tab("/"))
   go_to(one, "Print")
   go_to(other, "Print")
-  print_ticked(one, "Akát → Javor")
-  print_ticked(other, "Dub → Akát")
-  other.click("Yes, record the batch")
+  tick(one, "Akát → Javor")
+  one.click("Print 1 ticked")
+  tick(other, "Dub → Akát")
+  print_and_record(other, "Print 1 ticked")
   one.click("Yes, record the batch")
   left: List<Text> = [
     "Buk → Akát: New", "Buk → Javor: New", "Dub → Javor: New", "Javor → Akát: New",
   ]
-  expect test_tabs.becomes_true(5s, () => listed(one) == left and listed(other) == left)
+  expect test_tabs.becomes_true(5s, () => statuses(one) == left and statuses(other) == left)
 }
 
 test "a print run isn't recorded for another line that opens before the clerk answers" {

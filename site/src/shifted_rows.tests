@@ -1,5 +1,6 @@
 // Shifted lines of trips on the page, with posters that were worked out by hand.
 import test_tabs { BrowserTab, css }
+import ./testing/print_steps { listed, open_recorded, retype_trips, summary }
 import ./testing/sample_lines { dub_line }
 import ./testing/steps { go_to, paste, poster_at, refusals }
 
@@ -70,21 +71,12 @@ test "a shift that can't be used is listed at its line, and stops the printing" 
 
 test "a shift makes just those posters due that would read differently, and stays in the text" {
   set_time_limit(120s)
-  tab = open_trips("Daily A 7:03\nDaily S 9:00")
-  go_to(tab, "Print")
-  tab.click("Print 3 posters")
-  tab.click("Yes, record the batch")
+  tab = open_recorded(dub_line("Daily A 7:03\nDaily S 9:00"), button: "Print 3 posters")
+  retype_trips(tab, "Daily A 7:00 +3\nDaily S 9:00 +0")
+  expect summary(tab) == "Every poster is up to date"
 
-  go_to(tab, "Timetable")
-  paste(tab, "Start times", "Daily A 7:00 +3\nDaily S 9:00 +0")
-  go_to(tab, "Print")
-  expect tab.texts(css(".batch h2")) == ["Every poster is up to date"]
-
-  go_to(tab, "Timetable")
-  paste(tab, "Start times", "Daily A 7:00 +3\nDaily S 9:00 +5")
-  go_to(tab, "Print")
-  expect tab.texts(css(".batch tbody tr > :is(:nth-child(2), :nth-child(5))"))
-    == ["Cedr", "Every day: added 9:05; removed 9:00."]
+  retype_trips(tab, "Daily A 7:00 +3\nDaily S 9:00 +5")
+  expect listed(tab) == ["Cedr | Dub | Changed | Every day: added 9:05; removed 9:00."]
 
   tab.reload()
   go_to(tab, "Timetable")

@@ -1,39 +1,12 @@
 import test_tabs { BrowserTab, css, open_tab }
 import time
-import ../testing/sample_lines { small_routes, small_running_times, small_trips }
+import ../testing/print_steps {
+  list_rows, listed, on_paper, open_recorded, print_and_record, retype_trips, summary, tick,
+}
+import ../testing/sample_lines { small_line, small_routes, small_running_times, small_trips }
 import ../testing/steps { go_to, open_small_line, paste }
 
 with test_tabs
-
-fn summary(tab: BrowserTab) -> Text { tab.texts(css(".batch h2")).join("") }
-
-fn listed(tab: BrowserTab) -> List<Text> {
-  cells = tab.texts(css(".batch tbody tr > :nth-child(n + 2):nth-child(-n + 5)"))
-  cells.chunks(4).map(row => row.join(" | "))
-}
-
-fn open_printed_line() -> BrowserTab {
-  tab = open_small_line()
-  go_to(tab, "Print")
-  tab.click("Print 6 posters")
-  tab.click("Yes, record the batch")
-  tab
-}
-
-fn retype_trips(tab: BrowserTab, trips: Str) {
-  go_to(tab, "Timetable")
-  paste(tab, "Start times", trips)
-  go_to(tab, "Print")
-}
-
-// The stop and the destination of each sheet that the printer would get.
-fn on_paper(tab: BrowserTab) -> List<Text> {
-  tab.set_printing(true)
-  names =
-    tab.texts(css(":is(.stop-name, .destination strong, .batch h2, dialog h2, .for-printer > p)"))
-  tab.set_printing(false)
-  names
-}
 
 test "a first batch has every poster, and only counts once the clerk says that it came out" {
   tab = open_small_line()
@@ -43,15 +16,14 @@ test "a first batch has every poster, and only counts once the clerk says that i
   expect on_paper(tab).join(" ") == "Akát Javor Buk Javor Dub Javor Javor Akát Dub Akát Buk Akát"
   tab.click("No")
   expect summary(tab) == "6 posters to print"
-  tab.click("Print 6 posters")
-  tab.click("Yes, record the batch")
+  print_and_record(tab, "Print 6 posters")
   tab.reload()
   go_to(tab, "Print")
   expect summary(tab) == "Every poster is up to date"
 }
 
 test "a moved short run is listed at the stops that it leaves, and only those are printed" {
-  tab = open_printed_line()
+  tab = open_recorded(small_line(), button: "Print 6 posters")
   retype_trips(tab, small_trips.replace("S 9:10", "S 7:10"))
   expect listed(tab) == [
     "Akát | Javor | Changed | Workdays: added 7:10; removed 9:10.",
@@ -64,7 +36,7 @@ test "a moved short run is listed at the stops that it leaves, and only those ar
 }
 
 test "a change that's undone, or a new date, leaves nothing to print" {
-  tab = open_printed_line()
+  tab = open_recorded(small_line(), button: "Print 6 posters")
   retype_trips(tab, small_trips + "\nDaily A 3:00")
   expect summary(tab) == "3 posters to print"
   retype_trips(tab, "# A remark\n" + small_trips)
@@ -79,7 +51,7 @@ test "a change that's undone, or a new date, leaves nothing to print" {
 test "printing the ticked posters leaves the others due" {
   tab = open_small_line()
   go_to(tab, "Print")
-  tab.click(css(".batch tbody tr:has([aria-label='Look at Dub → Akát']) input"))
+  tick(tab, "Dub → Akát")
   tab.click("Print 1 ticked")
   expect on_paper(tab) == ["Dub", "Akát"]
   tab.click("Yes, record the batch")
@@ -89,7 +61,7 @@ test "printing the ticked posters leaves the others due" {
 }
 
 test "a poster with nothing left on it is listed until it has been taken down" {
-  tab = open_printed_line()
+  tab = open_recorded(small_line(), button: "Print 6 posters")
   retype_trips(tab, small_trips.replace("Daily B 12:00", ""))
   expect summary(tab) == "3 posters to take down"
   tab.click("Taken down at Dub → Akát")
@@ -182,7 +154,7 @@ test "the list begins on the first screen" {
 }
 
 test "the preview highlights what's new since the last batch, and the paper doesn't" {
-  tab = open_printed_line()
+  tab = open_recorded(small_line(), button: "Print 6 posters")
   retype_trips(tab, small_trips.replace("A 8:15 9:15", "A 8:15 9:15 10:15 10:45"))
   tab.click("Look at Buk → Javor")
   expect tab.texts(css(".preview .hour:has(.fresh)")) == ["10 17 47"]
@@ -199,8 +171,7 @@ test "the preview highlights what's new since the last batch, and the paper does
 test "a minute that stands for several days and hours is highlighted if it's new in any" {
   tab = open_small_line()
   retype_trips(tab, "Saturday A 8:15 9:15 12:00\nSunday A 8:15 12:00")
-  tab.click("Print all")
-  tab.click("Yes, record the batch")
+  print_and_record(tab, "Print all")
   go_to(tab, "Timetable")
   paste(tab, "Start times", "Weekend A 8:15 9:15 12:00")
   expect tab.texts(css(".preview .hour:has(.fresh)")) == ["8–9 15"]
@@ -241,7 +212,7 @@ test "a printed sheet says all that its preview does, and the batch is dated tod
 }
 
 test "a last batch that can't be read isn't taken for none" {
-  tab = open_printed_line()
+  tab = open_recorded(small_line(), button: "Print 6 posters")
   tab.store_file("batches/small", `{"printed":3}`.bytes)
   tab.reload()
   go_to(tab, "Print")
@@ -253,9 +224,8 @@ test "only the example's posters that were recorded are to be taken down after a
   set_time_limit(120s)
   tab = open_tab("/")
   go_to(tab, "Print")
-  recorded = listed(tab).map(row => row.split_text(" | ").list()[..2].join(" | "))
-  tab.click("Print 12 posters")
-  tab.click("Yes, record the batch")
+  recorded = list_rows(tab).map(row => "{row.stop} | {row.direction}")
+  print_and_record(tab, "Print 12 posters")
   expect summary(tab) == "Every poster is up to date"
 
   go_to(tab, "Timetable")

@@ -1,19 +1,12 @@
 import test_tabs { BrowserTab, css, open_tab, role }
-import ../testing/sample_lines { dub_line, marked_trips, small_trips, usual_notes }
-import ../testing/steps { go_to, open_small_line, paste }
+import ../testing/print_steps { open_recorded, summary }
+import ../testing/sample_lines { dub_line, marked_trips, small_line, small_trips, usual_notes }
+import ../testing/steps { go_to, open_file, open_small_line, paste }
 
 with test_tabs
 
-fn open_file(tab: BrowserTab, name: Str, contents: [u8]) {
-  tab.add_file(name, "application/json", contents)
-  tab.type(css("input[type=file]"), name)
-}
-
 test "a colleague who opens a downloaded line has its texts and its last batch" {
-  tab = open_small_line()
-  go_to(tab, "Print")
-  tab.click("Print all")
-  tab.click("Yes, record the batch")
+  tab = open_recorded(small_line())
   go_to(tab, "Timetable")
   paste(tab, "Start times", small_trips + "\nDaily S 15:00")
   tab.click("Download this line")
@@ -22,7 +15,7 @@ test "a colleague who opens a downloaded line has its texts and its last batch" 
   colleague = open_tab("/", browser: "colleague")
   open_file(colleague, "line-4.json", tab.downloads()[0].body)
   go_to(colleague, "Print")
-  expect colleague.texts(css(".batch h2")) == ["2 posters to print"]
+  expect summary(colleague) == "2 posters to print"
   colleague.click(css("#lines"))
   expect colleague.texts(role(:menuitemradio))
     == ["Line 7, from 1 March 2027", "Line 4, from 1 March 2027"]
@@ -63,10 +56,7 @@ test "so does their file" {
 
 test "a downloaded line has its notes, and its batch has their marks and words" {
   notes = usual_notes + "\nAll: Zone 100"
-  tab = steps.open_line(dub_line(marked_trips, notes: notes))
-  go_to(tab, "Print")
-  tab.click("Print all")
-  tab.click("Yes, record the batch")
+  tab = open_recorded(dub_line(marked_trips, notes: notes))
   tab.click("Download this line")
 
   colleague = open_tab("/", browser: "colleague")

@@ -1,5 +1,6 @@
 import test_tabs { BrowserTab, css, open_tab, role }
-import ../testing/sample_lines { small_routes }
+import ../testing/print_steps { open_recorded, summary }
+import ../testing/sample_lines { small_line, small_routes }
 import ../testing/steps { open_small_line, paste, poster_text }
 
 with test_tabs
@@ -82,13 +83,10 @@ test "a line is only deleted after a yes" {
 }
 
 test "a deleted line's batch goes with it" {
-  tab = open_small_line()
-  steps.go_to(tab, "Print")
-  tab.click("Print all")
-  tab.click("Yes, record the batch")
+  tab = open_recorded(small_line())
   expect test_tabs.becomes_true(5s, () => tab.stored_file("batches/small") is not none)
   pick(tab, "Add a copy of the example")
-  expect tab.texts(css(".batch h2")) == ["24 posters to print"]
+  expect summary(tab) == "24 posters to print"
   pick(tab, "Line 4, from 1 March 2027")
   pick(tab, "Delete this line…")
   tab.click("Delete")

@@ -1,6 +1,8 @@
 // Whatever the page has saved, it either reads it back or says that it can't.
 import test_tabs { BrowserTab, becomes_true, css }
-import ../testing/steps { go_to, open_small_line, paste }
+import ../testing/print_steps { open_recorded }
+import ../testing/sample_lines { small_line }
+import ../testing/steps { open_small_line, paste }
 
 with test_tabs
 
@@ -26,10 +28,7 @@ fn warnings_after_saving(text: Str, saved: Saved, tab: BrowserTab) -> Int {
 test "the clerk is told when something that was saved is damaged, and only then" {
   set_time_limit(120s)
   saved = each(Saved.lines, Saved.batch)
-  tab = open_small_line()
-  go_to(tab, "Print")
-  tab.click("Print all")
-  tab.click("Yes, record the batch")
+  tab = open_recorded(small_line())
   expect becomes_true(5s, () => text_of(saved, tab) is not none)
 
   whole = text_of(saved, tab) else panic("it was just seen")

@@ -44,3 +44,8 @@ pub fn refusals(tab: BrowserTab) -> List<Text> {
   tab.click("Go to the timetable")
   places
 }
+
+pub fn open_file(tab: BrowserTab, name: Str, contents: [u8]) {
+  tab.add_file(name, "application/json", contents)
+  tab.type(css("input[type=file]"), name)
+}
