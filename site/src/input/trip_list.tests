@@ -1,3 +1,6 @@
+import ../testing/pastes { shown_at }
+import ../testing/sample_lines { dub_line }
+
 // The starts on one day, in the order in which they were written, and then the mistakes.
 fn starts_on(day: Day, text: Str) -> List<Text> {
   list = read(text, ["A", "B", "10"], 3)
@@ -221,4 +224,19 @@ test "a mistake with a shift points at a word, and says what to write" {
   )
 
   expect starts_on(:saturday, text) == [mistake]
+}
+
+test "a trip that's there twice is refused, and the preview keeps the trips before it" {
+  source = dub_line("Daily A 6:00 7:00 7:00 8:00").source
+  expect source.read().mistakes.map(it => it.1.message)
+    == ["Line 1 already has the 7:00 trip of route A on school days."]
+  expect shown_at("Akát", source) == ["6:00 7:00", "6:00 7:00", "6:00 7:00", "6:00 7:00"]
+}
+
+test "a line whose day types aren't joined has no trips that a later line could repeat" {
+  source = dub_line("So Ne A 7:00\nSo A 7:00").source
+  expect source.read().mistakes is [(_, only)]
+    and only.piece?.line == 1
+    and only.message.starts_with("“So” and “Ne” would add up")
+  expect shown_at("Akát", source) == ["", "", "7:00", ""]
 }

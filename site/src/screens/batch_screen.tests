@@ -3,7 +3,9 @@ import time
 import ../testing/print_steps {
   list_rows, listed, on_paper, open_recorded, print_and_record, retype_trips, summary, tick,
 }
-import ../testing/sample_lines { small_line, small_routes, small_running_times, small_trips }
+import ../testing/sample_lines {
+  dub_line, small_line, small_routes, small_running_times, small_trips,
+}
 import ../testing/steps { go_to, open_small_line, paste }
 
 with test_tabs
@@ -69,6 +71,17 @@ test "a poster with nothing left on it is listed until it has been taken down" {
     "Javor | Akát | Take down | Nothing leaves here any more.",
     "Buk | Akát | Take down | Nothing leaves here any more.",
   ]
+}
+
+test "a renamed direction has its old posters taken down, and new ones printed" {
+  line = dub_line("Daily A 7:00")
+  tab = open_recorded(line)
+  go_to(tab, "Timetable")
+  paste(tab, "Routes", line.source.routes.replace("Direction: Dub", "Direction: Centrum"))
+  go_to(tab, "Print")
+  expect list_rows(tab).map(row => "{row.status} {row.place()}")
+    == ["Akát", "Buk", "Cedr"].map(stop => "Take down {stop} → Dub")
+      + ["Akát", "Buk", "Cedr"].map(stop => "New {stop} → Centrum")
 }
 
 test "nothing can be printed while there's a mistake, even by the browser's own Print" {

@@ -204,3 +204,9 @@ test "each text's help gives its own rules" {
     for rule in rules.split('|') { expect tab.has_text(css(".help"), rule) }
   }
 }
+
+test "the first twenty mistakes are listed, and the rest are counted" {
+  tab = steps.open_line(dub_line("Daily A 9:75\n".repeat(23)))
+  expect tab.texts(css(".mistakes .link")) == List.filled_by(20, at => "Start times, line {at + 1}")
+  expect tab.texts(css(".mistakes li"))[20..] == ["…and 3 more."]
+}

@@ -1,5 +1,5 @@
 import test_tabs { css }
-import ../testing/sample_lines { noted_line }
+import ../testing/sample_lines { dub_line, noted_line }
 import ../testing/steps { go_to, open_small_line, poster_text }
 
 with test_tabs
@@ -48,4 +48,16 @@ test "the clerk's marks are there from the first stage, and the page's letters f
     expect tab.texts(css(".preview .entry")).join(" ") == entries
     expect tab.texts(css(".preview dt")).join(" ") == notes
   }
+}
+
+test "a stage that had nothing to do says so" {
+  trips = "School days A 6:00\nSchool holidays A 7:00\nSaturday A 8:00\nSunday A 9:00"
+  tab = steps.open_line(dub_line(trips))
+  go_to(tab, "Stages")
+  expect tab.texts(css(".stages span")) == [
+    "4 departures from this stop, over the four day types.",
+    "No two day types are the same.",
+    "Every trip goes the same way.",
+    "No hour repeats the one before.",
+  ]
 }

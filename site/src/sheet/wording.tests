@@ -1,4 +1,7 @@
+import test_tabs
 import ../rules/fixtures { north, stops }
+import ../testing/sample_lines { dub_line }
+import ../testing/steps { open_line, poster_at }
 import ./passenger { Passenger }
 
 fn sentence(language: Language, way: List<Text>, usual: List<Text>, here: Str = "A") -> Text {
@@ -41,6 +44,16 @@ test "each kind of footnote, in both languages" {
 
   expect sentence(:english, stops(way), stops("B C D E")) == english
   expect sentence(:czech, stops(way), stops("B C D E")) == czech
+}
+
+test "a trip that ends at any of the depots is a depot journey, even on the usual way"
+    with test_tabs {
+  var line = dub_line("Daily A 7:00\nDaily K 8:00\nDaily V 9:00")
+  line.source.routes += "\nV: Akát > Buk > Vozovna\nDepot: Cedr; Vozovna"
+  line.source.running_times += "\nBuk > Vozovna  5"
+  to_cedr = "C|Depot journey. Goes only as far as Cedr."
+  to_vozovna = "V|Depot journey. After Buk, goes straight to Vozovna, and ends there."
+  expect poster_at(open_line(line), "Akát") == "Every day|7 00|8 00C|9 00V|{to_cedr}|{to_vozovna}"
 }
 
 test "a stop that's passed twice is told apart" {
