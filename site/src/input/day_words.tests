@@ -1,5 +1,5 @@
 fn read_days(line: Str) -> (List<Day>, List<Text>) {
-  (named, rest) = take_day_types(pieces.lines_of(line)[0])
+  (named, rest) = take_day_types(Piece { text: line, line: 1, start: 0 })
   (days_meant(named, []), rest.map(word => word.text))
 }
 

@@ -56,6 +56,8 @@ test "a mistake points at a word, and says what to write" {
     ("P:#N/A", "1 #N/A|“#N/A” {broken}"),
     ("#ODKAZ!: Zone 100", "1 #ODKAZ!|“#ODKAZ!” {broken}"),
     ("All;Call #12;####", "1 ####|“####” {broken}"),
+    ("All: ####;Zone 100", "1 ####|“####” {broken}"),
+    ("All: ####;#REF!", "1 #REF!|“#REF!” {broken}"),
   )
 
   expect notes_in(text).mistakes.map(it => {

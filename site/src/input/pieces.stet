@@ -1,5 +1,5 @@
-// Cuts pasted text into lines, cells and words, which remember where they were so that a mistake
-// can be pointed at.
+// Cuts a line of pasted text into cells, phrases, words and figures, which remember where they were
+// so that a mistake can be pointed at.
 import unicode
 
 // `line` counts from 1, and `start` is an offset in that line's bytes.
@@ -10,101 +10,40 @@ pub data Mistake { piece: Piece?, message: Text }
 
 pub const no_break_space = "\u{a0}"
 
-// Commas aren't here, since many Czech stops have one in their name.
 const cell_borders: List<Text> = ["\t", ";"]
 const column_separators: List<Text> = cell_borders + ["  "]
-const cell_separators: List<Text> = column_separators + ["->", ">", "→"]
-const word_separators: List<Text> = ["\t", ";", ",", " ", no_break_space]
+const phrase_separators: List<Text> = column_separators + ["->", ">", "→"]
+const figure_separators: List<Text> = cell_borders + [" "]
+const word_separators: List<Text> = figure_separators + [",", no_break_space]
 const letters = ascii_set_where(c => c is 'A'..='Z' | 'a'..='z')
-
-// The lines that say something.
-pub fn lines_of(text: Str) -> List<Piece> {
-  var lines = List<Piece>()
-  for index, line in text.lines() {
-    piece = Piece { text: line, line: index + 1, start: 0 }.without_remark()
-    if not piece.words().is_empty() { lines.push(piece) }
-  }
-
-  lines
-}
-
-// The lines that aren't blank, with any remarks left in.
-pub fn whole_lines_of(text: Str) -> List<Piece> {
-  var lines = List<Piece>()
-  for index, line in text.lines() {
-    piece = Piece { text: line, line: index + 1, start: 0 }.trimmed()
-    if not piece.words().is_empty() { lines.push(piece) }
-  }
-
-  lines
-}
-
-// How many empty cells a row of the pasted text begins with. `lines_of` trims some of them away.
-pub fn leading_empty_cells(row: Str) -> Int {
-  cells = Piece { text: row, line: 1, start: 0 }.split(cell_borders)
-  cells.find_where(cell => not cell.text.is_empty()) else cells.size
-}
-
-// A # begins a remark, unless it's a spreadsheet's broken cell. That stays, for a reader to refuse.
-fn Piece.without_remark(self) -> Piece {
-  if @broken_cell() is none { @split(["#"])[0] } else { @trimmed() }
-}
-
-// What begins at the line's first #, if a spreadsheet put it there in place of a value.
-pub fn Piece.broken_cell(self) -> Piece? { @broken_cell_at(try @text.find('#')) }
-
-// The same for every #, in a text where one doesn't hide the rest of its line.
-pub fn Piece.broken_cells(self) -> List<Piece> {
-  var found = List<Piece>()
-  for at, byte in @text.bytes {
-    if byte == '#' and @broken_cell_at(at) is some(cell) { found.push(cell) }
-  }
-
-  found
-}
-
-fn Piece.broken_cell_at(self, hash: Int) -> Piece? {
-  word = @part(hash, @text.size).words()[0]
-  hashes = word.text.bytes.skip(0, ascii_set("#"))
-
-  // Anything can touch a failed formula, even another #, so it may be just a part of its word.
-  for end in hashes..=word.text.size {
-    if word.text.slice(hashes - 1, end) is some(text) and is_failed_formula(text) {
-      return word.part(hashes - 1, end)
-    }
-  }
-
-  // A figure that's too wide for its column shows as ####. Alone on a line, that's just a divider.
-  if hashes == 1 or hashes < word.text.size { return none }
-  cells = @spreadsheet_cells()
-  if cells.size > 1 and cells.has(word) { word } else { none }
-}
-
-// Most are like #REF! and #NÁZEV?, in whatever language the spreadsheet has.
-fn is_failed_formula(text: Str) -> Bool {
-  if text is "#N/A" | "#NENÍ_K_DISPOZICI" { return true }
-  if not text.ends_with("!") and not text.ends_with("?") { return false }
-  text == unicode.upper(text) and text != unicode.lower(text)
-}
 
 pub fn Piece.end(self) -> Size { @start + @text.size }
 
-pub fn Piece.cells(self) -> List<Piece> {
-  @split(cell_separators).filter(cell => not cell.text.is_empty())
-}
+// A spreadsheet's cells that aren't empty, which only a tab or a semicolon parts.
+pub fn Piece.filled_cells(self) -> List<Piece> { @filled_parts(cell_borders) }
 
-fn Piece.spreadsheet_cells(self) -> List<Piece> {
-  @split(cell_borders).filter(cell => not cell.text.is_empty())
+// What stands between cells' borders, runs of spaces and arrows. A phrase keeps its commas and
+// single spaces, since many Czech stops have those in their name.
+pub fn Piece.phrases(self) -> List<Piece> { @filled_parts(phrase_separators) }
+
+pub fn Piece.words(self) -> List<Piece> { @filled_parts(word_separators) }
+
+// Unlike words, these keep their commas, or the Czech 1,5 would pass for two figures.
+pub fn Piece.figures(self) -> List<Piece> { @filled_parts(figure_separators) }
+
+pub fn Piece.leading_empty_cells(self) -> Int {
+  cells = @split(cell_borders)
+  cells.find_where(cell => not cell.text.is_empty()) else cells.size
 }
 
 // From its first filled cell to its last.
 pub fn Piece.without_empty_cells(self) -> Piece {
-  cells = @spreadsheet_cells()
+  cells = @filled_cells()
   if cells.is_empty() { @part(0, 0) } else { @spanning(cells[0], cells[cells.size - 1]) }
 }
 
-pub fn Piece.words(self) -> List<Piece> {
-  @split(word_separators).filter(word => not word.text.is_empty())
+pub fn Piece.filled_parts(self, separators: [Text]) -> List<Piece> {
+  @split(separators).filter(part => not part.text.is_empty())
 }
 
 // The trimmed parts between the separators, including the empty ones.
@@ -166,7 +105,7 @@ pub fn Piece.name(self) -> Text { @text.replace(no_break_space, " ") }
 
 pub fn Piece.mistake(self, message: Str) -> Mistake { Mistake { piece: self, message } }
 
-fn Piece.part(self, from: Int, to: Int) -> Piece {
+pub fn Piece.part(self, from: Int, to: Int) -> Piece {
   text = @text.slice(from, to) else panic("a piece is only cut between characters")
   Piece { text, line: @line, start: @start + from }
 }
@@ -175,7 +114,7 @@ fn Piece.between(self, left: Piece, right: Piece) -> Piece {
   @part(left.end() - @start, right.start - @start)
 }
 
-fn Piece.trimmed(self) -> Piece {
+pub fn Piece.trimmed(self) -> Piece {
   text = unicode.trim(@text)
   Piece { text, line: @line, start: @start + (@text.find_bytes(text) else 0) }
 }

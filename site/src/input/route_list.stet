@@ -9,6 +9,7 @@ import ../rules/clock
 import ./day_words
 import ./names { Names }
 import ./pieces { Mistake, Piece }
+import ./text_lines { lines_of }
 
 pub data Variant { code: Text, direction: Text, stops: List<Text> }
 
@@ -34,23 +35,23 @@ pub fn read(text: Str) -> RouteList {
 
   var list = RouteList {}, direction: Text? = none, depots = List<Piece>()
   var direction_names = Names(), stop_names = Names()
-  for line in pieces.lines_of(text) {
-    broken = line.broken_cell()
-    if broken is some(cell) {
+  for line in lines_of(text) {
+    label = line.piece.split([":", "\t", ";"])[0]
+    (kind, rest) = (kind_of(label), after_label(line.piece, label))
+    if line.broken_cell is some(cell) {
       list.mistakes.push(cell.mistake("“{cell.text}” is a spreadsheet's error, and not a name."))
+
+      // A route is left out, or the preview would show the cell as a stop. Other lines still count.
+      if kind == :route { continue }
     }
 
-    label = line.split([":", "\t", ";"])[0]
-    rest = after_label(line, label)
-    match text_search.fold(label.text) {
-      "depot" | "vozovna" => depots.append(rest.cells())
-      "direction" | "smer" => {
+    match kind {
+      :depots => depots.append(rest.phrases())
+      :direction => {
         direction = rest.name()
         direction_names.add(rest) catch mistake { list.mistakes.push(mistake) }
       }
-      // A route with a broken cell is left out, or the preview would show that as a stop.
-      _ if broken is not none => {}
-      else => list.add(label, rest, direction, edit stop_names) catch mistake {
+      :route => list.add(label, rest, direction, edit stop_names) catch mistake {
         list.mistakes.push(mistake)
       }
     }
@@ -65,6 +66,16 @@ pub fn read(text: Str) -> RouteList {
   }
 
   list
+}
+
+type LineKind = depots | direction | route
+
+fn kind_of(label: Piece) -> LineKind {
+  match text_search.fold(label.text) {
+    "depot" | "vozovna" => :depots
+    "direction" | "smer" => :direction
+    else => :route
+  }
 }
 
 // A spreadsheet pads a short row with empty cells, which are left out too.
@@ -121,13 +132,13 @@ fn RouteList.read_stops(
   edit stop_names: Names,
 ) -> List<Text> {
   var stops = List<Text>(), has_gap = false
-  for cell in stop_list.cells() {
-    for i, stop in cell.split(["...", "…"]) {
+  for phrase in stop_list.phrases() {
+    for i, stop in phrase.split(["...", "…"]) {
       if i > 0 { has_gap = true }
       if stop.text.is_empty() { continue }
       stop_names.add(stop)
       if has_gap {
-        from = stops.last() else fail cell.mistake("Name a stop before the dots.")
+        from = stops.last() else fail phrase.mistake("Name a stop before the dots.")
         stops.append(@fill_dots(from, stop, direction))
       }
 

@@ -8,6 +8,7 @@ import ../rules/timetable { Band, Day, Leg }
 import ./day_words { check_joined, days_meant, plural, take_day_types }
 import ./pieces { Mistake, Piece }
 import ./route_list { RouteList }
+import ./text_lines { lines_of }
 
 pub type RunningTimes {
   legs: Map<(Text, Text, Day), Leg> = Map(),
@@ -32,7 +33,11 @@ pub fn RunningTimes.leg(self, from: Text, to: Text, day: Day) -> Leg? {
 pub fn read(text: Str, routes: RouteList, day_start: DayStart) -> RunningTimes {
   var table = RunningTimes {}
   var heading: Heading? = Heading { days: Day.all.list(), starts: [0] }
-  for line in pieces.lines_of(text) {
+
+  // A broken cell needs no check here. It's no day type, time, stop or figure, so it's refused as
+  // any unknown word is.
+  for text_line in lines_of(text) {
+    line = text_line.piece
     if is_heading(line, routes) {
       heading = read_heading(line, heading, day_start) catch mistake {
         table.mistakes.push(mistake)
@@ -47,7 +52,7 @@ pub fn read(text: Str, routes: RouteList, day_start: DayStart) -> RunningTimes {
 }
 
 fn is_heading(line: Piece, routes: RouteList) -> Bool {
-  if line.cells().first() is some(first) and routes.calls_at(first.name()) { return false }
+  if line.phrases().first() is some(first) and routes.calls_at(first.name()) { return false }
   (_, rest) = take_day_types(line)
   rest.is_empty() or rest.any(is_time)
 }
@@ -99,7 +104,7 @@ fn read_heading(line: Piece, above: Heading?, day_start: DayStart) -> Heading {
 }
 
 fn RunningTimes.add_row(edit self, line: Piece, heading: Heading, routes: RouteList) {
-  [from, to, _, ..] = line.cells() else fail line.mistake(
+  [from, to, _, ..] = line.phrases() else fail line.mistake(
     "Write two stops and then the minutes, with two spaces, a tab or a semicolon before those."
   )
 
@@ -119,12 +124,10 @@ fn RunningTimes.add_row(edit self, line: Piece, heading: Heading, routes: RouteL
 }
 
 fn read_leg(line: Piece, second_stop: Piece, heading: Heading) -> Leg {
-  (figures, starts) = (line.after(second_stop), heading.starts)
-
-  // A comma doesn't separate these, or the Czech 1,5 would pass for two bands.
-  words = figures.split(["\t", ";", " "]).filter(word => not word.text.is_empty())
+  (cells, starts) = (line.after(second_stop), heading.starts)
+  words = cells.figures()
   if words.size != 1 and words.size != starts.size {
-    fail figures.mistake(
+    fail cells.mistake(
       "The heading has {starts.size.with_noun("band", "bands")}, and this row has {words.size.with_noun("figure", "figures")}. Give one for each band, or one for the whole day."
     )
   }

@@ -12,6 +12,7 @@ import ../rules/timetable { Day }
 import ./day_words { DayType, check_joined, days_meant, plural, take_day_types }
 import ./pieces { Mistake, Piece }
 import ./shifts { Shift }
+import ./text_lines { lines_of }
 
 pub data Start { code: Text, day: Day, time: Time }
 
@@ -59,12 +60,14 @@ data Row {
 }
 
 fn rows_of(text: Str, codes: [Text]) -> List<Row> {
-  empty_cells = text.lines().map(pieces.leading_empty_cells)
   var rows = List<Row>(), day_column: Int? = none, below_day_cell = 0
-  for line in pieces.lines_of(text) {
+
+  // A broken cell needs no check here. It's no day type, route, time or shift, so it's refused as
+  // any unknown word is.
+  for text_line in lines_of(text) {
+    (line, column) = (text_line.piece, text_line.leading_empty_cells)
     (named, rest) = take_day_types(line)
     is_heading = reads_as_heading(named, rest, codes)
-    column = empty_cells[line.line - 1]
     if not is_heading and named.is_empty() and day_column is some(above) and column > above {
       below_day_cell += 1
     } else {
