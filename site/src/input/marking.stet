@@ -2,7 +2,8 @@
 import ../rules/marks { Notes }
 import ./pieces { Mistake }
 import ./route_list { Variant, are_well_formed }
-import ./trip_list { TripList, Written }
+import ./trip_list { TripList }
+import ./trips/start_times { Written }
 
 // Each mark has a note, which applies as its trip leaves the first stop.
 pub spec fn are_all_shown(starts: TripList, variants: [Variant], notes: Notes) -> Bool {

@@ -4,21 +4,17 @@
 //     Workdays
 //     A   4:35  4:55  5:10-7:50 every 10
 //     B   7:25P  school days  +3
-import text_search
 import ../rules/clock { DayStart, Time }
-import ../rules/lists { distinct }
-import ../rules/marks { is_mark }
 import ../rules/timetable { Day }
 import ./day_words { DayType, check_joined, days_meant, plural, take_day_types }
 import ./pieces { Mistake, Piece }
 import ./shifts { Shift }
 import ./text_lines { lines_of }
+import ./trips/series { is_every }
+import ./trips/start_times { StartTime, Written }
+import ./trips/start_words { is_start }
 
 pub data Start { code: Text, day: Day, time: Time }
-
-// The word that gave a start, and its marks in alphabetical order. `marked` is the word that has
-// those, which in a series is the interval.
-pub data Written { word: Piece, marks: List<Text>, marked: Piece }
 
 pub data TripList { starts: Map<Start, Written> = Map(), mistakes: List<Mistake> = [] }
 
@@ -85,7 +81,7 @@ fn rows_of(text: Str, codes: [Text]) -> List<Row> {
 
 // A heading has no route and no time. With no day type either, a number is a mistyped time.
 fn reads_as_heading(named: [DayType], rest: [Piece], codes: [Text]) -> Bool {
-  if rest.any(word => code_in(word, codes) is not none or is_time(word)) { return false }
+  if rest.any(word => code_in(word, codes) is not none or is_start(word)) { return false }
   not named.is_empty() or not rest.any(is_numeric)
 }
 
@@ -139,11 +135,10 @@ fn TripList.add_line(edit self, row: Row, heading: List<Day>?, codes: [Text], da
   Row { line, named, .. } = row
   (shift, words) = take_shift(row, codes)
   (code, rest) = take_code(words, codes)
-  days = if named.is_empty() { heading } else { days_meant(named, rest.filter(is_time)) }
+  days = if named.is_empty() { heading } else { days_meant(named, rest.filter(is_start)) }
   days_run =
     days else fail words[0].mistake("Put a day type, such as “Workdays”, on or above this line.")
-  times = read_times(rest, day_start)
-  check_night_runs(rest.filter(is_time).flat_map(ends_of).map(unmarked), day_start)
+  times = start_times.read(rest, day_start)
 
   // The first row that a merged cell leaves empty has the mistake, and the others are left out.
   if row.below_day_cell > 1 { return }
@@ -164,29 +159,29 @@ fn TripList.add_trips(
   edit self,
   code: Text,
   days: [Day],
-  times: [(Time, Written)],
+  times: [StartTime],
   shift: Shift,
   day_start: DayStart,
 ) {
   // No trip is lost: each starts just the shift from its time, on each day, with its marks.
   claim if succeeds {
-    every found in times {
-      every day in days { @has_start(code, day, found.0 + shift, found.1) }
+    every listed in times {
+      every day in days { @has_start(code, day, listed.time + shift, listed.written) }
     }
   }
 
   // None is made up.
   claim every start, written in @starts {
     (old @starts).has(start)
-      or (start.code == code
-        and days.has(start.day)
-        and any found in times { start.time == found.0 + shift and written == found.1 })
+      or (start.code == code and days.has(start.day) and any listed in times {
+        start.time == listed.time + shift and written == listed.written
+      })
   }
 
   // No other trip moves.
   claim every start, written in old @starts { @starts.get(start) == written }
 
-  for (time, written) in moved(times, shift, day_start) {
+  for StartTime { time, written } in moved(times, shift, day_start) {
     for day in days {
       start = Start { code, day, time }
       if @starts.get(start) is some(earlier) {
@@ -204,23 +199,24 @@ spec fn TripList.has_start(self, code: Text, day: Day, minute: Int, written: Wri
   Time.of(minute) is some(time) and @starts.get(Start { code, day, time }) == written
 }
 
-fn moved(times: [(Time, Written)], shift: Shift, day_start: DayStart) -> List<(Time, Written)> {
-  claim fails == any found in times { found.0 + shift < day_start * 60 }
+fn moved(times: [StartTime], shift: Shift, day_start: DayStart) -> List<StartTime> {
+  claim fails == any listed in times { listed.time + shift < day_start * 60 }
   claim if succeeds {
-    result.size == times.size
-      and every at, found in times { result[at].0 == found.0 + shift and result[at].1 == found.1 }
+    result.size == times.size and every at, listed in times {
+      result[at].time == listed.time + shift and result[at].written == listed.written
+    }
   }
 
   // Putting it at the day's end, as if it were written so, would move it by nearly a whole day.
-  if times.first_where(it => it.0 + shift < day_start * 60) is some((time, written)) {
+  if times.first_where(it => it.time + shift < day_start * 60) is some(early) {
     otherwise = if day_start > 0 { ", or begin the service day earlier" } else { "" }
-    fail written.word.mistake(
-      "The shift would move the {clock.show(time)} trip to before {day_start}:00, when its service day begins. Write a smaller shift{otherwise}."
+    fail early.written.word.mistake(
+      "The shift would move the {clock.show(early.time)} trip to before {day_start}:00, when its service day begins. Write a smaller shift{otherwise}."
     )
   }
 
   // The latest start that can be written is at 46:59, so no shift takes one to a second midnight.
-  times.map(((time, written)) => (Time(time + shift), written))
+  times.map(it => StartTime { ..it, time: Time(it.time + shift) })
 }
 
 // A line's shift, which is 0 if it has none, and the words before that.
@@ -241,7 +237,7 @@ fn shift_at(words: [Piece], codes: [Text]) -> Int? {
     if not shifts.is_signed(word) { continue }
     if code_in(word, codes) is none { return at }
     if at == 0 or at < words.size - 1 { continue }
-    follows_times = is_time(words[at - 1]) or (at > 1 and is_every(words[at - 2]))
+    follows_times = is_start(words[at - 1]) or (at > 1 and is_every(words[at - 2]))
     if code_in(words[0], codes) is not none or not follows_times { return at }
   }
 
@@ -261,148 +257,15 @@ fn take_code(words: [Piece], codes: [Text]) -> (Text, List<Piece>) {
     return (code, words[1..].list())
   }
 
-  if is_time(first) and code_in(last, codes) is some(code) and not is_every(words[words.size - 2]) {
+  if is_start(first)
+      and code_in(last, codes) is some(code)
+      and not is_every(words[words.size - 2]) {
     return (code, words[..words.size - 1].list())
   }
 
-  if is_time(first) {
+  if is_start(first) {
     fail first.mistake("Say which route this is. The routes are {codes.join(", ")}.")
   }
 
   fail first.mistake("There's no route {first.text}. The routes are {codes.join(", ")}.")
-}
-
-fn ends_of(word: Piece) -> List<Piece> { word.split(["-", "–"]) }
-
-fn unmarked(word: Piece) -> Piece { word.cut_letters().0 }
-
-fn is_time(word: Piece) -> Bool { clock.parse(unmarked(ends_of(word)[0]).text) is not none }
-
-fn is_every(word: Piece) -> Bool { text_search.fold(word.text) is "every" | "po" }
-
-fn read_times(words: [Piece], day_start: DayStart) -> List<(Time, Written)> {
-  claim if succeeds {
-    every found in result { found.0 >= day_start * 60 }
-  }
-
-  var times = List<(Time, Written)>(), at = 0
-  while at < words.size {
-    word = words[at]
-    if ends_of(word) is [first, last] and is_time(word) {
-      starts = read_series(first, last, words[at + 1..], day_start)
-      written = Written { word, marks: read_marks(words[at + 2]), marked: words[at + 2] }
-      for time in starts { times.push((time, written)) }
-      at += 3
-    } else {
-      time = read_time(word, day_start)
-      times.push((time, Written { word, marks: read_marks(word), marked: word }))
-      at += 1
-    }
-  }
-
-  times
-}
-
-fn read_time(word: Piece, day_start: DayStart) -> Time {
-  written = clock.parse(unmarked(word).text) else {
-    could_be_marks = not word.text.is_empty() and word.text.bytes.all(it => marks.alphabet.has(it))
-    hint = if could_be_marks {
-      " Write a mark right after its time, as in 6:05{word.text}."
-    } else {
-      ""
-    }
-
-    fail word.mistake("“{word.text}” isn't a time, such as 6:05 or “6:00-8:00 every 10”.{hint}")
-  }
-
-  clock.in_service_day(written, day_start)
-}
-
-fn read_marks(word: Piece) -> List<Text> {
-  letters = word.cut_letters().1.bytes.map(letter => "{Char(letter)}")
-  if letters.first_where(letter => not is_mark(letter)) is some(other) {
-    fail word.mistake("“{other}” isn't a mark. Write a capital from A to Z, but not I or O.")
-  }
-
-  distinct(letters).sorted()
-}
-
-// From here on, a time is more likely a slip than a night run.
-const too_late_to_write = 30 * 60
-const longest_step_back = 12 * 60
-
-// It fails at a time that may not be in the night or the morning that was meant. `times` has a
-// line's times as they're written, with a series as its two ends.
-fn check_night_runs(times: [Piece], day_start: DayStart) {
-  for at, word in times {
-    if clock.parse(word.text) is some(written) and written >= too_late_to_write {
-      fail word.mistake(
-        "“{word.text}” is too late for a start. Write it as the clock shows it, or as 24:00 to 29:59 for a night run."
-      )
-    }
-
-    time = read_time(word, day_start)
-    if at > 0 and read_time(times[at - 1], day_start) - time > longest_step_back {
-      advice = if time + clock.minutes_a_day < too_late_to_write {
-        "Write {time / 60 + 24}:{(time % 60).zero_pad(2)} for the night, or give it a separate line for the morning."
-      } else {
-        "Give it a separate line, or begin the service day later if it's a night run."
-      }
-
-      fail word.mistake(
-        "“{word.text}” is over 12 hours earlier than “{times[at - 1].text}”, in a day that begins at {day_start}:00. {advice}"
-      )
-    }
-  }
-}
-
-fn read_series(first: Piece, last: Piece, following: [Piece], day_start: DayStart) -> List<Time> {
-  claim if succeeds {
-    every time in result { time >= day_start * 60 }
-  }
-
-  (from, to) = (read_time(first, day_start), read_time(last, day_start))
-  for end in [first, last] {
-    if read_marks(end).is_empty() { continue }
-    fail end.mistake(
-      "A mark can't be on an end of a series. Write it after the interval, as in “every 10{end.cut_letters().1}”, or give that trip its own time."
-    )
-  }
-
-  if to < from {
-    fail last.mistake("This series ends before it starts, in a day that begins at {day_start}:00.")
-  }
-
-  // Otherwise both ends of 0:00-24:00 would be the same midnight, and the day's trips would be
-  // lost.
-  if clock.parse(first.text) != from and clock.parse(last.text) == to {
-    fail last.mistake(
-      "This series runs through {day_start}:00, when a new day begins. Split it there."
-    )
-  }
-
-  if to == from {
-    fail last.mistake("This series ends as it starts. End it with the time of its last trip.")
-  }
-
-  interval = read_interval(following)
-    else fail last.mistake("Say how often in minutes, as in “{first.text}-{last.text} every 10”.")
-  series(from, to, interval)
-}
-
-// A series such as "6:00-8:00 every 10" includes its end, if the interval lands on it.
-fn series(from: Time, to: Time, interval: Int) -> List<Time> {
-  require from <= to and interval > 0
-  claim result.size > 0 and result[0] == from
-  claim every i in 1..result.size { result[i] == result[i - 1] + interval }
-  claim every time in result { from <= time <= to }
-  claim result[result.size - 1] + interval > to
-
-  List.filled_by((to - from) / interval + 1, i => from + i * interval)
-}
-
-fn read_interval(words: [Piece]) -> Int? {
-  [word, figure, ..] = words else return none
-  minutes = try unmarked(figure).text.parse_digits(10)
-  if is_every(word) and minutes > 0 { minutes } else { none }
 }
