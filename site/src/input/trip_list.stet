@@ -8,9 +8,9 @@ import ../rules/clock { DayStart, Time }
 import ../rules/timetable { Day }
 import ./day_words { DayType, check_joined, days_meant, plural, take_day_types }
 import ./pieces { Mistake, Piece }
-import ./shifts { Shift }
+import ./trips/shifts { Shift, moved, take_shift }
 import ./text_lines { lines_of }
-import ./trips/series { is_every }
+import ./trips/route_codes { code_in, take_code }
 import ./trips/start_times { StartTime, Written }
 import ./trips/start_words { is_start }
 
@@ -118,10 +118,6 @@ fn read_heading(row: Row, below: read Row?) -> List<Day> {
   days
 }
 
-fn code_in(word: Piece, codes: [Text]) -> read Text? {
-  codes.first_where(code => code == word.text.trim_suffix(":"))
-}
-
 fn is_numeric(word: Piece) -> Bool { word.text.bytes.first() is some(first) and first.is_digit() }
 
 fn TripList.add_line(edit self, row: Row, heading: List<Day>?, codes: [Text], day_start: DayStart) {
@@ -133,7 +129,7 @@ fn TripList.add_line(edit self, row: Row, heading: List<Day>?, codes: [Text], da
   }
 
   Row { line, named, .. } = row
-  (shift, words) = take_shift(row, codes)
+  (shift, words) = take_shift(row.rest, line, codes)
   (code, rest) = take_code(words, codes)
   days = if named.is_empty() { heading } else { days_meant(named, rest.filter(is_start)) }
   days_run =
@@ -197,75 +193,4 @@ fn TripList.add_trips(
 
 spec fn TripList.has_start(self, code: Text, day: Day, minute: Int, written: Written) -> Bool {
   Time.of(minute) is some(time) and @starts.get(Start { code, day, time }) == written
-}
-
-fn moved(times: [StartTime], shift: Shift, day_start: DayStart) -> List<StartTime> {
-  claim fails == any listed in times { listed.time + shift < day_start * 60 }
-  claim if succeeds {
-    result.size == times.size and every at, listed in times {
-      result[at].time == listed.time + shift and result[at].written == listed.written
-    }
-  }
-
-  // Putting it at the day's end, as if it were written so, would move it by nearly a whole day.
-  if times.first_where(it => it.time + shift < day_start * 60) is some(early) {
-    otherwise = if day_start > 0 { ", or begin the service day earlier" } else { "" }
-    fail early.written.word.mistake(
-      "The shift would move the {clock.show(early.time)} trip to before {day_start}:00, when its service day begins. Write a smaller shift{otherwise}."
-    )
-  }
-
-  // The latest start that can be written is at 46:59, so no shift takes one to a second midnight.
-  times.map(it => StartTime { ..it, time: Time(it.time + shift) })
-}
-
-// A line's shift, which is 0 if it has none, and the words before that.
-fn take_shift(row: Row, codes: [Text]) -> (Shift, List<Piece>) {
-  claim if not row.rest.any(shifts.is_signed) {
-    succeeds and result.0 == 0 and result.1 == row.rest
-  }
-
-  words = row.rest
-  at = shift_at(words, codes) else return (0, words)
-  (shifts.read(words[at], row.line), words[..at].list())
-}
-
-// A route's code may look like a shift. It's only taken for one at the end of a line that has its
-// route already.
-fn shift_at(words: [Piece], codes: [Text]) -> Int? {
-  for at, word in words {
-    if not shifts.is_signed(word) { continue }
-    if code_in(word, codes) is none { return at }
-    if at == 0 or at < words.size - 1 { continue }
-    follows_times = is_start(words[at - 1]) or (at > 1 and is_every(words[at - 2]))
-    if code_in(words[0], codes) is not none or not follows_times { return at }
-  }
-
-  none
-}
-
-// The route's code comes before the times or after them.
-fn take_code(words: [Piece], codes: [Text]) -> (Text, List<Piece>) {
-  claim if succeeds { codes.has(result.0) }
-
-  (first, last) = (words[0], words[words.size - 1])
-  if code_in(first, codes) is some(code) {
-    if words.size == 1 {
-      fail first.mistake("Give the start times of route {code} on its line.")
-    }
-
-    return (code, words[1..].list())
-  }
-
-  if is_start(first)
-      and code_in(last, codes) is some(code)
-      and not is_every(words[words.size - 2]) {
-    return (code, words[..words.size - 1].list())
-  }
-
-  if is_start(first) {
-    fail first.mistake("Say which route this is. The routes are {codes.join(", ")}.")
-  }
-
-  fail first.mistake("There's no route {first.text}. The routes are {codes.join(", ")}.")
 }
