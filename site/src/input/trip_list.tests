@@ -126,7 +126,6 @@ test "a mistake is explained, and its word is pointed at" {
     ),
     ("Ne;A;6:10\n;A;7:20", "A|Put a day type, such as “Workdays”, on or above this line."),
     ("So Ne A 6:75", "6:75|“6:75” isn't a time, such as 6:05 or “6:00-8:00 every 10”."),
-    ("PD A 6:00\nPD So A 6:00", "6:00|Line 1 already has the 6:00 trip of route A on school days."),
     (
       "So A 3:30 23:30 2:30 3:30",
       "3:30|“3:30” is over 12 hours earlier than “2:30”, in a day that begins at 3:00. Write 27:30 for the night, or give it a separate line for the morning.",
@@ -239,4 +238,17 @@ test "a line whose day types aren't joined has no trips that a later line could 
     and only.piece?.line == 1
     and only.message.starts_with("“So” and “Ne” would add up")
   expect shown_at("Akát", source) == ["", "", "7:00", ""]
+}
+
+test "a trip that can't be added is told of before day types that aren't joined" {
+  (text, mistake) = each(
+    ("PD A 6:00\nPD So A 6:00", "6:00|Line 1 already has the 6:00 trip of route A on school days."),
+    ("Ne PD A 6:00 6:00", "6:00|Line 1 already has the 6:00 trip of route A on school days."),
+    (
+      "So Ne A 3:01 -5",
+      "3:01|The shift would move the 3:01 trip to before 3:00, when its service day begins. Write a smaller shift, or begin the service day earlier.",
+    ),
+  )
+
+  expect starts_on(:saturday, text) == [mistake]
 }
