@@ -4,7 +4,8 @@
 //     Workdays            4:00  6:30  8:30
 //     Nádraží > Divadlo   2     3     2
 import ../rules/clock { DayStart, Time }
-import ../rules/timetable { Band, Day, Leg }
+import ../rules/timetable { Day, Leg }
+import ./bands { Bands }
 import ./day_words { check_joined, days_meant, plural, take_day_types }
 import ./pieces { Mistake, Piece }
 import ./route_list { RouteList }
@@ -15,14 +16,8 @@ pub type RunningTimes {
   pub readonly mistakes: List<Mistake> = [],
 }
 
-// `night` is when the first band comes back at the day's end, if it does.
-type Heading { days: List<Day>, starts: List<Time>, night: Time? = none }
-  claim every later in 0..@starts.size {
-    every earlier in 0..later { @starts[earlier] < @starts[later] }
-  }
-  claim if @night is some(from) {
-    every start in @starts { start < from }
-  }
+// What a heading says of the rows below it.
+data Section { days: List<Day>, bands: Bands }
 
 // A ride that isn't listed takes as long as the same one in the other direction.
 pub fn RunningTimes.leg(self, from: Text, to: Text, day: Day) -> Leg? {
@@ -30,20 +25,21 @@ pub fn RunningTimes.leg(self, from: Text, to: Text, day: Day) -> Leg? {
   @legs.get((to, from, day))
 }
 
+// A broken cell needs no check of its own in this text. It's no day type, time, stop or figure, so
+// it's refused as any unknown word is.
 pub fn read(text: Str, routes: RouteList, day_start: DayStart) -> RunningTimes {
   var table = RunningTimes {}
-  var heading: Heading? = Heading { days: Day.all.list(), starts: [0] }
 
-  // A broken cell needs no check here. It's no day type, time, stop or figure, so it's refused as
-  // any unknown word is.
+  // A refused heading has no section, so its rows aren't taken for the heading before it.
+  var section: Section? = Section { days: Day.all.list(), bands: bands.one_all_day() }
   for text_line in lines_of(text) {
     line = text_line.piece
     if is_heading(line, routes) {
-      heading = read_heading(line, heading, day_start) catch mistake {
+      section = read_heading(line, section, day_start) catch mistake {
         table.mistakes.push(mistake)
         none
       }
-    } else if heading is some(known) {
+    } else if section is some(known) {
       table.add_row(line, known, routes) catch mistake { table.mistakes.push(mistake) }
     }
   }
@@ -54,56 +50,31 @@ pub fn read(text: Str, routes: RouteList, day_start: DayStart) -> RunningTimes {
 fn is_heading(line: Piece, routes: RouteList) -> Bool {
   if line.phrases().first() is some(first) and routes.calls_at(first.name()) { return false }
   (_, rest) = take_day_types(line)
-  rest.is_empty() or rest.any(is_time)
+  rest.is_empty() or rest.any(is_band_start)
 }
 
-fn is_time(word: Piece) -> Bool { clock.parse(word.text) is not none }
+fn is_band_start(word: Piece) -> Bool { clock.parse(word.text) is not none }
 
-fn read_heading(line: Piece, above: Heading?, day_start: DayStart) -> Heading {
+fn read_heading(line: Piece, above: Section?, day_start: DayStart) -> Section {
   (named, rest) = take_day_types(line)
-  days = days_meant(named, rest.filter(is_time))
-  if days.is_empty() and above is some(earlier) and earlier.days.size < Day.all.size {
+  if named.is_empty() and above is some(earlier) and earlier.days.size < Day.all.size {
     fail rest[0].mistake(
       "These bands could be for the days above, or for every day. Put their day type on this line."
     )
   }
 
-  var starts = List<Time>(), night: Time? = none
-  for word in rest {
-    written =
-      clock.parse(word.text) else fail word.mistake("“{word.text}” isn't a day type or a time.")
-
-    start = clock.in_service_day(written, day_start)
-
-    // A first band that's headed 0:00, or before the day begins, holds at both of its ends.
-    if starts.is_empty() and (written == 0 or written < day_start * 60) {
-      starts.push(0)
-      night = written + clock.minutes_a_day
-      continue
-    }
-
-    // The second would wait for the night too, and the first would hold all day.
-    if starts.size == 1 and night is not none and written < day_start * 60 {
-      fail word.mistake(
-        "“{rest[0].text}” and “{word.text}” are both before {day_start}:00, when the service day begins. Put first the band that holds then, headed {day_start}:00."
-      )
-    }
-
-    if starts.last() is some(previous) and start <= previous {
-      fail word.mistake("The bands have to be in order, in a day that begins at {day_start}:00.")
-    }
-
-    // The first band doesn't come back if another begins at its time of the night or later.
-    if night is some(from) and start >= from { night = none }
-    starts.push(start)
+  days = if named.is_empty() {
+    Day.all.list()
+  } else {
+    days_meant(named, rest.filter(is_band_start))
   }
 
+  section = Section { days, bands: bands.read(rest, day_start) }
   check_joined(line, named, rest)
-  if starts.is_empty() { starts.push(0) }
-  Heading { days: if days.is_empty() { Day.all.list() } else { days }, starts, night }
+  section
 }
 
-fn RunningTimes.add_row(edit self, line: Piece, heading: Heading, routes: RouteList) {
+fn RunningTimes.add_row(edit self, line: Piece, section: Section, routes: RouteList) {
   [from, to, _, ..] = line.phrases() else fail line.mistake(
     "Write two stops and then the minutes, with two spaces, a tab or a semicolon before those."
   )
@@ -112,8 +83,8 @@ fn RunningTimes.add_row(edit self, line: Piece, heading: Heading, routes: RouteL
     if not routes.calls_at(stop.name()) { fail routes.unknown_stop(stop) }
   }
 
-  leg = read_leg(line, to, heading)
-  for day in heading.days {
+  leg = section.bands.leg(read_minutes(line, to, section.bands.size()))
+  for day in section.days {
     key = (from.name(), to.name(), day)
     if @legs.has(key) {
       fail line.mistake("This ride already has running times for {plural(day)}.")
@@ -123,30 +94,28 @@ fn RunningTimes.add_row(edit self, line: Piece, heading: Heading, routes: RouteL
   }
 }
 
-fn read_leg(line: Piece, second_stop: Piece, heading: Heading) -> Leg {
-  (cells, starts) = (line.after(second_stop), heading.starts)
-  words = cells.figures()
-  if words.size != 1 and words.size != starts.size {
-    fail cells.mistake(
-      "The heading has {starts.size.with_noun("band", "bands")}, and this row has {words.size.with_noun("figure", "figures")}. Give one for each band, or one for the whole day."
+// A row's figures, of which there's one for each band, or just one.
+fn read_minutes(line: Piece, second_stop: Piece, band_count: Int) -> List<Time> {
+  after_stops = line.after(second_stop)
+  figures = after_stops.figures()
+  if figures.size != 1 and figures.size != band_count {
+    fail after_stops.mistake(
+      "The heading has {band_count.with_noun("band", "bands")}, and this row has {figures.size.with_noun("figure", "figures")}. Give one for each band, or one for the whole day."
     )
   }
 
-  var bands = List<Band>()
-  for i, word in words {
-    minutes = read_minutes(word.text)
-      else fail word.mistake("“{word.text}” isn't a running time in whole minutes.")
-    bands.push(Band { from: starts[i], minutes })
-  }
+  minutes = figures.map(figure => {
+    parse_minutes(figure.text)
+      else fail figure.mistake("“{figure.text}” isn't a running time in whole minutes.")
+  })
 
-  if words is [only] and starts.size > 1 and line.has_empty_cell(second_stop, only) {
+  if figures is [only] and band_count > 1 and line.has_empty_cell(second_stop, only) {
     fail only.mistake(
       "“{only.text}” follows an empty cell, so it could be for just one band. Give a figure for each band, or put it right after the stops for the whole day."
     )
   }
 
-  if heading.night is some(from) { bands.push(Band { from, minutes: bands[0].minutes }) }
-  Leg(bands)
+  minutes
 }
 
-fn read_minutes(text: Str) -> Time? { Time.of(try text.parse_digits(10)) }
+fn parse_minutes(text: Str) -> Time? { Time.of(try text.parse_digits(10)) }
