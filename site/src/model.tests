@@ -143,7 +143,7 @@ test "the posters hold just the departures that the trolleybuses make" (
 }
 
 // Other marks for one run.
-data Remark { plan: u8, run: u8, marks: List<Mark> }
+data MarkEdit { plan: u8, run: u8, marks: List<Mark> }
 
 fn all_driven(plans: [Plan]) -> List<Seen> {
   plans.flat_map(plan => runs_of(plan).flat_map(run => driven(plan, run, 0))).sorted()
@@ -151,7 +151,7 @@ fn all_driven(plans: [Plan]) -> List<Seen> {
 
 test "other marks make just those posters due that would read differently, and are told as that" (
   drawn: List<Plan>,
-  remarks: List<Remark>,
+  mark_edits: List<MarkEdit>,
 ) {
   // There are few times, so that trips often share a minute.
   plans = drawn.map(plan => Plan {
@@ -160,10 +160,10 @@ test "other marks make just those posters due that would read differently, and a
   })
 
   var edited = copy plans
-  for remark in remarks {
+  for change in mark_edits {
     if plans.is_empty() { break }
-    edit runs = edited[Int(remark.plan) % plans.size].runs
-    if runs.size > 0 { runs[Int(remark.run) % runs.size].marks = remark.marks }
+    edit runs = edited[Int(change.plan) % plans.size].runs
+    if runs.size > 0 { runs[Int(change.run) % runs.size].marks = change.marks }
   }
 
   heading = Heading {}

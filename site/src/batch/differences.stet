@@ -7,19 +7,19 @@ import ../rules/timetable { Day }
 import ../sheet/wording { Language }
 import ./batch { Printed }
 
-// A rerouted departure leaves at the same time as before, for other stops. A remarked one has the
-// same stops too, and only other marks.
+// A rerouted departure leaves at the same time as before, for other stops. One with changed marks
+// has the same stops too.
 data DayChange {
   added: List<Time>,
   removed: List<Time>,
   rerouted: List<Time>,
-  remarked: List<Time> = [],
+  changed_marks: List<Time> = [],
 }
 
 const most_times_listed = 4
 
 spec fn DayChange.is_none(self) -> Bool {
-  @added.is_empty() and @removed.is_empty() and @rerouted.is_empty() and @remarked.is_empty()
+  @added.is_empty() and @removed.is_empty() and @rerouted.is_empty() and @changed_marks.is_empty()
 }
 
 fn compare(before: Poster, now: Poster, day: Day) -> DayChange {
@@ -39,7 +39,7 @@ fn compare(before: Poster, now: Poster, day: Day) -> DayChange {
   // Marks have changed just where a departure has given way to one that differs in nothing else.
   claim if before.is_legible() and now.is_legible() {
     every time: Time {
-      result.remarked.has(time) == any come: Departure {
+      result.changed_marks.has(time) == any come: Departure {
         any gone: Departure {
           come.time == time
             and gone.time == time
@@ -100,7 +100,7 @@ fn change_between(old_ones: [Departure], new_ones: [Departure]) -> DayChange {
   claim every time in result.added + result.rerouted { has_more(new_ones, old_ones, time) }
   claim every time in result.removed + result.rerouted { has_more(old_ones, new_ones, time) }
   claim every time: Time {
-    result.remarked.has(time) == has_other_marks(old_ones, new_ones, time)
+    result.changed_marks.has(time) == has_other_marks(old_ones, new_ones, time)
   }
 
   // Marks alone never make a departure added, removed or rerouted.
@@ -169,7 +169,9 @@ fn sort_out(come: [Departure], gone: [Departure]) -> DayChange {
 
   claim every time in result.added + result.rerouted { outnumber(come, gone, time) }
   claim every time in result.removed + result.rerouted { outnumber(gone, come, time) }
-  claim every time: Time { result.remarked.has(time) == is_in_both(time, come, gone) }
+  claim every time: Time {
+    result.changed_marks.has(time) == is_in_both(time, come, gone)
+  }
 
   (plain_come, plain_gone) = (unmarked(come), unmarked(gone))
   (only_come, only_gone) = come_and_gone(plain_gone, plain_come)
@@ -211,7 +213,7 @@ fn sort_out(come: [Departure], gone: [Departure]) -> DayChange {
   }
 
   prove every one in both { is_in_both(one.time, come, gone) }
-  DayChange { ..pair_off(times_of(only_come), times_of(only_gone)), remarked: times_of(both) }
+  DayChange { ..pair_off(times_of(only_come), times_of(only_gone)), changed_marks: times_of(both) }
 }
 
 fn unmarked(departures: [Departure]) -> List<Departure> {
@@ -226,7 +228,7 @@ fn unmarked(departures: [Departure]) -> List<Departure> {
 
 // A time that's both gained and lost is the same trolleybus, going another way.
 fn pair_off(gained: [Time], lost: [Time]) -> DayChange {
-  claim result.remarked.is_empty()
+  claim result.changed_marks.is_empty()
   claim result.is_none() == (gained.is_empty() and lost.is_empty())
   claim every time in result.added + result.rerouted { gained.has(time) }
   claim every time in result.removed + result.rerouted { lost.has(time) }
@@ -313,7 +315,7 @@ pub fn describe(before: Printed, now: Printed) -> List<Text> {
       ("added", change.added),
       ("removed", change.removed),
       ("rerouted", change.rerouted),
-      ("changed marks at", change.remarked),
+      ("changed marks at", change.changed_marks),
     ]
       .filter(part => not part.1.is_empty())
       .map(((verb, times)) => "{verb} {list_times(times)}")

@@ -70,8 +70,8 @@ spec fn times_in_hour(
 pub spec fn goes_by(letter: Text?, onward: [Text], footnotes: [Footnote], usual: [Text]) -> Bool {
   match letter {
     none => onward == usual
-    some(mark) => any footnote in footnotes {
-      footnote.letter == mark and footnote.means(onward, usual)
+    some(shown) => any footnote in footnotes {
+      footnote.letter == shown and footnote.means(onward, usual)
     }
   }
 }

@@ -56,7 +56,7 @@ test "a trip from the depot needs no footnote once it has joined the line" {
   expect make_poster(line, north("Depot")).usual == stops("B C")
 }
 
-test "a main route with no trips isn't shown as the usual way" {
+test "a first route with no trips isn't shown as the usual way" {
   line = timetable_of([route("A B C", []), route("A B", on(Day.all, "5:00"))])
   expect all_posters(line).map(poster => poster.destination()) == ["B"]
 }

@@ -11,7 +11,8 @@ pub data Trip { day: Day, times: List<Time>, marks: List<Text> = [], source_line
 pub data Route { code: Text, direction: Text, stops: List<Text>, trips: List<Trip> }
   where trips.all(trip => trip.times.size == stops.size)
 
-// The first route of each direction is its main one.
+// The order of the routes matters, since the usual way from each stop is that of the first one with
+// trips from it.
 pub data Timetable { routes: List<Route>, depots: List<Text>, notes: Notes = Notes {} }
 
 // From this time on, the ride from one stop to the next takes this long.

@@ -3,6 +3,7 @@ import fields
 import extra/data_table { FilterOption }
 import ../rules/clock
 import ../rules/departures { leaves }
+import ../rules/footnotes { Footnote }
 import ../rules/marks { Notes }
 import ../rules/poster { Poster }
 import ../rules/timetable { Day, Route, Timetable }
@@ -48,14 +49,13 @@ fn calls_behind(poster: Poster, timetable: Timetable) -> List<Call> {
 
 fn calls_at(route: Route, at: Int, poster: Poster, notes: Notes) -> List<Call> {
   onward = route.stops[at + 1..]
-  note = poster.footnotes.find_where(note => note.onward(poster.usual) == onward)
-  letter = note.map(found => poster.footnotes[found].letter)
+  footnote: read Footnote? = poster.footnotes.first_where(it => it.onward(poster.usual) == onward)
   route.trips.map(trip => Call {
     id: "{route.code} {at} {trip.day.name} {trip.times[0]}",
     day: trip.day,
     time: trip.times[at],
     shown_time: clock.show_in_full(trip.times[at]),
-    letters: wording.letters(letter, notes.shown(trip.marks, onward)),
+    letters: wording.letters(footnote?.letter, notes.shown(trip.marks, onward)),
     end: route.stops[route.stops.size - 1],
     route: route.code,
     origin: "{clock.show(trip.times[0])} from {route.stops[0]}",

@@ -17,8 +17,8 @@ pub view Sheet(
   fresh: Set<(Day, Time)> = Set(),
 ) {
   live language = heading.language
-  live notes = @language.legend(poster)
-  live layout = fit(poster, @notes.map(note => note.1) + poster.notices)
+  live legend = @language.legend(poster)
+  live layout = fit(poster, @legend.map(((_, meaning)) => meaning) + poster.notices)
 
   <article
     class="sheet"
@@ -51,7 +51,7 @@ pub view Sheet(
       </div>
       <div class="notes" style.--size={@layout.note_size}>
         <dl>
-          for (letter, meaning) in @notes key letter {
+          for (letter, meaning) in @legend key letter {
             <div><dt>{letter}</dt><dd>{meaning}</dd></div>
           }
         </dl>

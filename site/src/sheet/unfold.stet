@@ -69,7 +69,7 @@ pub fn outcome(stage: Stage, poster: Poster) -> Text {
     :footnotes => if poster.footnotes.is_empty() {
       "Every trip goes the same way."
     } else {
-      letters = poster.footnotes.map(note => note.letter).sorted()
+      letters = poster.footnotes.map(footnote => footnote.letter).sorted()
       "Trips that go another way get {letters.join(", ")}."
     }
     :hours => {

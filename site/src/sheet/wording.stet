@@ -92,39 +92,39 @@ pub fn Language.key(self, poster: Poster) -> Text {
 
 // Each letter on a poster with its meaning, in alphabetical order.
 pub fn Language.legend(self, poster: Poster) -> List<(Text, Text)> {
-  ways = poster.footnotes.map(note => (note.letter, @footnote(note, poster)))
+  ways = poster.footnotes.map(footnote => (footnote.letter, @footnote(footnote, poster)))
   (ways + poster.notes.map(note => (note.mark, note.words))).sorted()
 }
 
 // A footnote in words. With the poster's list of stops, it gives every stop that the trip makes.
-pub fn Language.footnote(self, note: Footnote, poster: Poster) -> Text {
-  way = @way(note, poster.place.stop, poster.usual)
-  if note.onward(poster.usual).last() is some(end) and poster.depots.has(end) {
+pub fn Language.footnote(self, footnote: Footnote, poster: Poster) -> Text {
+  way = @way(footnote, poster.place.stop, poster.usual)
+  if footnote.onward(poster.usual).last() is some(end) and poster.depots.has(end) {
     return "{@say(:depot_journey)} {way}"
   }
 
   way
 }
 
-fn Language.way(self, note: Footnote, here: Str, usual: [Text]) -> Text {
-  if note.rejoined > 0 { return @detour(note, here, usual) }
-  if note.instead.last() is some(end) {
-    leg = @leg(note.kept, note.instead[..note.instead.size - 1], end, usual)
+fn Language.way(self, footnote: Footnote, here: Str, usual: [Text]) -> Text {
+  if footnote.rejoined > 0 { return @detour(footnote, here, usual) }
+  if footnote.instead.last() is some(end) {
+    leg = @leg(footnote.kept, footnote.instead[..footnote.instead.size - 1], end, usual)
     return @pick("{leg}, and ends there.", "{leg}, kde končí.")
   }
 
-  end = @usual_stop(note.kept - 1, usual)
+  end = @usual_stop(footnote.kept - 1, usual)
   @pick("Goes only as far as {end}.", "Jede jen do zastávky {end}.")
 }
 
-fn Language.detour(self, note: Footnote, here: Str, usual: [Text]) -> Text {
-  back_at = usual.size - note.rejoined
-  leg = @leg(note.kept, note.instead, @usual_stop(back_at, usual), usual)
-  rest = if note.rejoined > 1 { @pick(", then as usual.", " a dál po své trase.") } else { "." }
+fn Language.detour(self, footnote: Footnote, here: Str, usual: [Text]) -> Text {
+  back_at = usual.size - footnote.rejoined
+  leg = @leg(footnote.kept, footnote.instead, @usual_stop(back_at, usual), usual)
+  rest = if footnote.rejoined > 1 { @pick(", then as usual.", " a dál po své trase.") } else { "." }
 
   // The usual way may come back here, but a trip that skips that visit still calls here now.
-  onward = note.onward(usual)
-  missed = usual[note.kept..back_at].filter(stop => stop != here and not onward.has(stop))
+  onward = footnote.onward(usual)
+  missed = usual[footnote.kept..back_at].filter(stop => stop != here and not onward.has(stop))
   if missed.is_empty() { return leg + rest }
   leg + rest + @pick(" Doesn't call at {@chain(missed)}.", " Vynechá {stops_in_czech(missed)}.")
 }

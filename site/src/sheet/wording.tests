@@ -5,15 +5,15 @@ import ../testing/steps { open_line, poster_at }
 import ./passenger { Passenger }
 
 fn sentence(language: Language, way: List<Text>, usual: List<Text>, here: Str = "A") -> Text {
-  notes = footnotes.footnotes_for([way], usual, [])
-  language.footnote(notes[0], Poster {
+  invented = footnotes.footnotes_for([way], usual, [])
+  language.footnote(invented[0], Poster {
     place: north(here),
     earlier: [],
     usual,
     rides: [],
     depots: ["Depot"],
     columns: [],
-    footnotes: notes,
+    footnotes: invented,
   })
 }
 
@@ -83,8 +83,8 @@ test "a passenger works out every way from its footnote, even on a route with lo
     ways = ways.flat_map(way => stops("P Q R Depot").map(stop => way + [stop]))
     for way in ways {
       if way == usual { continue }
-      note = sentence(language, way, usual, here: here)
-      expect reader.way_in(note, here, usual) == (way, way.last() == "Depot")
+      words = sentence(language, way, usual, here: here)
+      expect reader.way_in(words, here, usual) == (way, way.last() == "Depot")
     }
   }
 }
