@@ -58,7 +58,8 @@ spec fn leaving_at(time: Time, departures: [Departure]) -> Int {
   departures.count(departure => departure.time == time)
 }
 
-spec fn has_more(these: [Departure], those: [Departure], time: Time) -> Bool {
+// Some departure at this time, with just its stops and marks, is more often in `these`.
+spec fn has_more_counting_marks(these: [Departure], those: [Departure], time: Time) -> Bool {
   any departure: Departure {
     departure.time == time and these.count_of(departure) > those.count_of(departure)
   }
@@ -69,7 +70,8 @@ spec fn going_like(one: Departure, departures: [Departure]) -> Int {
   departures.count(other => other.time == one.time and other.onward == one.onward)
 }
 
-spec fn has_more_going(these: [Departure], those: [Departure], time: Time) -> Bool {
+// More of `these` leave at this time for some list of stops, whatever their marks.
+spec fn has_more_ignoring_marks(these: [Departure], those: [Departure], time: Time) -> Bool {
   any one: Departure {
     one.time == time and going_like(one, these) > going_like(one, those)
   }
@@ -97,15 +99,28 @@ fn change_between(old_ones: [Departure], new_ones: [Departure]) -> DayChange {
     result.added.count_of(time) == max(more, 0) and result.removed.count_of(time) == max(-more, 0)
   }
 
-  claim every time in result.added + result.rerouted { has_more(new_ones, old_ones, time) }
-  claim every time in result.removed + result.rerouted { has_more(old_ones, new_ones, time) }
   claim every time: Time {
     result.changed_marks.has(time) == has_other_marks(old_ones, new_ones, time)
   }
 
   // Marks alone never make a departure added, removed or rerouted.
-  claim every time in result.added + result.rerouted { has_more_going(new_ones, old_ones, time) }
-  claim every time in result.removed + result.rerouted { has_more_going(old_ones, new_ones, time) }
+  claim every time in result.added + result.rerouted {
+    has_more_ignoring_marks(new_ones, old_ones, time)
+  }
+
+  claim every time in result.removed + result.rerouted {
+    has_more_ignoring_marks(old_ones, new_ones, time)
+  }
+
+  // These follow from the two above, but the prover can't find the departure that shows it, and the
+  // proof of `compare` needs that one.
+  claim every time in result.added + result.rerouted {
+    has_more_counting_marks(new_ones, old_ones, time)
+  }
+
+  claim every time in result.removed + result.rerouted {
+    has_more_counting_marks(old_ones, new_ones, time)
+  }
 
   (come, gone) = come_and_gone(old_ones, new_ones)
 
@@ -153,12 +168,6 @@ spec fn is_in_both(time: Time, come: [Departure], gone: [Departure]) -> Bool {
   }
 }
 
-spec fn outnumber(these: [Departure], those: [Departure], time: Time) -> Bool {
-  any one in these {
-    one.time == time and going_like(one, these) > going_like(one, those)
-  }
-}
-
 // One that has both come and gone, apart from its marks, is the same trolleybus.
 fn sort_out(come: [Departure], gone: [Departure]) -> DayChange {
   claim result.is_none() == (come.is_empty() and gone.is_empty())
@@ -167,8 +176,8 @@ fn sort_out(come: [Departure], gone: [Departure]) -> DayChange {
     result.added.count_of(time) == max(more, 0) and result.removed.count_of(time) == max(-more, 0)
   }
 
-  claim every time in result.added + result.rerouted { outnumber(come, gone, time) }
-  claim every time in result.removed + result.rerouted { outnumber(gone, come, time) }
+  claim every time in result.added + result.rerouted { has_more_ignoring_marks(come, gone, time) }
+  claim every time in result.removed + result.rerouted { has_more_ignoring_marks(gone, come, time) }
   claim every time: Time {
     result.changed_marks.has(time) == is_in_both(time, come, gone)
   }
@@ -196,8 +205,8 @@ fn sort_out(come: [Departure], gone: [Departure]) -> DayChange {
     plain_gone.has(one) and going_like(one, gone) > going_like(one, come)
   }
 
-  prove every one in only_come { outnumber(come, gone, one.time) }
-  prove every one in only_gone { outnumber(gone, come, one.time) }
+  prove every one in only_come { has_more_ignoring_marks(come, gone, one.time) }
+  prove every one in only_gone { has_more_ignoring_marks(gone, come, one.time) }
 
   // `both` has just the times at which the two lists have one for the same stops.
   prove every one in come {
