@@ -31,9 +31,10 @@ pub fn Piece.words(self) -> List<Piece> { @filled_parts(word_separators) }
 // Unlike words, these keep their commas, or the Czech 1,5 would pass for two figures.
 pub fn Piece.figures(self) -> List<Piece> { @filled_parts(figure_separators) }
 
-pub fn Piece.leading_empty_cells(self) -> Int {
-  cells = @split(cell_borders)
-  cells.find_where(cell => not cell.text.is_empty()) else cells.size
+// How many empty cells it begins with, before one of its own parts.
+pub fn Piece.empty_cells_before(self, part: Piece) -> Int {
+  cells = @part(0, part.start - @start).split(cell_borders)
+  cells.find_where(cell => not cell.text.is_empty()) else (cells.size - 1)
 }
 
 // From its first filled cell to its last.

@@ -13,10 +13,10 @@ pub fn lines_of(text: Str, remarks: Remarks = :anywhere) -> List<TextLine> {
   for index, written in text.lines() {
     whole = Piece { text: written, line: index + 1, start: 0 }
     piece = without_remark(whole.trimmed(), remarks)
-    if piece.words().is_empty() { continue }
+    first_word = piece.words().first() else continue
     lines.push(TextLine {
       piece,
-      leading_empty_cells: whole.leading_empty_cells(),
+      leading_empty_cells: whole.empty_cells_before(first_word),
       broken_cell: broken_cells.first_in(piece),
     })
   }
