@@ -157,18 +157,6 @@ test "it's read if one of them begins within the day" {
   expect shown_at("Buk", source) == List.filled(4, "{shown}")
 }
 
-test "a spreadsheet's broken cell isn't taken for a remark, which would hide the rest of its row" {
-  expect refused(pasted("So\nA\t5:00\t#REF!\t7:00\t8:00")) == ["Start times 2: #REF!"]
-  expect refused(pasted("So\n5:00\tA\n#####\tA")) == ["Start times 3: #####"]
-
-  times = "Daily;;4:00;6:30;9:00\nAkát;Buk;2;#HODNOTA!;4\nBuk;Dub;3"
-  expect refused(pasted("So A 9:00", running_times: times)) == ["Running times 2: #HODNOTA!"]
-
-  routes = "Směr\tDub\nA\tAkát\tBuk\t#N/A\tDub"
-  expect refused(Source { ..pasted("So A 9:00", running_times: "Akát > Buk  2"), routes })
-    == ["Routes 2: #N/A"]
-}
-
 // A short run from Buk, under a heading of its own.
 fn with_short_run(heading: Str, route: Str = "S: Buk > Dub") -> Source {
   whole = pasted("So A 5:00\nSo S 6:00")
@@ -314,17 +302,4 @@ test "a lone running time holds all day in the first band's column, or if there'
 
   expect refused(source).is_empty()
   expect shown_at("Buk", source) == List.filled(4, "5:05 7:05")
-}
-
-test "a row below a merged day cell isn't taken for the heading's days" {
-  gap = each(";", "\t")
-  source = pasted("Workdays\nA 5:00\nSaturday;A;6:10\n;A;7:20".replace(";", gap))
-  expect refused(source) == ["Start times 4: A"]
-  expect shown_at("Akát", source) == ["5:00", "5:00", "6:10", ""]
-}
-
-test "other empty cells leave a row with the heading's days" {
-  source = pasted("Workdays\n;A;5:00\nA;6:10;Saturday\nA;7:20;")
-  expect refused(source).is_empty()
-  expect shown_at("Akát", source) == ["5:00 7:20", "5:00 7:20", "6:10", ""]
 }

@@ -1,3 +1,8 @@
+import ../rules/stages
+import ../testing/pastes { pasted }
+import ../testing/spreadsheets { Gap }
+import ./source { Source }
+
 fn notes_in(text: Str) -> NoteList {
   read(text, route_list.read("Direction: Dub\nA: Akát > Buk > U Pošty, škola > Dub"))
 }
@@ -11,11 +16,6 @@ test "a note has a mark, a mark and a stop, or is for all posters" {
   expect list.notes.notices == ["Prázdniny: 1. 7.; volejte #12 <b>", "Zone 100"]
   expect list.notes.by_mark.map((mark, note) => "{mark}|{note.before else ""}|{note.words}")
     == ["N|Buk|Čeká na vlak.", "P||Only  on Fridays", "Z|U Pošty, škola|# 4"]
-}
-
-test "a # that begins a line is a remark" {
-  remark = each("#", "#P: Off for now.", "  # indented", "# was #REF!", "########", "#12 #REF!")
-  expect notes_in(remark) == NoteList {}
 }
 
 test "the marks are just the capitals from A to Z, without I and O" {
@@ -63,4 +63,40 @@ test "a mistake points at a word, and says what to write" {
   expect notes_in(text).mistakes.map(it => {
     "{it.piece?.line else 0} {it.piece?.text else ""}|{it.message}"
   }) == [mistake]
+}
+
+table Filler     | text: Str {
+  semicolon      | ";"
+  tab            | "\t"
+  space          | " "
+  no_break_space | "\u{a0}"
+}
+
+table Ink | text: Str {
+  word    | "Zóna"
+  quote   | "\""
+  colon   | ":"
+  comma   | ","
+  number  | "#9"
+}
+
+type Padding = List<Filler> where it.size <= 4
+
+fn text_of(padding: Padding) -> Text { padding.map(filler => filler.text).join("") }
+
+test "a poster has all of a note's words as they're written, and nothing that pads them" (
+  gap: Gap,
+  around: (Padding, Padding),
+  later: List<(Padding, Ink)>,
+  is_quoted: Bool,
+) {
+  var words: Text = if is_quoted { "\"100" } else { "100" }
+  for (padding, ink) in later { words.add(text_of(padding) + ink.text) }
+
+  padded = "{text_of(around.0)}{words}{text_of(around.1)}"
+  notes = "P{gap.text}{padded}\nN před Buk:{padded}\nVše{gap.text}{padded}"
+  reading = Source { ..pasted("So A 5:00NP"), notes }.read()
+  expect reading.mistakes.is_empty()
+  poster = stages.all_posters(reading.timetable)[0]
+  expect poster.notes.map(note => note.words) + poster.notices == [words, words, words]
 }

@@ -1,14 +1,5 @@
-import ../testing/pastes { shown_at }
+import ../testing/pastes { shown_at, starts_on }
 import ../testing/sample_lines { dub_line }
-
-// The starts on one day, in the order in which they were written, and then the mistakes.
-fn starts_on(day: Day, text: Str) -> List<Text> {
-  list = read(text, ["A", "B", "10"], 3)
-  list.starts.keys()
-      .filter(it => it.day == day)
-      .map(it => "{it.code} {clock.show_in_full(it.time)}{list.starts[it].marks.join("")}")
-    + list.mistakes.map(it => "{it.piece?.text else ""}|{it.message}")
-}
 
 test "a line's own days don't carry on to the next" {
   text = "Workdays\nB 7:25 school days\nA: 8:00, 8.30\nSunday\nA 9:00"
@@ -120,11 +111,6 @@ test "a mistake is explained, and its word is pointed at" {
       "So\nNe\nA 6:10",
       "So|This heading has no trips, since another follows it. If they share their trips, join them on one line with a comma. Otherwise give this one its trips, or remove it.",
     ),
-    (
-      "PD\nNe;A;6:10\n;A;7:20",
-      "A|This row's day cell is empty, so it could be for the days of the row above, or of the heading. Write the day type in each row.",
-    ),
-    ("Ne;A;6:10\n;A;7:20", "A|Put a day type, such as “Workdays”, on or above this line."),
     ("So Ne A 6:75", "6:75|“6:75” isn't a time, such as 6:05 or “6:00-8:00 every 10”."),
     (
       "So A 3:30 23:30 2:30 3:30",

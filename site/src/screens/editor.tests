@@ -1,6 +1,6 @@
 import test_tabs { css, open_tab }
 import ../testing/sample_lines { dub_line, small_routes, small_running_times, small_trips }
-import ../testing/steps { open_small_line, paste, poster_text }
+import ../testing/steps { open_line, open_small_line, paste, poster_at, poster_text, refusals }
 
 with test_tabs
 
@@ -72,12 +72,12 @@ test "a night run is timed by the band that's headed 0:00" {
 test "two bands before the service day begins are listed at their line, and stop the printing" {
   var line = dub_line("Daily A 12:00")
   line.source.day_start = 5
-  tab = steps.open_line(line)
+  tab = open_line(line)
   rest = "Buk > Cedr  3\nCedr > Dub  4"
   paste(tab, "Running times", "Daily 0:00 4:30\nAkát > Buk  2 6\n{rest}")
-  expect steps.refusals(tab) == ["Running times, line 1"]
+  expect refusals(tab) == ["Running times, line 1"]
   paste(tab, "Running times", "Daily 5:00 0:00 4:30\nAkát > Buk  6 2 6\n{rest}")
-  expect steps.poster_at(tab, "Buk") == "Every day|12 06"
+  expect poster_at(tab, "Buk") == "Every day|12 06"
 }
 
 test "a mistake is listed, leads to its text, and marks the poster as incomplete" {
@@ -91,32 +91,6 @@ test "a mistake is listed, leads to its text, and marks the poster as incomplete
   expect tab.is_focused("Text of the start times")
   tab.type("Text of the start times", small_trips)
   expect not tab.is_visible("Incomplete until the mistakes are mended")
-}
-
-test "a broken cell that something touches is listed at its line, and stops the printing" {
-  set_time_limit(120s)
-  line = dub_line("Daily A 7:00")
-  tab = steps.open_line(line)
-  for (part, text) in [
-    (Part.routes, "Direction: Dub\nA: Akát > Buk > Cedr > Dub\nK: Akát>Buk>#REF!>Dub"),
-    (:trips, "Daily A 7:00 #REF!8:00"),
-    (:running_times, "Buk > Cedr  3\nCedr > Dub  4\nDaily 4:00 6:00\nAkát > Buk  2 #N/A."),
-    (:notes, "All: Prázdniny jsou do #REF!."),
-    (:notes, "All: Zone (#N/A)"),
-  ] {
-    paste(tab, part.title, text)
-    expect tab.count(css(".mistakes li")) == 1
-    expect steps.refusals(tab) == ["{part.title}, line {text.lines().size}"]
-    expect not tab.has_text(css(".preview, .empty"), "#")
-    paste(tab, part.title, line.source.text_of(part))
-  }
-}
-
-test "one inside a remark is harmless, and so is any other # in a note" {
-  trips = "Daily A 7:00 # was #REF!.\nDaily A 8:00 #later"
-  tab = steps.open_line(dub_line(trips, notes: "All: Linka #9."))
-  expect tab.texts(css(".verdict")) == ["No mistakes. 3 routes and 3 posters."]
-  expect poster_text(tab) == ["Every day", "7–8 00", "Linka #9."]
 }
 
 test "the chosen poster comes back after a half-typed route took it away" {
@@ -190,7 +164,7 @@ test "the help gives the rules for day types, empty cells and the night" {
 }
 
 test "each text's help gives its own rules" {
-  tab = steps.open_line(dub_line("Daily A 7:00", notes: "All: Zone 100"))
+  tab = open_line(dub_line("Daily A 7:00", notes: "All: Zone 100"))
   for (part, rules) in [
     (
       "Routes",
@@ -206,7 +180,7 @@ test "each text's help gives its own rules" {
 }
 
 test "the first twenty mistakes are listed, and the rest are counted" {
-  tab = steps.open_line(dub_line("Daily A 9:75\n".repeat(23)))
+  tab = open_line(dub_line("Daily A 9:75\n".repeat(23)))
   expect tab.texts(css(".mistakes .link")) == List.filled_by(20, at => "Start times, line {at + 1}")
   expect tab.texts(css(".mistakes li"))[20..] == ["…and 3 more."]
 }

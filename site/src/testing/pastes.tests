@@ -1,5 +1,6 @@
 // Short ways for the readers' tests to paste some texts, and to see what they give.
 import ../input/source { Source }
+import ../input/trip_list
 import ../rules/clock { DayStart }
 import ../rules/stages
 import ../rules/timetable { Day }
@@ -30,4 +31,13 @@ pub fn starts_of(times: Str, day_start: DayStart) -> List<Int>? {
   reading = Source { ..pasted("Saturday A {times}"), day_start }.read()
   if not reading.mistakes.is_empty() { return none }
   reading.timetable.routes[0].trips.map(trip => Int(trip.times[0]))
+}
+
+// The starts on one day, in the order in which they were written, and then the mistakes.
+pub fn starts_on(day: Day, text: Str) -> List<Text> {
+  list = trip_list.read(text, ["A", "B", "10"], 3)
+  list.starts.keys()
+      .filter(it => it.day == day)
+      .map(it => "{it.code} {clock.show_in_full(it.time)}{list.starts[it].marks.join("")}")
+    + list.mistakes.map(it => "{it.piece?.text else ""}|{it.message}")
 }
