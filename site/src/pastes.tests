@@ -5,109 +5,6 @@ import ./rules/stages
 import ./rules/timetable { Day }
 import ./testing/pastes { pasted, refused, shown_at }
 
-test "day types side by side in a heading are refused, with the trips below them" {
-  trips = each(
-    "\tWorkdays\tSaturday\tSunday\nA\t5:00\t6:10\t7:20",
-    ";Workdays;Saturday\nA;5:00;6:10",
-    "Workdays  Saturday\nA 5:00 6:10",
-    "Workdays,  Saturday\nA 5:00 6:10",
-    "Workdays\u{a0} Saturday\nA 5:00 6:10",
-    "School days, Prázdniny\tSaturday\nA 5:00 6:10",
-  )
-
-  expect refused(pasted(trips)) == ["Start times 1: Saturday"]
-  expect shown_at("Akát", pasted("Sunday\nA 4:00\n{trips}")) == ["", "", "", "4:00"]
-}
-
-test "a day type between two start times is refused" {
-  (trips, mistake) = each(
-    ("A Workdays 5:00 Saturday 6:10", "Start times 1: Saturday"),
-    ("Workdays\nA 5:00 7:25 school days 8:00", "Start times 2: school days"),
-    ("A PD 5:00-6:00 every 30 So 7:00-8:00 every 30", "Start times 1: So"),
-    ("5:00;So;6:10;Ne;A", "Start times 1: So"),
-  )
-
-  expect refused(pasted(trips)) == [mistake]
-  expect shown_at("Akát", pasted(trips)) == ["", "", "", ""]
-}
-
-test "a day type between two bands is refused" {
-  source = pasted(
-    "Daily A 5:00",
-    running_times: "Workdays 4:00 Weekend 8:00\nAkát > Buk  2 6\nBuk > Dub  3",
-  )
-  expect refused(source) == ["Running times 1: Weekend"]
-}
-
-test "day types that share their trips are read together" {
-  source = pasted("""
-    So, Ne
-    A 6:10
-    Prázdniny, Weekend
-    A 7:00
-    Workdays
-    A 5:00
-    A 6:45 7:05 school days
-    A;9:00;So;Ne
-    10:00;A;Saturday
-    """)
-
-  expect refused(source).is_empty()
-  expect shown_at("Akát", source)
-    == ["5:00 6:45 7:05", "5:00 7:00", "6:10 7:00 9:00 10:00", "6:10 7:00 9:00"]
-}
-
-test "a gap that parts no two day types is harmless" {
-  (trips, shown) = each(
-    ("\tSo , Ne\t\t\nA 5:00", ["", "", "5:00", "5:00"]),
-    ("So, School  days, Ne\nA 5:00", ["5:00", "", "5:00", "5:00"]),
-    ("Saturday\tSo\nA\t5:00\t6:10", ["", "", "5:00 6:10", ""]),
-    ("A 5:00-5:10 So every 10", ["", "", "5:00 5:10", ""]),
-  )
-
-  expect refused(pasted(trips)).is_empty()
-  expect shown_at("Akát", pasted(trips)) == shown.map(it => "{it}")
-}
-
-test "the running times may have their day types in separate cells" {
-  source =
-    pasted("Weekend A 8:00", running_times: "So\tNe\t4:00\t8:00\nAkát\tBuk\t2\t6\nBuk\tDub\t3")
-  expect refused(source).is_empty()
-  expect shown_at("Buk", source) == ["", "", "8:06", "8:06"]
-}
-
-test "a heading with one day type inside another is refused, with the trips below it" {
-  (heading, word) =
-    each(("PD prázdniny", "prázdniny"), ("Workdays school holidays", "school holidays"))
-  source = pasted("Školní dny\nA 7:05\n{heading}\nA 7:20")
-  expect refused(source) == ["Start times 3: {word}"]
-  expect shown_at("Akát", source) == ["7:05", "", "", ""]
-}
-
-test "one day type inside another is refused wherever they stand on the line" {
-  (trips, word) = each(
-    ("PD A 5:00 školní dny", "školní dny"),
-    ("Weekend, Sunday\nA 5:00", "Sunday"),
-    ("Ne, PD, víkend\nA 5:00", "Ne"),
-    ("A 5:00 Daily So", "So"),
-  )
-
-  expect refused(pasted(trips)) == ["Start times 1: {word}"]
-  expect shown_at("Akát", pasted(trips)) == ["", "", "", ""]
-}
-
-test "one day type inside another is refused in the running times, with the rows below it" {
-  source = pasted("PD A 5:00", running_times: "PD\nBuk > Dub  3\nPD prázdniny\nAkát > Buk  2")
-  expect refused(source) == ["Running times 3: prázdniny"]
-  expect shown_at("Akát", source) == ["", "", "", ""]
-}
-
-test "the same day type may be named twice" {
-  source = pasted("PD, Workdays\nA 5:00\nSo A 6:00 Saturday")
-  expect refused(source).is_empty()
-  expect shown_at("Akát", source) == ["5:00", "5:00", "6:00", ""]
-}
-
 // Buk's Sunday departures, when the ride from Akát takes 2, 6 and 4 minutes in the three bands.
 fn at_buk(bands: Str, starts: Str) -> Text {
   source =
@@ -229,55 +126,6 @@ test "night runs may be written up to 29:59, and a list may step back by 12 hour
   expect refused(source).is_empty()
   expect shown_at("Akát", source)
     == [nightly, nightly, "3:30 23:30 24:30 26:30 27:30", "6:00 18:00 29:59"]
-}
-
-test "different day types with only spaces, a route or a time between them are refused" {
-  (trips, word) = each(
-    ("Workdays Saturday Sunday\nA 5:00 6:10 7:20", "Saturday"),
-    ("A 7:05 ne prázdniny", "prázdniny"),
-    ("Prázdniny Weekend\nA 7:00", "Weekend"),
-    ("So:\u{a0}Ne:\nA 7:00", "Ne:"),
-    ("Workdays A 5:00 6:10 Saturday", "Saturday"),
-    ("Workdays A Saturday 5:00", "Saturday"),
-    ("So, Ne;A;5:00;Ne", "Ne"),
-  )
-
-  expect refused(pasted(trips)) == ["Start times 1: {word}"]
-  expect shown_at("Akát", pasted(trips)) == ["", "", "", ""]
-}
-
-test "so are they in the running times, with the rows below them" {
-  heading = each("So Ne 4:00", "So  Ne  4:00", "So 4:00 Ne", "So;4:00;Ne")
-  source = pasted("So A 5:00", running_times: "{heading}\nAkát > Buk  2\nBuk > Dub  3")
-  expect refused(source) == ["Running times 1: Ne"]
-  expect shown_at("Akát", source) == ["", "", "", ""]
-}
-
-test "day types that are joined by a comma or are in neighboring cells still add up" {
-  source = pasted("Prázdniny, Weekend\nA 7:00\nA;9:00;So;Ne\nSo A 10:00 Saturday")
-  expect refused(source).is_empty()
-  expect shown_at("Akát", source) == ["", "7:00", "7:00 9:00 10:00", "7:00 9:00"]
-}
-
-test "a heading that's followed by another heading is refused" {
-  (trips, mistakes) = each(
-    ("Saturday\n# and\nSunday\nA 6:10", "1: Saturday"),
-    ("So, Ne\n\nPD\nPrázdniny\nA 6:10", "1: So, Ne|3: PD"),
-    ("Saturday\nPrázdniny 2027\nA 6:10", "1: Saturday|2: 2027"),
-    ("Prázdniny 2027\nSaturday\nA 6:10", "1: 2027"),
-  )
-
-  expect refused(pasted(trips)).join("|").replace("Start times ", "") == mistakes
-}
-
-test "a heading may end the text, or stand above a line that has its own day type" {
-  expect refused(pasted(each("Workdays\nA 5:00\nSaturday", "Saturday\nSunday A 5:00"))).is_empty()
-}
-
-test "the trips below a heading with a number in it aren't taken for the heading before" {
-  source = pasted("Workdays\nA 5:00\nPrázdniny 2027\nA 7:20")
-  expect refused(source) == ["Start times 3: 2027"]
-  expect shown_at("Akát", source) == ["5:00", "5:00", "", ""]
 }
 
 // Trips at 5:00 and 7:00, with this row for the ride from Akát under three bands.

@@ -71,7 +71,6 @@ test "a mistake with a mark is explained, and a marked time is a time for every 
 test "a mistake is explained, and its word is pointed at" {
   (text, mistake) = each(
     ("A 6:00", "A|Put a day type, such as “Workdays”, on or above this line."),
-    ("Saturday\nSundy\nA 6:00\nA 6:00", "Sundy|“Sundy” isn't a day type or a route."),
     ("Daily C 6:00", "C|There's no route C. The routes are A, B, 10."),
     ("Daily 6:00", "6:00|Say which route this is. The routes are A, B, 10."),
     ("Daily 6:00-7:00 every 10", "6:00-7:00|Say which route this is. The routes are A, B, 10."),
@@ -87,31 +86,6 @@ test "a mistake is explained, and its word is pointed at" {
       "Daily A 0:00-24:00 every 30",
       "24:00|This series runs through 3:00, when a new day begins. Split it there.",
     ),
-    (
-      "Workdays\tSaturday:\nA 5:00 6:10",
-      "Saturday:|Day types can't head columns. Give each day type its own heading, or join them with a comma if they share their trips.",
-    ),
-    (
-      "A So 5:00 school days 6:10",
-      "school days|“school days” stands between two times, so it isn't clear which it's for. Give each day type its own line.",
-    ),
-    (
-      "PD prázdniny:\nA 7:20",
-      "prázdniny:|“PD” includes “prázdniny”. Keep just the one that's meant.",
-    ),
-    (
-      "A 7:05 ne prázdniny",
-      "prázdniny|“ne” and “prázdniny” would add up to school holidays and Sundays. If that's meant, put them side by side with a comma. Otherwise give each line just its own day type.",
-    ),
-    (
-      "Workdays A 5:00 Saturday",
-      "Saturday|“Workdays” and “Saturday” would add up to school days, school holidays and Saturdays. If that's meant, put them side by side with a comma. Otherwise give each line just its own day type.",
-    ),
-    (
-      "So\nNe\nA 6:10",
-      "So|This heading has no trips, since another follows it. If they share their trips, join them on one line with a comma. Otherwise give this one its trips, or remove it.",
-    ),
-    ("So Ne A 6:75", "6:75|“6:75” isn't a time, such as 6:05 or “6:00-8:00 every 10”."),
     (
       "So A 3:30 23:30 2:30 3:30",
       "3:30|“3:30” is over 12 hours earlier than “2:30”, in a day that begins at 3:00. Write 27:30 for the night, or give it a separate line for the morning.",

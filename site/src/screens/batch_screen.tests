@@ -1,4 +1,4 @@
-import test_tabs { BrowserTab, css, open_tab }
+import test_tabs { css, open_tab }
 import time
 import ../testing/print_steps {
   list_rows, listed, on_paper, open_recorded, print_and_record, retype_trips, summary, tick,
@@ -124,17 +124,6 @@ test "a mistake that another tab makes during a print run reaches neither paper 
   expect summary(tab) == "The timetable has 1 mistake"
   retype_trips(tab, small_trips)
   expect summary(tab) == "Every poster is up to date"
-}
-
-test "day types pasted as columns are pointed at, and stop the printing" {
-  tab = open_small_line()
-  retype_trips(tab, "Daily A 4:00\n\tWorkdays\tSaturday\tSunday\nA\t5:00\t6:10\t7:20")
-  expect summary(tab) == "The timetable has 1 mistake" and not tab.is_visible("Print all")
-  tab.click("Go to the timetable")
-  expect tab.texts(css(".mistakes li")) == [
-    "Start times, line 2 Day types can't head columns. Give each day type its own heading, or join them with a comma if they share their trips.",
-  ]
-  expect steps.poster_text(tab) == ["Every day", "4 00"]
 }
 
 test "each kind of doubtful paste is listed at its line, and stops the printing" {

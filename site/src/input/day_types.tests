@@ -1,9 +1,140 @@
-// A trip is never shown on a day that the pasted text didn't give it. These tests begin with what a
-// clerk means, write it down in the ways that a clerk might, and read the posters back.
-import ./input/source { Part, Source }
-import ./testing/pastes { pasted, shown_at }
-import ./rules/timetable { Day }
+// A trip is never shown on a day that the pasted text didn't give it. Day types on one line add up,
+// and the line is refused if it could mean something else.
+import ../rules/timetable { Day }
+import ../testing/pastes { pasted, refused, shown_at, starts_on }
+import ./source { Part, Source }
 
+test "day types that share their trips are read together" {
+  source = pasted("""
+    So, Ne
+    A 6:10
+    Prázdniny, Weekend
+    A 7:00
+    Workdays
+    A 5:00
+    A 6:45 7:05 school days
+    A;9:00;So;Ne
+    10:00;A;Saturday
+    """)
+
+  expect refused(source).is_empty()
+  expect shown_at("Akát", source)
+    == ["5:00 6:45 7:05", "5:00 7:00", "6:10 7:00 9:00 10:00", "6:10 7:00 9:00"]
+}
+
+test "day types that are joined by a comma or are in neighboring cells still add up" {
+  source = pasted("Prázdniny, Weekend\nA 7:00\nA;9:00;So;Ne\nSo A 10:00 Saturday")
+  expect refused(source).is_empty()
+  expect shown_at("Akát", source) == ["", "7:00", "7:00 9:00 10:00", "7:00 9:00"]
+}
+
+test "the running times may have their day types in separate cells" {
+  source =
+    pasted("Weekend A 8:00", running_times: "So\tNe\t4:00\t8:00\nAkát\tBuk\t2\t6\nBuk\tDub\t3")
+  expect refused(source).is_empty()
+  expect shown_at("Buk", source) == ["", "", "8:06", "8:06"]
+}
+
+test "the same day type may be named twice" {
+  source = pasted("PD, Workdays\nA 5:00\nSo A 6:00 Saturday")
+  expect refused(source).is_empty()
+  expect shown_at("Akát", source) == ["5:00", "5:00", "6:00", ""]
+}
+
+test "a day type between two start times is refused" {
+  (trips, mistake) = each(
+    ("A Workdays 5:00 Saturday 6:10", "Start times 1: Saturday"),
+    ("Workdays\nA 5:00 7:25 school days 8:00", "Start times 2: school days"),
+    ("A PD 5:00-6:00 every 30 So 7:00-8:00 every 30", "Start times 1: So"),
+    ("5:00;So;6:10;Ne;A", "Start times 1: So"),
+  )
+
+  expect refused(pasted(trips)) == [mistake]
+  expect shown_at("Akát", pasted(trips)) == ["", "", "", ""]
+}
+
+test "a day type between two bands is refused" {
+  source = pasted(
+    "Daily A 5:00",
+    running_times: "Workdays 4:00 Weekend 8:00\nAkát > Buk  2 6\nBuk > Dub  3",
+  )
+  expect refused(source) == ["Running times 1: Weekend"]
+}
+
+test "a heading with one day type inside another is refused, with the trips below it" {
+  (heading, word) =
+    each(("PD prázdniny", "prázdniny"), ("Workdays school holidays", "school holidays"))
+  source = pasted("Školní dny\nA 7:05\n{heading}\nA 7:20")
+  expect refused(source) == ["Start times 3: {word}"]
+  expect shown_at("Akát", source) == ["7:05", "", "", ""]
+}
+
+test "one day type inside another is refused wherever they stand on the line" {
+  (trips, word) = each(
+    ("PD A 5:00 školní dny", "školní dny"),
+    ("Weekend, Sunday\nA 5:00", "Sunday"),
+    ("Ne, PD, víkend\nA 5:00", "Ne"),
+    ("A 5:00 Daily So", "So"),
+  )
+
+  expect refused(pasted(trips)) == ["Start times 1: {word}"]
+  expect shown_at("Akát", pasted(trips)) == ["", "", "", ""]
+}
+
+test "one day type inside another is refused in the running times, with the rows below it" {
+  source = pasted("PD A 5:00", running_times: "PD\nBuk > Dub  3\nPD prázdniny\nAkát > Buk  2")
+  expect refused(source) == ["Running times 3: prázdniny"]
+  expect shown_at("Akát", source) == ["", "", "", ""]
+}
+
+test "different day types with only spaces, a route or a time between them are refused" {
+  (trips, word) = each(
+    ("Workdays Saturday Sunday\nA 5:00 6:10 7:20", "Saturday"),
+    ("A 7:05 ne prázdniny", "prázdniny"),
+    ("Prázdniny Weekend\nA 7:00", "Weekend"),
+    ("So:\u{a0}Ne:\nA 7:00", "Ne:"),
+    ("Workdays A 5:00 6:10 Saturday", "Saturday"),
+    ("Workdays A Saturday 5:00", "Saturday"),
+    ("So, Ne;A;5:00;Ne", "Ne"),
+  )
+
+  expect refused(pasted(trips)) == ["Start times 1: {word}"]
+  expect shown_at("Akát", pasted(trips)) == ["", "", "", ""]
+}
+
+test "day types that aren't joined are refused in the running times, with the rows below them" {
+  heading = each("So Ne 4:00", "So  Ne  4:00", "So 4:00 Ne", "So;4:00;Ne")
+  source = pasted("So A 5:00", running_times: "{heading}\nAkát > Buk  2\nBuk > Dub  3")
+  expect refused(source) == ["Running times 1: Ne"]
+  expect shown_at("Akát", source) == ["", "", "", ""]
+}
+
+test "a mistake with day types is explained, and its word is pointed at" {
+  (text, mistake) = each(
+    (
+      "A So 5:00 school days 6:10",
+      "school days|“school days” stands between two times, so it isn't clear which it's for. Give each day type its own line.",
+    ),
+    (
+      "PD prázdniny:\nA 7:20",
+      "prázdniny:|“PD” includes “prázdniny”. Keep just the one that's meant.",
+    ),
+    (
+      "A 7:05 ne prázdniny",
+      "prázdniny|“ne” and “prázdniny” would add up to school holidays and Sundays. If that's meant, put them side by side with a comma. Otherwise give each line just its own day type.",
+    ),
+    (
+      "Workdays A 5:00 Saturday",
+      "Saturday|“Workdays” and “Saturday” would add up to school days, school holidays and Saturdays. If that's meant, put them side by side with a comma. Otherwise give each line just its own day type.",
+    ),
+    ("So Ne A 6:75", "6:75|“6:75” isn't a time, such as 6:05 or “6:00-8:00 every 10”."),
+  )
+
+  expect starts_on(:saturday, text) == [mistake]
+}
+
+// The rest begin with what a clerk means, write it down in the ways that a clerk might, and read
+// the posters back.
 table Kind        | english: Str      | czech: Str {
   daily           | "Every day"       | "denně"
   workdays        | "Workdays"        | "PD"
