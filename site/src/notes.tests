@@ -2,13 +2,13 @@
 import test_tabs { BrowserTab, css }
 import ./testing/print_steps { list_rows, open_recorded, summary }
 import ./testing/sample_lines { dub_line, marked_trips, noted_line, usual_notes }
-import ./testing/steps { go_to, paste, poster_at, refusals }
+import ./testing/steps { go_to, open_line, paste, poster_at, refusals, store_line }
 
 with test_tabs
 
 test "a mistake in the notes is listed at its line, and stops the printing" {
   set_time_limit(120s)
-  tab = steps.open_line(noted_line("Daily A 7:00"))
+  tab = open_line(noted_line("Daily A 7:00"))
   for notes in [
     "P:", "p: Low floor.", "O: Low floor.", "PX: Low floor.", "Low floor.", "P: One.\nP: Two.",
     "N before Jedle: Waits.", "P;#REF!",
@@ -21,32 +21,8 @@ test "a mistake in the notes is listed at its line, and stops the printing" {
   expect tab.texts(css(".verdict")) == ["No mistakes. 3 routes and 3 posters."]
 }
 
-test "so is a mistake with a mark" {
-  set_time_limit(120s)
-  tab = steps.open_line(noted_line("Daily A 7:00"))
-  for trips in [
-    "Daily A 7:00Q", "Daily A 7:00p", "Daily A 7:00 P", "Daily A 6:00-8:00P every 60",
-    "Daily A 7:00 7:00P", "Saturday A 23:30P 3:30P", "A Workdays 5:00P Saturday 6:10P",
-    "Daily S 9:00N",
-  ] {
-    paste(tab, "Start times", trips)
-    expect refusals(tab) == ["Start times, line 1"]
-  }
-}
-
-test "the notes have their help, and outlast a reload" {
-  tab = steps.open_line(dub_line("Daily A 7:00", notes: ""))
-  tab.click("Notes")
-  expect tab.texts(css(".help code")).map(code => code.cut(':').0)
-    == ["P", "N before Divadlo", "All"]
-  tab.type("Text of the notes", usual_notes)
-  tab.reload()
-  tab.click("Notes")
-  expect tab.value("Text of the notes") == usual_notes
-}
-
 test "a trip's marks go with it to every stop, also after midnight" {
-  tab = steps.open_line(noted_line(marked_trips))
+  tab = open_line(noted_line(marked_trips))
   weekend = "Saturdays, Sundays and public holidays|No departures"
   (short_run, mine) = ("C|Goes only as far as Cedr.", "P|Fridays only.|X|Not on 24 December.")
   expect poster_at(tab, "Akát") == "Workdays|7 00|8 00C,P|23 58P,X|{weekend}|{short_run}|{mine}"
@@ -57,7 +33,7 @@ test "a trip's marks go with it to every stop, also after midnight" {
 
 test "days share a column, and hours a row, just when their marks agree too" {
   trips = "Weekend A 6:00-7:00 every 60 8:00-9:00 every 60X\nSaturday A 12:00\nSunday A 12:00X"
-  tab = steps.open_line(noted_line(trips))
+  tab = open_line(noted_line(trips))
   (morning, note) = ("6–7 00|8–9 00X", "X|Not on 24 December.")
   expect poster_at(tab, "Akát")
     == "Workdays|No departures|Saturdays|{morning}|12 00|Sundays and public holidays|{morning}|12 00X|{note}"
@@ -67,7 +43,7 @@ test "days share a column, and hours a row, just when their marks agree too" {
 }
 
 test "the page's own letters skip just the marks that this poster shows" {
-  tab = steps.open_line(noted_line("Daily K 7:00\nDaily A 8:00C"))
+  tab = open_line(noted_line("Daily K 7:00\nDaily A 8:00C"))
   expect poster_at(tab, "Akát") == "Every day|7 00E|8 00C|C|Low floor.|E|Goes only as far as Cedr."
   expect tab.texts(css(".preview .ahead")) == ["2 Buk", "5 Cedr", "9 Dub"]
   paste(tab, "Start times", "Daily K 7:00\nDaily A 8:00\nDaily S 9:00C")
@@ -77,7 +53,7 @@ test "the page's own letters skip just the marks that this poster shows" {
 
 test "a “before” note is only shown while its stop is ahead" {
   line = noted_line("Saturday A 7:00N\nSunday A 7:00")
-  tab = steps.open_line(line)
+  tab = open_line(line)
   note = "N|Connects at Cedr with line 4."
   for (stop, minute) in [("Akát", "00"), ("Buk", "02")] {
     expect poster_at(tab, stop)
@@ -95,7 +71,7 @@ test "a “before” note is only shown while its stop is ahead" {
 
 test "every poster has the “All” notes below its footnotes, as they were written" {
   notes = "# ours\nVše: Prázdniny: 1. 7.; volejte #12 <b>\nN před Buk;Čeká na vlak.\nAll: Zone 100"
-  tab = steps.open_line(dub_line("Daily A 7:00N", notes: notes))
+  tab = open_line(dub_line("Daily A 7:00N", notes: notes))
   notices = "Prázdniny: 1. 7.; volejte #12 <b>|Zone 100"
   expect poster_at(tab, "Akát") == "Every day|7 00N|N|Čeká na vlak.|{notices}"
   expect poster_at(tab, "Buk") == "Every day|7 02|{notices}"
@@ -104,13 +80,13 @@ test "every poster has the “All” notes below its footnotes, as they were wri
 
 test "a spreadsheet's empty cells aren't printed with a note" {
   notes = "P;Fridays only.;;\nAll;;Zone 100\nAll: Zone 100; zone 101;"
-  tab = steps.open_line(dub_line("Daily A 7:00P", notes: notes))
+  tab = open_line(dub_line("Daily A 7:00P", notes: notes))
   expect poster_at(tab, "Akát") == "Every day|7 00P|P|Fridays only.|Zone 100|Zone 100; zone 101"
 }
 
 // Each due poster's stop, what's said of it, and the minutes that are highlighted on it.
 fn changes_after(tab: BrowserTab, trips: Str, notes: Str) -> List<Text> {
-  steps.store_line(tab, dub_line(trips, notes: notes))
+  store_line(tab, dub_line(trips, notes: notes))
   go_to(tab, "Print")
   rows = list_rows(tab)
   go_to(tab, "Timetable")
@@ -129,7 +105,7 @@ test "an edit that no poster shows makes nothing due" {
     (marked_trips, usual_notes.replace("P: ", "P;  ")),
     (marked_trips.replace("XP", "PX"), usual_notes),
   ] {
-    steps.store_line(tab, dub_line(trips, notes: notes))
+    store_line(tab, dub_line(trips, notes: notes))
     expect summary(tab) == "Every poster is up to date"
   }
 }

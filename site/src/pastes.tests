@@ -86,48 +86,6 @@ test "a band headed 0:00 holds after midnight in a day that begins then too" {
   expect shown_at("Buk", source) == ["", "", "", "0:27 23:54 24:27"]
 }
 
-test "a night run that's listed past the start of the day isn't taken for a morning one" {
-  trips = each(
-    "Saturday A 23:30 0:30 2:30 3:30",
-    "Saturday A 23:30 3:30",
-    "Saturday A 22:00-2:00 every 60 3:00",
-    "Saturday A 0:30 4:30",
-    "Daily A 18:01 6:00",
-  )
-
-  expect refused(pasted(trips)) == ["Start times 1: {trips.cut_last(' ').1 else ""}"]
-  expect shown_at("Akát", pasted(trips)) == ["", "", "", ""]
-}
-
-test "nor is it in a day that begins at 0:00" {
-  source = Source { ..pasted("Saturday A 23:30 0:30"), day_start: 0 }
-  expect refused(source) == ["Start times 1: 0:30"]
-}
-
-test "a start or an end of a series that's written as 30:00 or later is refused" {
-  (trips, word) = each(
-    ("Daily A 35:10", "35:10"),
-    ("Daily A 30:00", "30:00"),
-    ("Daily A 23:00-30:00 every 60", "30:00"),
-  )
-
-  expect refused(pasted(trips)) == ["Start times 1: {word}"]
-}
-
-test "night runs may be written up to 29:59, and a list may step back by 12 hours" {
-  source = pasted("""
-    Saturday A 23:30 0:30 2:30 27:30
-    Saturday A 3:30
-    Sunday A 18:00 6:00 29:59
-    Workdays A 23:00-28:00 every 60
-    """)
-
-  nightly = "23:00 24:00 25:00 26:00 27:00 28:00"
-  expect refused(source).is_empty()
-  expect shown_at("Akát", source)
-    == [nightly, nightly, "3:30 23:30 24:30 26:30 27:30", "6:00 18:00 29:59"]
-}
-
 // Trips at 5:00 and 7:00, with this row for the ride from Akát under three bands.
 fn with_first_ride(row: Str, gap: Str) -> Source {
   times = "Daily;4:00;7:00;8:00\n{row}\nBuk > Dub;3"

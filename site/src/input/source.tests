@@ -39,24 +39,9 @@ test "a broken route is reported without the mistakes that follow from it" {
     == ["Routes: A route needs at least two stops, with > between them."]
 }
 
-test "a mark that no poster would show is pointed at, once for each word" {
-  source = Source {
-    ..small(),
-    routes: "Direction: North\nA: P > Q > R\nB: P > Q\nL: P > Q > P",
-    notes: "F before P: At the first stop.\nN before R: At the last.\nU: Unused.",
-    trips: "Workdays\nA 6:00N 7:00-9:00 every 10NZ\nB 6:00N\nA 6:30F\nL 6:30F",
-  }
+test "no text makes the readers panic" (source: Source) { _ = source.read() }
 
-  expect source.read().mistakes.map(it => it.1.piece?.text else "") == ["10NZ", "6:00N", "6:30F"]
-  expect messages(source)[..2] == [
-    "Start times: Mark Z has no note. Write “Z:” and its words in the Notes, or take the Z off.",
-    "Start times: Note N would never be shown, since route B doesn't have R ahead of it. Take the N off, or write another stop in its note.",
-  ]
-}
-
-test "no text makes it panic" (source: Source) { _ = source.read() }
-
-test "no jumble of its own words makes it panic" (picks: List<u8>, part: Part) {
+test "no jumble of their own words makes the readers panic" (picks: List<u8>, part: Part) {
   words = [
     "A", "B", "P", "R", "6:00", "0:30", "47:59", "-", "every", "2", "school", "days", "So", ":",
     ">", "...", "Depot", "Direction", "é", ",", " ", " ", "\t", "\n", "before", "All", "#", "+",

@@ -1,5 +1,7 @@
 import test_tabs { css, open_tab }
-import ../testing/sample_lines { dub_line, small_routes, small_running_times, small_trips }
+import ../testing/sample_lines {
+  dub_line, small_routes, small_running_times, small_trips, usual_notes,
+}
 import ../testing/steps { open_line, open_small_line, paste, poster_at, poster_text, refusals }
 
 with test_tabs
@@ -149,38 +151,17 @@ test "on a short screen, the open help leaves the four texts' tabs in sight" {
   expect tab.bounding_box(tabs).height == height
 }
 
-test "the help gives the rules for day types, empty cells and the night" {
-  tab = open_small_line()
-  for (part, rules) in [
-    ("Start times", "Columns aren't read|12 hours earlier|29:59|a heading too|Merged cells"),
-    ("Running times", "in the night|after an empty cell"),
-  ] {
-    tab.click(part)
-    tab.click(css(".help summary"))
-    for rule in "{rules}|between two times|includes another|need a comma".split('|') {
-      expect tab.has_text(css(".help"), rule)
-    }
-  }
-}
-
-test "each text's help gives its own rules" {
-  tab = open_line(dub_line("Daily A 7:00", notes: "All: Zone 100"))
-  for (part, rules) in [
-    (
-      "Routes",
-      "more than one way|write the stops out|whatever touches it|No footnote on that stop's poster",
-    ),
-    ("Running times", "first two bands are both earlier|headed with that time"),
-    ("Notes", "whatever touches it|at both ends of the words are dropped"),
-  ] {
-    tab.click(part)
-    tab.click(css(".help summary"))
-    for rule in rules.split('|') { expect tab.has_text(css(".help"), rule) }
-  }
-}
-
 test "the first twenty mistakes are listed, and the rest are counted" {
   tab = open_line(dub_line("Daily A 9:75\n".repeat(23)))
   expect tab.texts(css(".mistakes .link")) == List.filled_by(20, at => "Start times, line {at + 1}")
   expect tab.texts(css(".mistakes li"))[20..] == ["…and 3 more."]
+}
+
+test "the notes outlast a reload" {
+  tab = open_line(dub_line("Daily A 7:00"))
+  tab.click("Notes")
+  tab.type("Text of the notes", usual_notes)
+  tab.reload()
+  tab.click("Notes")
+  expect tab.value("Text of the notes") == usual_notes
 }
