@@ -1,7 +1,6 @@
 // Pastes as a clerk would write them, with the departures that were worked out by hand.
 import ./input/source { Source }
 import ./rules/clock
-import ./rules/stages
 import ./rules/timetable { Day }
 import ./testing/pastes { pasted, refused, shown_at }
 
@@ -52,25 +51,6 @@ test "it's read if one of them begins within the day" {
 
   expect refused(source).is_empty()
   expect shown_at("Buk", source) == List.filled(4, "{shown}")
-}
-
-// A short run from Buk, under a heading of its own.
-fn with_short_run(heading: Str, route: Str = "S: Buk > Dub") -> Source {
-  whole = pasted("So A 5:00\nSo S 6:00")
-  Source { ..whole, routes: "{whole.routes}\n{heading}\n{route}" }
-}
-
-test "the empty cells after a direction aren't part of its name" {
-  posters = stages.all_posters(with_short_run("Směr;Dub;;").read().timetable)
-  expect posters.map(it => "{it.place.stop} → {it.place.direction}") == ["Akát → Dub", "Buk → Dub"]
-}
-
-test "a direction or a stop that's spelled in two ways is refused" {
-  expect refused(with_short_run("Direction: DUB")) == ["Routes 3: DUB"]
-
-  var source = with_short_run("", route: "S: buk > Dub")
-  source.running_times += "\nbuk > Dub  3"
-  expect refused(source) == ["Routes 4: buk"]
 }
 
 test "bands with no day type are refused below a heading that has only some days" {

@@ -1,7 +1,7 @@
 import test_tabs
 import ../rules/fixtures { north, stops }
-import ../testing/sample_lines { dub_line }
-import ../testing/steps { open_line, poster_at }
+import ../testing/sample_lines { dub_line, spur_line }
+import ../testing/steps { open_line, poster_at, store_line }
 import ./passenger { Passenger }
 
 fn sentence(language: Language, way: List<Text>, usual: List<Text>, here: Str = "A") -> Text {
@@ -58,6 +58,26 @@ test "a trip that ends at any of the depots is a depot journey, even on the usua
 
 test "a stop that's passed twice is told apart" {
   expect sentence(:english, stops("B C B"), stops("B C B D")) == "Goes only as far as B (visit 2)."
+}
+
+test "a footnote doesn't say that the trip misses the stop where its poster hangs" with test_tabs {
+  tab = open_line(spur_line("Daily A 7:00"))
+  to_dub = "From here, goes straight to Dub. Doesn't call at Cedr."
+  expect poster_at(tab, "Buk") == "Every day|7 02 08C|C|{to_dub}"
+
+  store_line(tab, spur_line("Daily A 7:00\nDaily S 9:00", more_routes: "S: Buk > Cedr > Dub"))
+  expect poster_at(tab, "Buk")
+    == "Every day|7 02 08C|9 00B|B|After Cedr, goes straight to Dub.|C|{to_dub}"
+  expect poster_at(tab, "Cedr")
+    == "Every day|7 05|9 03B|B|From here, goes straight to Dub. Doesn't call at Buk."
+}
+
+test "a Czech footnote doesn't say that the trip misses the stop where its poster hangs"
+    with test_tabs {
+  var line = spur_line("Daily A 7:00")
+  line.heading.language = :czech
+  expect poster_at(open_line(line), "Buk")
+    == "Denně|7 02 08C|C|Odtud jede přímo do zastávky Dub. Vynechá zastávku Cedr."
 }
 
 test "no two ways get the same words, even on a route with loops" {

@@ -1,4 +1,5 @@
 // Short ways for the readers' tests to paste some texts, and to see what they give.
+import ../input/route_list
 import ../input/source { Source }
 import ../input/trip_list
 import ../rules/clock { DayStart }
@@ -41,3 +42,12 @@ pub fn starts_on(day: Day, text: Str) -> List<Text> {
       .map(it => "{it.code} {clock.show_in_full(it.time)}{list.starts[it].marks.join("")}")
     + list.mistakes.map(it => "{it.piece?.text else ""}|{it.message}")
 }
+
+// Each route that's read, and then each mistake.
+pub fn routes_in(text: Str) -> List<Text> {
+  list = route_list.read(text)
+  list.variants.map(it => "{it.direction}/{it.code}: {it.stops.join("|")}")
+    + list.mistakes.map(it => "line {it.piece?.line else 0}: {it.message}")
+}
+
+pub const north_route = "Direction: North\nA: P > Q > R > S\n"

@@ -64,3 +64,17 @@ pub const usual_notes = """
   """
 
 pub fn noted_line(trips: Str) -> Line { dub_line(trips, notes: usual_notes) }
+
+// The spur turns off at Buk for Cedr, and comes back.
+pub const spur_routes = "Direction: Dub\nA: Akát > Buk > Cedr > Buk > Dub"
+
+pub fn spur_line(trips: Str, more_routes: Str = "") -> Line {
+  Line {
+    ..small_line(),
+    source: Source {
+      routes: "{spur_routes}\n{more_routes}",
+      running_times: "Akát > Buk  2\nBuk > Cedr  3\nBuk > Dub  4\nCedr > Dub  5",
+      trips,
+    },
+  }
+}

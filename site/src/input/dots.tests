@@ -1,6 +1,47 @@
-// Dots never stand for stops that the trolleybus doesn't call at. These tests draw a line with
-// one-way streets or with loops, and a variant that follows a stretch of it under any heading.
-import ./input/route_list
+// Dots never stand for stops that the trolleybus doesn't call at.
+import test_tabs { css }
+import ../testing/pastes { north_route, routes_in }
+import ../testing/sample_lines { spur_line, spur_routes }
+import ../testing/steps { open_line, paste, poster_at, poster_text, refusals }
+import ./route_list
+
+test "dots are filled in from a route above, or backward from the other direction's" {
+  expect routes_in(north_route + "B: Q ... S > T\nDirection: South\nC: S … P\nD: R > ... > P") == [
+    "North/A: P|Q|R|S",
+    "North/B: Q|R|S|T",
+    "South/C: S|R|Q|P",
+    "South/D: R|Q|P",
+  ]
+}
+
+test "dots follow their own direction, where the way back is different" {
+  routes = "Direction: North\nA: P > Q > S\nDirection: South\nB: S > R > P\nC: S ... P"
+  expect routes_in(routes)[2] == "South/C: S|R|P"
+}
+
+const looped = "Direction: North\nA: P > Q > R > S > Q > T > S > U\n"
+
+test "dots are refused where their route has more than one way, even if a later route has one" {
+  (from, to) = each(("P", "Q"), ("Q", "S"))
+  expect routes_in(looped + "B: P > Q > S\nC: {from} ... {to}")[2..] == [
+    "line 4: The route that these dots would follow has more than one way from “{from}” to “{to}”, so write the stops out.",
+  ]
+}
+
+test "a loop is harmless where the dots have one way, or follow an earlier route" {
+  expect routes_in(looped + "B: Q ... Q\nC: R ... T")[1..]
+    == ["North/B: Q|R|S|Q", "North/C: R|S|Q|T"]
+  expect routes_in("Direction: North\nB: P > X > Q\n{looped}C: P ... Q")[2..] == ["North/C: P|X|Q"]
+}
+
+test "dots in a third direction are refused where the other two go different ways" {
+  routes = "Direction: North\nA: P > Q > S\nDirection: South\nB: S > R > P\nDirection: Depot\n"
+  expect routes_in(routes + "V: P ... S > Depot")[2]
+    == "line 6: The routes above go different ways between “P” and “S”, so write the stops out."
+}
+
+// The next tests draw a line with one-way streets or with loops, and a variant that follows a
+// stretch of it under any heading.
 
 type Street = two_way | one_way | stop_only_outward
 type Streets = List<Street> where 1 <= it.size <= 5
@@ -110,4 +151,38 @@ test "in a third direction, dots never skip a loop that's driven, or add one" (
 
     if list.mistakes.is_empty() { expect list.variants[2].stops == driven }
   }
+}
+
+test "dots with more than one way are listed at their line, and stop the printing" with test_tabs {
+  set_time_limit(120s)
+  tab = open_line(spur_line("Daily A 7:00\nDaily S 9:00"))
+  for route in [
+    "S: Cedr > Buk ... Dub",
+    "S: Buk ... Dub",
+    "S: Akát ... Buk",
+    "Direction: Akát\nS: Dub > Buk > Cedr > Buk ... Akát",
+  ] {
+    paste(tab, "Routes", "{spur_routes}\n{route}")
+    expect tab.has_text(css(".verdict"), "so write the stops out")
+    expect refusals(tab) == ["Routes, line {2 + route.lines().size}"]
+  }
+}
+
+test "dots with one way follow it, though the route passes a stop twice" with test_tabs {
+  tab = open_line(spur_line("Daily S 9:00", more_routes: "S: Cedr ... Dub"))
+  expect tab.texts(css(".verdict")) == ["No mistakes. 2 routes and 2 posters."]
+  expect poster_at(tab, "Cedr") == "Every day|9 00"
+  expect poster_at(tab, "Buk") == "Every day|9 03"
+
+  paste(tab, "Routes", "{spur_routes}\nDirection: Akát\nS: Dub ... Akát")
+  expect tab.texts(css(".verdict")) == ["No mistakes. 2 routes and 3 posters."]
+  for (stop, row) in [("Dub", "9 00"), ("Buk", "9 04 10C"), ("Cedr", "9 07")] {
+    tab.type("Poster", "{stop} → Akát")
+    expect poster_text(tab).filter(it => it.starts_with("9")) == [row]
+  }
+
+  paste(tab, "Routes", "Direction: Dub\nA: Akát > Buk > Cedr > Dub > Akát\nS: Akát ... Cedr")
+  expect tab.texts(css(".verdict")) == ["No mistakes. 2 routes and 2 posters."]
+  expect poster_at(tab, "Akát") == "Every day|9 00"
+  expect poster_at(tab, "Buk") == "Every day|9 02"
 }

@@ -1,8 +1,30 @@
-// All of a stop's departures in one direction are on one poster. This test writes a direction and a
-// stop a second time, in the ways that a clerk might, and counts the departures on the posters.
+// All of a stop's departures in one direction are on one poster.
 import unicode
-import ./input/source { Source }
-import ./rules/stages
+import ../rules/stages
+import ../testing/pastes { pasted, refused }
+import ./source { Source }
+
+// A short run from Buk, under a heading of its own.
+fn with_short_run(heading: Str, route: Str = "S: Buk > Dub") -> Source {
+  whole = pasted("So A 5:00\nSo S 6:00")
+  Source { ..whole, routes: "{whole.routes}\n{heading}\n{route}" }
+}
+
+test "the empty cells after a direction aren't part of its name" {
+  posters = stages.all_posters(with_short_run("Směr;Dub;;").read().timetable)
+  expect posters.map(it => "{it.place.stop} → {it.place.direction}") == ["Akát → Dub", "Buk → Dub"]
+}
+
+test "a direction or a stop that's spelled in two ways is refused" {
+  expect refused(with_short_run("Direction: DUB")) == ["Routes 3: DUB"]
+
+  var source = with_short_run("", route: "S: buk > Dub")
+  source.running_times += "\nbuk > Dub  3"
+  expect refused(source) == ["Routes 4: buk"]
+}
+
+// The next test writes a direction and a stop a second time, in the ways that a clerk might, and
+// counts the departures on the posters.
 
 type Slip = capitals | small_letters | no_accent | separate_accent | no_comma | no_space | no_period
 type Slips = List<Slip> where it.size <= 2
