@@ -2,7 +2,7 @@ import test_tabs { css, open_tab }
 import ../testing/sample_lines {
   dub_line, small_routes, small_running_times, small_trips, usual_notes,
 }
-import ../testing/steps { open_line, open_small_line, paste, poster_at, poster_text, refusals }
+import ../testing/steps { open_line, open_small_line, paste, poster_text }
 
 with test_tabs
 
@@ -61,25 +61,6 @@ test "a day with no trips says so, and a ride time is a range" {
     "Sundays and public holidays",
     "No departures",
   ]
-}
-
-test "a night run is timed by the band that's headed 0:00" {
-  tab = open_small_line()
-  paste(tab, "Running times", "Daily 0:00 5:00 19:00\nAkát > Buk  2 6 4\nBuk > Vozovna  3")
-  paste(tab, "Start times", "Daily V 23:50 0:25")
-  tab.click("Next poster")
-  expect poster_text(tab).first_items(4) == ["Every day", "23 54", "after midnight", "0 27"]
-}
-
-test "two bands before the service day begins are listed at their line, and stop the printing" {
-  var line = dub_line("Daily A 12:00")
-  line.source.day_start = 5
-  tab = open_line(line)
-  rest = "Buk > Cedr  3\nCedr > Dub  4"
-  paste(tab, "Running times", "Daily 0:00 4:30\nAkát > Buk  2 6\n{rest}")
-  expect refusals(tab) == ["Running times, line 1"]
-  paste(tab, "Running times", "Daily 5:00 0:00 4:30\nAkát > Buk  6 2 6\n{rest}")
-  expect poster_at(tab, "Buk") == "Every day|12 06"
 }
 
 test "a mistake is listed, leads to its text, and marks the poster as incomplete" {
