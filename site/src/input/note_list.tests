@@ -1,6 +1,9 @@
+import test_tabs { css }
 import ../rules/stages
 import ../testing/pastes { pasted }
+import ../testing/sample_lines { dub_line, noted_line, usual_notes }
 import ../testing/spreadsheets { Gap }
+import ../testing/steps { open_line, paste, poster_at, refusals }
 import ./source { Source }
 
 fn notes_in(text: Str) -> NoteList {
@@ -24,13 +27,13 @@ test "the marks are just the capitals from A to Z, without I and O" {
   expect is_read == (letter is 'A'..='H' | 'J'..='N' | 'P'..='Z')
 }
 
-test "any other label is pointed at" {
+test "a label that's no mark, “before” or “All” is pointed at" {
   label = each("p", "O", "PX", "Č", "P X", "P,", "N before", "N after Buk", "All before Buk")
   expect notes_in("{label}: Low floor.").mistakes.map(it => (it.piece?.text, it.message))
     == [(label, "“{label}” isn't a note's label. {how_to_label}")]
 }
 
-test "a mistake points at a word, and says what to write" {
+test "a mistake in a note points at a word, and says what to write" {
   broken = "is a spreadsheet's error. Write what its cell should say."
   (text, mistake) = each(
     ("P:", "1 P|This note has no words. Write them after “P:”, or remove it."),
@@ -99,4 +102,25 @@ test "a poster has all of a note's words as they're written, and nothing that pa
   expect reading.mistakes.is_empty()
   poster = stages.all_posters(reading.timetable)[0]
   expect poster.notes.map(note => note.words) + poster.notices == [words, words, words]
+}
+
+test "a spreadsheet's empty cells aren't printed with a note" with test_tabs {
+  notes = "P;Fridays only.;;\nAll;;Zone 100\nAll: Zone 100; zone 101;"
+  tab = open_line(dub_line("Daily A 7:00P", notes: notes))
+  expect poster_at(tab, "Akát") == "Every day|7 00P|P|Fridays only.|Zone 100|Zone 100; zone 101"
+}
+
+test "a mistake in the notes is listed at its line, and stops the printing" with test_tabs {
+  set_time_limit(120s)
+  tab = open_line(noted_line("Daily A 7:00"))
+  for notes in [
+    "P:", "p: Low floor.", "O: Low floor.", "PX: Low floor.", "Low floor.", "P: One.\nP: Two.",
+    "N before Jedle: Waits.", "P;#REF!",
+  ] {
+    paste(tab, "Notes", notes)
+    expect refusals(tab) == ["Notes, line {notes.lines().size}"]
+  }
+
+  paste(tab, "Notes", usual_notes)
+  expect tab.texts(css(".verdict")) == ["No mistakes. 3 routes and 3 posters."]
 }

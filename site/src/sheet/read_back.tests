@@ -2,18 +2,44 @@
 // the trolleybuses do. The page is slow to open, so one test gives many lines to the functions that
 // choose the words, and two give a few to the page and read what its printer gets.
 import test_tabs { BrowserTab, css }
-import ./input/source { Source }
-import ./model {
-  Mark, Pace, Plan, Run, Stop, calls, direction, name, notes_at, runs_of, stops_of, written,
+import ../input/source { Source }
+import ../rules/poster { Poster }
+import ../rules/stages
+import ../rules/timetable { Day }
+import ../state/line { Line }
+import ../testing/model {
+  Mark, Pace, Plan, Run, Seen, Stop, all_driven, calls, direction, name, notes_at, runs_of,
+  stops_of, written,
 }
-import ./rules/poster { Poster }
-import ./rules/stages
-import ./rules/timetable { Day }
-import ./sheet/heading { Heading }
-import ./sheet/passenger { Boarding, Listed, Passenger, Words }
-import ./sheet/wording { Language }
-import ./state/line { Line }
-import ./testing/steps
+import ../testing/steps { go_to, open_line }
+import ./heading { Heading }
+import ./passenger { Boarding, Listed, Passenger, Words }
+import ./wording { Language }
+
+// It follows drawn lines all the way from the pasted text, whose reading the proofs don't cover.
+test "the posters hold just the departures that the trolleybuses make" (
+  plans: List<Plan>,
+  pace: Pace,
+) {
+  reading = written(plans, pace).read()
+  expect reading.mistakes.is_empty()
+
+  var on_posters = List<Seen>()
+  for poster in stages.all_posters(reading.timetable) {
+    for day in Day.all {
+      for it in poster.read(day) {
+        notes = it.marks
+          .flat_map(mark => poster.notes.filter(note => note.mark == mark))
+          .map(note => "{note.mark} {note.words}")
+        on_posters.push(
+          (poster.place.direction, poster.place.stop, Int(day), it.time, it.onward, notes)
+        )
+      }
+    }
+  }
+
+  expect on_posters.sorted() == all_driven(plans, pace)
+}
 
 // Trips come in hourly series on several days, so that hours collapse and days combine. They begin
 // near the peak, midnight or the change of service day.
@@ -155,8 +181,8 @@ test "a poster's words tell a passenger just what the trolleybuses do" (
 
 // Each sheet that the printer gets after Print all.
 fn printed(source: Source, language: Language) -> List<Words> {
-  tab = steps.open_line(Line { heading: Heading { number: "4", language }, source })
-  steps.go_to(tab, "Print")
+  tab = open_line(Line { heading: Heading { number: "4", language }, source })
+  go_to(tab, "Print")
   tab.click("Print all")
   tab.set_printing(true)
   count = tab.count(css(".for-printer article"))
@@ -191,7 +217,7 @@ fn outbound(first: Stop, later: List<Stop>, series: Series) -> Service {
 }
 
 // A few drawn lines could leave out a kind of title, row or footnote, so this one has them all.
-test "so do those of a line with a loop, a short run, detours, night runs and marks"
+test "the printed sheets are true to a line with a loop, short runs, detours, night runs and marks"
     with test_tabs {
   set_time_limit(120s)
   language = each(Language.czech, Language.english)

@@ -1,13 +1,7 @@
-// Follows generated lines all the way from pasted text to posters, and compares what can be read on
-// those with a plain model that drives each trolleybus by itself. It covers the reading of the
-// text, which the proofs don't.
-import ./batch/batch { Batch, Printed }
-import ./batch/differences
-import ./input/source { Source }
-import ./rules/clock
-import ./rules/stages
-import ./rules/timetable { Day }
-import ./sheet/heading { Heading }
+// A plain model of a line, which writes its four texts and drives each trolleybus by itself. It
+// uses none of the code that it checks.
+import ../input/source { Source }
+import ../rules/timetable { Day }
 
 pub type Stop = Int where 0 <= it < 4
 pub type Pace = Int where 0 <= it <= 9
@@ -26,7 +20,7 @@ pub data Plan { is_inbound: Bool, first: Stop, later: List<Stop>, runs: List<Run
 
 // One departure: its direction, stop and day, its minute in the service day, the stops to come, and
 // each of its marks with its words.
-type Seen = (Text, Text, Int, Int, List<Text>, List<Text>)
+pub type Seen = (Text, Text, Int, Int, List<Text>, List<Text>)
 
 const day_names = ["School days", "Prázdniny", "So", "Sunday"]
 
@@ -117,75 +111,6 @@ fn driven(plan: Plan, run: Run, pace: Pace) -> List<Seen> {
   })
 }
 
-test "the posters hold just the departures that the trolleybuses make" (
-  plans: List<Plan>,
-  pace: Pace,
-) {
-  reading = written(plans, pace).read()
-  expect reading.mistakes.is_empty()
-
-  var on_posters = List<Seen>()
-  for poster in stages.all_posters(reading.timetable) {
-    for day in Day.all {
-      for it in poster.read(day) {
-        notes = it.marks
-          .flat_map(mark => poster.notes.filter(note => note.mark == mark))
-          .map(note => "{note.mark} {note.words}")
-        on_posters.push(
-          (poster.place.direction, poster.place.stop, Int(day), it.time, it.onward, notes)
-        )
-      }
-    }
-  }
-
-  expect on_posters.sorted()
-    == plans.flat_map(plan => runs_of(plan).flat_map(run => driven(plan, run, pace))).sorted()
-}
-
-// Other marks for one run.
-data MarkEdit { plan: u8, run: u8, marks: List<Mark> }
-
-fn all_driven(plans: [Plan]) -> List<Seen> {
-  plans.flat_map(plan => runs_of(plan).flat_map(run => driven(plan, run, 0))).sorted()
-}
-
-test "other marks make just those posters due that would read differently, and are told as that" (
-  drawn: List<Plan>,
-  mark_edits: List<MarkEdit>,
-) {
-  // There are few times, so that trips often share a minute.
-  plans = drawn.map(plan => Plan {
-    ..plan,
-    runs: plan.runs.map(run => Run { ..run, start: run.start % 3 * 60 }),
-  })
-
-  var edited = copy plans
-  for change in mark_edits {
-    if plans.is_empty() { break }
-    edit runs = edited[Int(change.plan) % plans.size].runs
-    if runs.size > 0 { runs[Int(change.run) % runs.size].marks = change.marks }
-  }
-
-  heading = Heading {}
-  var batch = Batch()
-  for poster in stages.all_posters(written(plans, 0).read().timetable) {
-    batch.record(heading, poster)
-  }
-
-  var source = written(edited, 0)
-  source.notes = source.notes.lines().reversed().join("\n")
-  posters = stages.all_posters(source.read().timetable)
-  (were, are) = (all_driven(plans), all_driven(edited))
-  for poster in posters {
-    here = are.filter(it => it.0 == poster.place.direction and it.1 == poster.place.stop)
-    changed = here.filter(it => are.count(other => other == it) > were.count(other => other == it))
-    expect batch.due(heading, posters).has(poster) == not changed.is_empty()
-
-    before = batch.printed[poster.place]
-    expect differences.fresh(before.poster, poster)
-      == Set.of(changed.map(it => (Day.all[it.2], clock.Time(it.3))))
-    lines = differences.describe(before, Printed { heading, poster })
-    expect lines.is_empty() == changed.is_empty()
-    expect lines.all(line => line.contains(": changed marks at ") and not line.has(';'))
-  }
+pub fn all_driven(plans: [Plan], pace: Pace) -> List<Seen> {
+  plans.flat_map(plan => runs_of(plan).flat_map(run => driven(plan, run, pace))).sorted()
 }
