@@ -42,7 +42,7 @@ test "a second trolleybus in the same minute is a change, and a long list is cut
     == ["Every day: added 6:00, 8:00, 9:00, 10:00 and 2 more."]
 }
 
-test "a change to anything else is named too" {
+test "a change to the ride times, stops, depots or line details is named" {
   before = first_poster([usual()])
   var slower = copy before, longer = copy before, to_depot = copy before
   slower.poster.rides[1].most += 1
@@ -83,6 +83,6 @@ test "a note is only reworded if both papers have it, and the “All” notes ha
   ]
 }
 
-test "a batch that was edited by hand can't make it panic" (before: Printed) {
+test "a batch that was edited by hand can't make the list of changes panic" (before: Printed) {
   _ = describe(before, first_poster([usual()]))
 }

@@ -8,7 +8,7 @@ test "the example reads without a mistake, and has 12 posters in each direction"
   expect posters.count(poster => poster.place.direction == "Hlavní nádraží") == 12
 }
 
-test "it has a marked trip, but no note that would outlast a paste over it" {
+test "the example has a marked trip, but no note that would outlast a paste over it" {
   pasted = Source {
     ..line().source,
     routes: "Direction: Dub\nA: Buk > Dub",

@@ -22,7 +22,7 @@ test "day types that share their trips are read together" {
     == ["5:00 6:45 7:05", "5:00 7:00", "6:10 7:00 9:00 10:00", "6:10 7:00 9:00"]
 }
 
-test "day types that are joined by a comma or are in neighboring cells still add up" {
+test "day types that are joined by a comma or are in neighboring cells add up" {
   source = pasted("Prázdniny, Weekend\nA 7:00\nA;9:00;So;Ne\nSo A 10:00 Saturday")
   expect refused(source).is_empty()
   expect shown_at("Akát", source) == ["", "7:00", "7:00 9:00 10:00", "7:00 9:00"]

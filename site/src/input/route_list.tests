@@ -5,7 +5,7 @@ test "a route can be pasted from a spreadsheet" {
     == ["Lesná/1: Líšeň, hřbitov|U Pošty"]
 }
 
-test "a depot may be named before its routes, but one has to call there" {
+test "a depot may be named before its routes, but a route has to call there" {
   expect read("Depot: S\n" + north_route).depots == ["S"]
   expect routes_in("Depot: š\n" + north_route)[1]
     == "line 1: No route calls at “š”. Did you mean “S”?"

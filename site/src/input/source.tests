@@ -1,4 +1,8 @@
+import test_tabs { css }
 import ../rules/fixtures { at }
+import ../testing/print_steps { on_paper, retype_trips, summary }
+import ../testing/sample_lines { small_running_times }
+import ../testing/steps { open_small_line, paste }
 
 fn small() -> Source {
   Source {
@@ -50,4 +54,16 @@ test "no jumble of their own words makes the readers panic" (picks: List<u8>, pa
   var source = small()
   source.text_of(part).add("\n" + picks.map(pick => "{words[Int(pick) % words.size]}").join(""))
   _ = source.read()
+}
+
+test "each kind of doubtful paste is listed at its line, and stops the printing" with test_tabs {
+  set_time_limit(120s)
+  tab = open_small_line()
+  paste(tab, "Running times", small_running_times.replace("  2 5 2", "\t\t5\t"))
+  retype_trips(tab, "So\nNe\nA 23:30 3:30\nA 35:10\nA 7:05 ne prázdniny\nSo\tA\t6:10\n\tA\t7:20")
+  expect summary(tab) == "The timetable has 6 mistakes" and not tab.is_visible("Print all")
+  tab.click("Go to the timetable")
+  expect tab.texts(css(".mistakes .link"))
+    == [1, 3, 4, 5, 7].map(line => "Start times, line {line}") + ["Running times, line 2"]
+  expect on_paper(tab) == ["There are no posters to print until the timetable is complete."]
 }

@@ -126,18 +126,6 @@ test "a mistake that another tab makes during a print run reaches neither paper 
   expect summary(tab) == "Every poster is up to date"
 }
 
-test "each kind of doubtful paste is listed at its line, and stops the printing" {
-  set_time_limit(120s)
-  tab = open_small_line()
-  paste(tab, "Running times", small_running_times.replace("  2 5 2", "\t\t5\t"))
-  retype_trips(tab, "So\nNe\nA 23:30 3:30\nA 35:10\nA 7:05 ne prázdniny\nSo\tA\t6:10\n\tA\t7:20")
-  expect summary(tab) == "The timetable has 6 mistakes" and not tab.is_visible("Print all")
-  tab.click("Go to the timetable")
-  expect tab.texts(css(".mistakes .link"))
-    == [1, 3, 4, 5, 7].map(line => "Start times, line {line}") + ["Running times, line 2"]
-  expect on_paper(tab) == ["There are no posters to print until the timetable is complete."]
-}
-
 test "what's recorded is what was printed, even if another tab has changed the line since" {
   tab = open_small_line()
   other = open_tab("/")
@@ -153,44 +141,6 @@ test "the list begins on the first screen" {
   tab = open_small_line()
   go_to(tab, "Print")
   expect tab.bounding_box("Look at Akát → Javor").y < 400.0
-}
-
-test "the preview highlights what's new since the last batch, and the paper doesn't" {
-  tab = open_recorded(small_line(), button: "Print 6 posters")
-  retype_trips(tab, small_trips.replace("A 8:15 9:15", "A 8:15 9:15 10:15 10:45"))
-  tab.click("Look at Buk → Javor")
-  expect tab.texts(css(".preview .hour:has(.fresh)")) == ["10 17 47"]
-  expect tab.texts(css(".fresh")) == ["17", "47"]
-  expect tab.texts(css(".since p"))[1..]
-    == ["Saturdays, Sundays and public holidays: added 10:17, 10:47."]
-  tab.set_printing(true)
-  expect tab.texts(css(".fresh")).is_empty() and tab.texts(css(".stop-name")) == ["Buk"]
-  tab.set_printing(false)
-  tab.type("Poster", "Buk → Akát")
-  expect tab.texts(css(".since p")) == ["It's the same as in the last batch."]
-}
-
-test "a minute that stands for several days and hours is highlighted if it's new in any" {
-  tab = open_small_line()
-  retype_trips(tab, "Saturday A 8:15 9:15 12:00\nSunday A 8:15 12:00")
-  print_and_record(tab, "Print all")
-  go_to(tab, "Timetable")
-  paste(tab, "Start times", "Weekend A 8:15 9:15 12:00")
-  expect tab.texts(css(".preview .hour:has(.fresh)")) == ["8–9 15"]
-}
-
-test "the example has changes to show, but its batch doesn't haunt a line that's pasted over it" {
-  tab = open_tab("/")
-  go_to(tab, "Print")
-  expect summary(tab) == "12 posters to print"
-  expect listed(tab)[6]
-    == "Nemocnice | Hlavní nádraží | Changed | Saturdays: added 0:50 (after midnight)."
-  go_to(tab, "Timetable")
-  paste(tab, "Routes", small_routes)
-  paste(tab, "Running times", small_running_times)
-  retype_trips(tab, small_trips)
-  expect tab.texts(css(".batch hgroup > *"))
-    == ["6 posters to print", "Line 7 has 6 posters. None has been printed yet."]
 }
 
 test "a printed sheet says all that its preview does, and the batch is dated today" {
@@ -220,26 +170,4 @@ test "a last batch that can't be read isn't taken for none" {
   go_to(tab, "Print")
   expect tab.texts(css(".batch hgroup p")) == ["Line 4 has 6 posters."]
   expect tab.has_text(css(".bar .alert"), "last batch can't be read")
-}
-
-test "only the example's posters that were recorded are to be taken down after a paste over it" {
-  set_time_limit(120s)
-  tab = open_tab("/")
-  go_to(tab, "Print")
-  recorded = list_rows(tab).map(row => "{row.stop} | {row.direction}")
-  print_and_record(tab, "Print 12 posters")
-  expect summary(tab) == "Every poster is up to date"
-
-  go_to(tab, "Timetable")
-  paste(tab, "Routes", "Direction: Dub\nA: Akát > Buk > Dub")
-  paste(tab, "Running times", "Akát > Buk  2\nBuk > Dub  3")
-  retype_trips(tab, "Daily A 5:00")
-  expected = recorded.map(place => "{place} | Take down | Nothing leaves here any more.")
-    + ["Akát", "Buk"].map(stop => "{stop} | Dub | New | It hasn't been printed before.")
-  for _ in 0..2 {
-    expect summary(tab) == "2 posters to print, and 12 to take down"
-    expect listed(tab).sorted() == expected.sorted()
-    tab.reload()
-    go_to(tab, "Print")
-  }
 }

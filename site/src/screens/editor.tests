@@ -1,67 +1,8 @@
 import test_tabs { css, open_tab }
-import ../testing/sample_lines {
-  dub_line, small_routes, small_running_times, small_trips, usual_notes,
-}
+import ../testing/sample_lines { dub_line, small_routes, small_trips, usual_notes }
 import ../testing/steps { open_line, open_small_line, paste, poster_text }
 
 with test_tabs
-
-test "pasted texts become the poster that was worked out by hand" {
-  tab = open_tab("/")
-  paste(tab, "Routes", small_routes)
-  paste(tab, "Running times", small_running_times)
-  paste(tab, "Start times", small_trips)
-  expect tab.texts(css(".verdict")) == ["No mistakes. 4 routes and 6 posters."]
-  tab.click("Next poster")
-  expect tab.texts(css(".preview :is(.line-number, .stop-name, .destination strong)"))
-    == ["7", "Buk", "Javor"]
-  expect tab.texts(css(".preview .stops li")) == ["Akát", "Buk", "3 Dub", "7 Javor"]
-  expect poster_text(tab) == [
-    "Workdays",
-    "5–6 02 32",
-    "7 05 35",
-    "8 02 32",
-    "9 02 12D 32",
-    "after midnight",
-    "0 01V",
-    "Saturdays, Sundays and public holidays",
-    "8–9 17",
-    "D",
-    "Goes only as far as Dub.",
-    "V",
-    "Depot journey. From here, goes straight to Vozovna, and ends there.",
-  ]
-}
-
-test "a short run isn't shown at the stop where it ends, and a terminus has no poster" {
-  tab = open_small_line()
-  expect tab.texts(css(".picker option"))
-    == ["Akát → Javor", "Buk → Javor", "Dub → Javor", "Javor → Akát", "Dub → Akát", "Buk → Akát"]
-  tab.type("Poster", "Dub → Javor")
-  expect poster_text(tab) == [
-    "Workdays",
-    "5–6 05 35",
-    "7 08 38",
-    "8–9 05 35",
-    "Saturdays, Sundays and public holidays",
-    "8–9 20",
-  ]
-}
-
-test "a day with no trips says so, and a ride time is a range" {
-  tab = open_small_line()
-  paste(tab, "Start times", "Workdays A 6:00 7:00\nSaturday A 0:10")
-  expect tab.texts(css(".preview .ahead")) == ["2–5 Buk", "5–8 Dub", "9–12 Javor"]
-  expect poster_text(tab) == [
-    "Workdays",
-    "6–7 00",
-    "Saturdays",
-    "after midnight",
-    "0 10",
-    "Sundays and public holidays",
-    "No departures",
-  ]
-}
 
 test "a mistake is listed, leads to its text, and marks the poster as incomplete" {
   tab = open_small_line()
@@ -74,15 +15,6 @@ test "a mistake is listed, leads to its text, and marks the poster as incomplete
   expect tab.is_focused("Text of the start times")
   tab.type("Text of the start times", small_trips)
   expect not tab.is_visible("Incomplete until the mistakes are mended")
-}
-
-test "the chosen poster comes back after a half-typed route took it away" {
-  tab = open_small_line()
-  tab.type("Poster", "Dub → Akát")
-  paste(tab, "Routes", "Direction: Javor\nA: Ak")
-  expect tab.is_visible("No posters yet")
-  paste(tab, "Routes", small_routes)
-  expect tab.texts(css(".preview .stop-name, .picker .count")) == ["5 of 6", "Dub"]
 }
 
 test "the text outlasts a reload, and two tabs don't undo each other's typing" {
@@ -105,7 +37,7 @@ test "a mistake far down a long text is brought into sight" {
   expect word.overlaps(field)
 }
 
-test "what the field's own keys do is saved too" {
+test "what Enter and Tab do to a text is saved" {
   tab = open_small_line()
   paste(tab, "Start times", "  Daily A 5:00")
   tab.press("enter")
@@ -121,15 +53,6 @@ test "the posters follow the text even when it can't be saved" {
   paste(tab, "Start times", "Daily A 5:00")
   expect poster_text(tab) == ["Every day", "5 00"]
   expect tab.screen().contains("save")
-}
-
-test "on a short screen, the open help leaves the four texts' tabs in sight" {
-  tab = open_small_line()
-  tab.resize(1280, 600)
-  tabs = css(".editor [role=tablist]")
-  height = tab.bounding_box(tabs).height
-  tab.click(css(".help summary"))
-  expect tab.bounding_box(tabs).height == height
 }
 
 test "the first twenty mistakes are listed, and the rest are counted" {

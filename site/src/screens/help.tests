@@ -1,6 +1,6 @@
 import test_tabs { BrowserTab, css }
 import ../testing/sample_lines { dub_line }
-import ../testing/steps { open_line }
+import ../testing/steps { open_line, open_small_line }
 
 with test_tabs
 
@@ -48,4 +48,13 @@ test "the help of blank notes is open, and has each kind of label" {
   tab.click("Notes")
   expect tab.texts(css(".help code")).map(code => code.cut(':').0)
     == ["P", "N before Divadlo", "All"]
+}
+
+test "on a short screen, the open help leaves the four texts' tabs in sight" {
+  tab = open_small_line()
+  tab.resize(1280, 600)
+  tabs = css(".editor [role=tablist]")
+  height = tab.bounding_box(tabs).height
+  tab.click(css(".help summary"))
+  expect tab.bounding_box(tabs).height == height
 }

@@ -21,7 +21,7 @@ test "a colleague who opens a downloaded line has its texts and its last batch" 
     == ["Line 7, from 1 March 2027", "Line 4, from 1 March 2027"]
 }
 
-test "some other file is refused, and changes nothing" {
+test "a file that isn't a downloaded line is refused, and changes nothing" {
   tab = open_small_line()
   open_file(tab, "notes.json", "\{}")
   expect tab.is_visible("notes.json isn't a line that was downloaded from this page.")
@@ -48,7 +48,7 @@ test "a line and a batch from before there were notes open with none, and nothin
   expect_up_to_date(tab, "")
 }
 
-test "so does their file" {
+test "a file from before there were notes opens with none, and nothing due" {
   tab = open_tab("/")
   open_file(tab, "line-4.json", "\{\"line\":{old_line},\"batch\":{old_batch}}")
   expect_up_to_date(tab, "")

@@ -100,7 +100,7 @@ test "ten marks with long notes fit one sheet" with test_tabs {
   expect_room_for_everything(tab)
 }
 
-test "so does a week in which most minutes have marks" with test_tabs {
+test "a week in which most minutes have marks fits one sheet" with test_tabs {
   trips = """
     School days A 5:00-22:00 every 13MW
     School days K 6:03-9:00 every 22P
@@ -114,7 +114,7 @@ test "so does a week in which most minutes have marks" with test_tabs {
   expect_room_for_everything(tab)
 }
 
-test "with too many marks and notes for one sheet, it grows, and nothing is cut off"
+test "a poster with too many marks and notes for one sheet grows, and nothing is cut off"
     with test_tabs {
   marks = "ABCDEFGHJKLMNPQRSTUVWXYZ"
   trips = "School days A 7:00-7:59 every 1AB\nSaturday K 7:00{marks} 7:01{marks}\nSunday A 9:00"

@@ -59,7 +59,7 @@ test "each unreadable text is offered until it's discarded" (steps: Steps) {
   walk(steps)
 }
 
-test "it is through a second damage, a no and a yes" {
+test "an unreadable text is offered until it's discarded, through a second damage, a no and a yes" {
   set_time_limit(120s)
   walk([
     :damage(:cut_off), :type_a_time, :damage(:odd_bytes), :reload, :type_a_time, :damage(:cut_off),
@@ -72,7 +72,7 @@ fn discard_in(tab: BrowserTab) {
   tab.click("Yes, discard it")
 }
 
-test "a text that this tab only comes across as it saves is offered too" {
+test "an unreadable text that this tab only comes across as it saves is offered" {
   tab = open_small_line()
   tab.store(:local, "lines", "cut off", is_heard: false)
   tab.type(css("#part-text"), "Daily A 5:00")
@@ -92,7 +92,7 @@ test "a yes is only for the text that was asked about, and other tabs follow it"
   expect becomes_true(5s, () => offered(one).is_empty())
 }
 
-test "with no room for a copy, the text stays, and discarding it saves the change" {
+test "with no room for a copy, an unreadable text stays, and discarding it saves the change" {
   set_time_limit(120s)
   tab = open_small_line()
   large = "x".repeat(3_000_000)
@@ -106,4 +106,4 @@ test "with no room for a copy, the text stays, and discarding it saves the chang
   expect offered(tab).is_empty() and tab.value(css("#part-text")) == "Daily A 5:00"
 }
 
-test "an emptied text is offered like any other" { walk([:damage(:emptied), :type_a_time]) }
+test "an emptied text is offered as unreadable" { walk([:damage(:emptied), :type_a_time]) }

@@ -18,7 +18,7 @@ test "day types side by side in a heading are refused, with the trips below them
   expect shown_at("Akát", pasted("Sunday\nA 4:00\n{trips}")) == ["", "", "", "4:00"]
 }
 
-test "a gap that parts no two day types is harmless" {
+test "a gap that parts no two day types isn't taken for a column" {
   (trips, shown) = each(
     ("\tSo , Ne\t\t\nA 5:00", ["", "", "5:00", "5:00"]),
     ("So, School  days, Ne\nA 5:00", ["5:00", "", "5:00", "5:00"]),

@@ -1,8 +1,9 @@
 // The example's invented batch never sends anyone to a stop. Whatever was printed from the example,
 // and whatever it then becomes, just the posters that were recorded are to be taken down.
-import test_tabs { BrowserTab, open_tab }
-import ./testing/print_steps { list_rows, print_and_record, tick }
-import ./testing/steps { go_to, open_file, paste }
+import test_tabs { BrowserTab, css, open_tab }
+import ../testing/print_steps { list_rows, listed, print_and_record, retype_trips, summary, tick }
+import ../testing/sample_lines { small_routes, small_running_times, small_trips }
+import ../testing/steps { go_to, open_file, paste }
 
 with test_tabs
 
@@ -62,4 +63,40 @@ test "just the posters that were recorded are ever to be taken down" {
   still_needed = places(tab, "Changed")
   expect sequel is :fewer_trips or still_needed.is_empty()
   expect places(tab, "Take down") == recorded.filter(place => not still_needed.has(place))
+}
+
+test "the example has changes to show, but its batch doesn't haunt a line that's pasted over it" {
+  tab = open_tab("/")
+  go_to(tab, "Print")
+  expect summary(tab) == "12 posters to print"
+  expect listed(tab)[6]
+    == "Nemocnice | Hlavní nádraží | Changed | Saturdays: added 0:50 (after midnight)."
+  go_to(tab, "Timetable")
+  paste(tab, "Routes", small_routes)
+  paste(tab, "Running times", small_running_times)
+  retype_trips(tab, small_trips)
+  expect tab.texts(css(".batch hgroup > *"))
+    == ["6 posters to print", "Line 7 has 6 posters. None has been printed yet."]
+}
+
+test "only the example's posters that were recorded are to be taken down after a paste over it" {
+  set_time_limit(120s)
+  tab = open_tab("/")
+  go_to(tab, "Print")
+  recorded = list_rows(tab).map(row => "{row.stop} | {row.direction}")
+  print_and_record(tab, "Print 12 posters")
+  expect summary(tab) == "Every poster is up to date"
+
+  go_to(tab, "Timetable")
+  paste(tab, "Routes", "Direction: Dub\nA: Akát > Buk > Dub")
+  paste(tab, "Running times", "Akát > Buk  2\nBuk > Dub  3")
+  retype_trips(tab, "Daily A 5:00")
+  expected = recorded.map(place => "{place} | Take down | Nothing leaves here any more.")
+    + ["Akát", "Buk"].map(stop => "{stop} | Dub | New | It hasn't been printed before.")
+  for _ in 0..2 {
+    expect summary(tab) == "2 posters to print, and 12 to take down"
+    expect listed(tab).sorted() == expected.sorted()
+    tab.reload()
+    go_to(tab, "Print")
+  }
 }

@@ -1,11 +1,11 @@
 // A clerk edits, prints and takes down in any order, while a plain model keeps track of what hangs
 // at each stop. After every step, the page has to list just the stops where that's out of date.
 import test_tabs { BrowserTab, css, open_tab }
-import ./input/source { Source }
-import ./state/line { Line }
-import ./testing/print_steps { list_rows, print_and_record, tick }
-import ./testing/sample_lines { small_line, small_trips }
-import ./testing/steps { go_to, open_small_line, store_line }
+import ../input/source { Source }
+import ../state/line { Line }
+import ../testing/print_steps { list_rows, print_and_record, tick }
+import ../testing/sample_lines { small_line, small_trips }
+import ../testing/steps { go_to, open_small_line, store_line }
 
 with test_tabs
 
@@ -108,7 +108,7 @@ test "the list has just the stops whose posters are out of date" (steps: Steps) 
   walk(steps)
 }
 
-test "it does through a season that has every kind of step" {
+test "the list has just the stops that are out of date, through a season with every kind of step" {
   set_time_limit(120s)
   walk([
     :print_one, :print_due(false), :print_due(true), :retype(:moved_short_run), :print_one, :reload,
